@@ -1,0 +1,64 @@
+// Nested bags and articles. A manifest is a listing, and so is what a postmaster found.
+import json { Json }
+import ./item { Item, Kind, Number, read_number }
+
+// What a client sends. An unopened bag has no place for contents, so nobody can report any.
+pub type Entry = article(Label) | bag(OpenedBag) | unopened_bag(Label)
+pub data Label { number: Text }
+pub data OpenedBag { number: Text, contents: List<Entry> }
+pub Entry is Json { tag = :member("kind") }
+
+// `parent` is the position of the bag that the item is directly inside.
+pub data Line { item: Item, parent: Size?, is_opened: Bool }
+
+// Each bag comes before its contents, so one pass can hand an answer down from bag to contents.
+pub data Listing { lines: List<Line> }
+  where every at in 0..lines.size {
+    if lines[at].parent is some(parent) { parent < at and lines[parent].is_opened }
+  }
+
+// A village's mail is a few hundred items, two or three bags deep.
+pub const max_items = 2_000
+pub const max_nesting = 16
+
+pub type ListingError = unreadable(Text) | repeated(Number) | too_many | too_deep
+
+pub fn Listing.from_entries(entries: [Entry]) -> Listing {
+  var lines = List<Line>()
+  add_lines(edit lines, entries, none, 0)
+
+  var items = Set<Item>()
+  for line in lines {
+    if items.has(line.item) { fail ListingError.repeated(line.item.number) }
+    items.add(line.item)
+  }
+
+  Listing { lines }
+}
+
+fn add_lines(edit lines: List<Line>, entries: [Entry], parent: Size?, depth: Int) {
+  for entry in entries {
+    if depth > max_nesting { fail ListingError.too_deep }
+    if lines.size == max_items { fail ListingError.too_many }
+
+    at = lines.size
+    lines.push(Line { item: entry.item(), parent, is_opened: entry is :bag(_) })
+    if entry is :bag(bag) { add_lines(edit lines, bag.contents, at, depth + 1) }
+  }
+}
+
+fn Entry.item(self) -> Item {
+  match self {
+    :article(label) => read_item(:article, label.number)
+    :bag(bag) => read_item(:bag, bag.number)
+    :unopened_bag(label) => read_item(:bag, label.number)
+  }
+}
+
+fn read_item(kind: Kind, written: Str) -> Item {
+  number = read_number(written) else fail ListingError.unreadable(written)
+  Item { kind, number }
+}
+
+// The bag that a line's item is directly inside.
+pub fn Listing.bag_of(self, line: Line) -> Item? { @lines[try line.parent].item }

@@ -1,0 +1,25 @@
+// A short way for tests to write nested mail. In "B1( A1 B2# )", the opened bag B1 holds the
+// article A1 and the unopened bag B2.
+import ./listing { Entry, Label, Listing, OpenedBag }
+
+pub fn entries(sketch: Str) -> List<Entry> {
+  var words = sketch.words().map(word => "{word}").reversed()
+  take_entries(edit words)
+}
+
+fn take_entries(edit words: List<Text>) -> List<Entry> {
+  var taken = List<Entry>()
+  while words.pop() is some(word) and word != ")" {
+    if word.strip_suffix("(") is some(number) {
+      taken.push(:bag(OpenedBag { number, contents: take_entries(edit words) }))
+    } else if word.strip_suffix("#") is some(number) {
+      taken.push(:unopened_bag(Label { number }))
+    } else {
+      taken.push(:article(Label { number: word }))
+    }
+  }
+
+  taken
+}
+
+pub fn sketched(sketch: Str) -> Listing { Listing.from_entries(entries(sketch)) }
