@@ -40,7 +40,7 @@ pub fn decide(manifest: Listing, found: Listing) -> List<Fate> {
     if result[at] is :missing(top) { top <= at and result[top] == :missing(top) }
   }
 
-  seen = Set.of(found.lines.map(line => line.item))
+  seen = Set.of(found.items())
   unopened = Set.of(found.lines.filter(line => not line.is_opened).map(line => line.item))
 
   var fates = List<Fate>()

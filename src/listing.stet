@@ -62,3 +62,14 @@ fn read_item(kind: Kind, written: Str) -> Item {
 
 // The bag that a line's item is directly inside.
 pub fn Listing.bag_of(self, line: Line) -> Item? { @lines[try line.parent].item }
+
+// An item and the label of the bag that it's directly inside, as a report shows them.
+pub data Placed is Json { kind: Kind, number: Number, inside: Number? }
+
+pub fn Placed.item(self) -> Item { Item { kind: @kind, number: @number } }
+
+pub fn Listing.placed(self, line: Line) -> Placed {
+  Placed { kind: line.item.kind, number: line.item.number, inside: @bag_of(line)?.number }
+}
+
+pub fn Listing.items(self) -> List<Item> { @lines.map(line => line.item) }

@@ -1,0 +1,65 @@
+import ./sketch { sketched }
+
+fn findings_of(manifest: Str, found: Str) -> Findings {
+  compare(sketched(manifest), sketched(found))
+}
+
+fn numbers(items: [Placed]) -> Text { items.map(placed => placed.number).join(" ") }
+
+// Leaves out the check digits, so that tests can use short numbers.
+fn summary(manifest: Str, found: Str) -> Text {
+  Findings { missing, misplaced, extras, likely_copying_errors, unchecked, .. } =
+    findings_of(manifest, found)
+  parts = missing.map(lost => "missing {lost.item.number} [{numbers(lost.contents)}]")
+    + misplaced.map(
+      moved => "{moved.number} in {moved.found_in else "none"} not {moved.listed_in else "none"}"
+    )
+    + extras.map(extra => "extra {extra.number}")
+    + likely_copying_errors.map(pair => "{pair.listed_as} may be {pair.found_as}")
+    + unchecked.map(placed => "unchecked {placed.number}")
+  parts.join(", ")
+}
+
+test "mail that matches its list has no findings, in whatever order it's counted" {
+  expect summary("BB( A11 CC( A22 A33 ) )", "BB( CC( A33 A22 ) A11 )") == ""
+}
+
+test "a missing bag is reported once, with its contents beneath it" {
+  manifest = "BB( A11 CC( A22 DD( A33 ) ) )"
+  expect summary(manifest, "BB( A11 )") == "missing CC [A22 DD A33]"
+  expect findings_of(manifest, "BB( A11 )").missing[0].contents[2].inside == "DD"
+}
+
+test "an article from a missing bag that turns up in another is only misplaced" {
+  expect summary("BB( CC( A11 A22 ) )", "BB( A11 )") == "missing CC [A22], A11 in BB not CC"
+}
+
+test "a misplaced bag's contents aren't misplaced" {
+  expect summary("BB( CC( A11 ) )", "BB( ) CC( A11 )") == "CC in none not BB"
+}
+
+test "an unopened bag's contents are unchecked" {
+  expect summary("BB( CC( A11 ) )", "BB( CC# A12 )") == "extra A12, unchecked A11"
+}
+
+test "everything in a bag that wasn't listed is an extra, unless it's listed elsewhere" {
+  expect summary("A11", "BB( A11 A22 )") == "A11 in BB not none, extra BB, extra A22"
+}
+
+test "a likely copying error leaves the article missing" {
+  expect summary("A11", "A12 A21 A22")
+    == "missing A11 [], extra A12, extra A21, extra A22, A11 may be A12, A11 may be A21"
+}
+
+test "an article that's on the list isn't a copying error for another" {
+  expect summary("A11 A12", "A12") == "missing A11 []"
+}
+
+test "a miscopied bag label doesn't misplace the bag's contents" {
+  expect summary("BB1( A11 )", "BB7( A11 )") == "missing BB1 [], extra BB7, BB1 may be BB7"
+}
+
+test "a failed check digit is reported once, whichever side has it" {
+  findings = findings_of("EE123456785IN EE000000001IN EE000000002IN", "EE000000002IN EE000000003IN")
+  expect findings.failed_check_digits == ["EE000000001IN", "EE000000002IN", "EE000000003IN"]
+}
