@@ -1,6 +1,8 @@
 // These tests run the real server on a simulated network, disk and clock.
 import json
+import tasks
 import server/scenarios { Reply, TestClient, anonymous, as_user }
+import ./sketch
 
 fn with_server(scenario: fn()) {
   scenarios.run(main, settings: ["ADMIN_NAME=head", "ADMIN_PASSWORD=head password"], scenario)
@@ -53,5 +55,106 @@ test "staff can replace the password that the admin gave them" with scenarios {
     expect postmaster("rampur").post("/password", passwords).status() == 200
     expect try_login("rampur", "rampur password").status() == 401
     expect try_login("rampur", "only I know this").status() == 200
+  })
+}
+
+// A scene starts just after 09:00 on this day.
+fn today(time: Str) -> Text { "2027-03-01T{time}:00Z" }
+
+fn record(
+  reference: Str,
+  manifest: Str,
+  found: Str,
+  sent: Str = "01:00",
+  seen: Str = "05:00",
+) -> Text {
+  json.object()
+    .put("reference", reference)
+    .put("dispatched_at", today(sent))
+    .put("observed_at", today(seen))
+    .raw("manifest", json.encode_deep(sketch.entries(manifest)))
+    .raw("found", json.encode_deep(sketch.entries(found)))
+    .finish()
+}
+
+// Returns the report's id.
+fn upload(client: TestClient, body: Str) -> Text {
+  reply = client.post("/reports", body)
+  expect reply.status() == 201
+  reply.text_at("id")
+}
+
+test "an upload gets a report, which its office and the supervisor can read" with scenarios {
+  with_server(() => {
+    (rampur, sonpur, suresh) = (postmaster("rampur"), postmaster("sonpur"), supervisor())
+    reply = rampur.post("/reports", record("1", "BB( CC( A11 ) )", "BB( )"))
+    expect reply.json_at("findings.missing")
+      == `[{"item":{"kind":"bag","number":"CC","inside":"BB"},`
+        + `"contents":[{"kind":"article","number":"A11","inside":"CC"}]}]`
+
+    path = "/reports/{reply.text_at("id")}"
+    expect rampur.get(path).body == reply.body and suresh.get(path).body == reply.body
+    expect sonpur.get(path).status() == 404
+    expect log_in("head").get(path).status() == 403
+    expect suresh.post("/reports", record("1", "", "")).status() == 403
+  })
+}
+
+test "reports are listed newest first, in pages and by office" with scenarios {
+  with_server(() => {
+    (rampur, sonpur, suresh) = (postmaster("rampur"), postmaster("sonpur"), supervisor())
+    older = upload(rampur, record("1", "", ""))
+    newer = upload(sonpur, record("1", "", ""))
+    page = suresh.get("/reports?limit=1")
+    expect page.text_at("reports.0.id") == newer
+    expect suresh.get("/reports?from={page.text_at("next")}").text_at("reports.0.id") == older
+    expect suresh.get("/reports?office=rampur").body == rampur.get("/reports").body
+    expect rampur.get("/reports").int_at("reports.size") == 1
+    expect rampur.get("/reports?office=sonpur").status() == 403
+  })
+}
+
+test "a record that can't be right is refused" with scenarios {
+  with_server(() => {
+    rampur = postmaster("rampur")
+    for seen in ["00:30", "01:00", "09:10"] {
+      expect rampur.post("/reports", record("1", "", "", seen: seen)).status() == 400
+    }
+
+    expect rampur.post("/reports", record("1", "", "A11 A11")).text_at("message")
+      == "found.A11: is there twice"
+    _ = upload(rampur, record("1", "", "", seen: "09:04"))
+  })
+}
+
+test "a reference names one record" with scenarios {
+  with_server(() => {
+    rampur = postmaster("rampur")
+    id = upload(rampur, record("1", "A11", "A11"))
+    again = rampur.post("/reports", record("1", "A11", "a-11"))
+    expect again.status() == 200 and again.text_at("id") == id
+    for other in [
+      record("1", "A11", ""),
+      record("1", "", "A11"),
+      record("1", "A11", "A11", seen: "06:00"),
+    ] {
+      expect rampur.post("/reports", other).text_at("error") == "reference_taken"
+    }
+  })
+}
+
+test "whatever fails, an acknowledged upload is kept and a repeat isn't counted twice"
+    with scenarios {
+  with_server(() => {
+    rampur = postmaster("rampur")
+    body = record("1", "A11", "A22")
+    replies = simulate(() => tasks.map_index(2, _ => rampur.post("/reports", body)))
+
+    id = rampur.post("/reports", body).text_at("id")
+    for reply in replies {
+      if reply.end is :status(200 | 201) { expect reply.text_at("id") == id }
+    }
+
+    expect rampur.get("/reports").int_at("reports.size") == 1
   })
 }

@@ -2,6 +2,7 @@
 import server/saved_state { Tx }
 import server/store
 import ./office { Office }
+import ./report { Comparison, Report }
 
 // The library's role for the admin, who manages the staff and has no post.
 pub const admin_role = 1
@@ -10,19 +11,50 @@ pub type Post = supervisor | postmaster(Office)
 
 pub type State {
   pub posts: store.Table<Text, Post> = store.Table(),  // by member id
+  pub reports: store.Table<Text, Report, store.InMemory, ReportIndexes> = store.Table(),
+  pub comparisons: store.Table<Text, Comparison> = store.Table(),  // by report id
 }
 
 pub State is store.Tables
 
 pub const database = saved_state.Database<State>.new()
 
+pub fn State.comparison(self, report_id: Str) -> Comparison {
+  @comparisons.get(report_id) else panic("every report has a comparison")
+}
+
+pub data ReportIndexes { reference: store.Index<(Text, Text)>, filter: store.Index<Text> }
+
+pub ReportIndexes is store.Indexes<Text, Report> {
+  fn add_keys(edit self, _id: Text, report: Report) {
+    @reference.add_unique((report.heading.office, report.heading.reference))
+    @filter.add(report.heading.office)
+    @filter.add("")  // all offices
+  }
+}
+
 pub State is saved_state.Stored {
   keeps_members = true
 
   fn rules(before: State, after: State, edit tx: Tx) {
-    State { posts } = after  // A new table won't compile until it's listed here.
+    // A new table won't compile until it's listed here.
+    State { posts, reports, comparisons } = after
 
     by_admin = posts.all_changes(before.posts, (_, _, _) => tx.role >= admin_role)
     tx.guard_rule("only the admin gives or takes away a post", by_admin)
+
+    by_postmaster = reports.all_new_values(
+      before.reports,
+      report => report.heading.office,
+      office => before.posts.get(tx.user_id) == :postmaster(office),
+    )
+    tx.guard_rule("only an office's postmaster uploads its records", by_postmaster)
+
+    is_kept = comparisons.all_old_rows(before.comparisons, _ => false)
+      and reports.all_changes(
+        before.reports,
+        (_, was, now) => was is none or was?.heading == now?.heading,
+      )
+    tx.guard_rule("an opening record is never changed or removed", is_kept)
   }
 }

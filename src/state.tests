@@ -1,5 +1,8 @@
 // These tests break each rule in `State.rules` on purpose. The routes never do, so nothing else
 // would notice if a rule were weakened or removed.
+import ./findings { compare }
+import ./report { Heading, Signature }
+import ./sketch { sketched }
 
 fn staffed() -> State {
   var state = State {}
@@ -21,4 +24,35 @@ test "only the admin gives or takes away a post" {
   rule = "only the admin gives or takes away a post"
   expect broken_rule(staffed(), "asha", state => state.posts.put("asha", :supervisor)) == rule
   expect broken_rule(staffed(), "suresh", state => state.posts.remove("asha")) == rule
+}
+
+fn hour(count: Int) -> Moment { Moment.epoch() + 1h * count }
+
+fn upload(edit state: State, id: Str, office: Str, manifest: Str, found: Str) {
+  heading = Heading { office, reference: id, dispatched_at: hour(1), observed_at: hour(2) }
+  report = Report { heading, uploaded: Signature { by: "someone", at: hour(3) } }
+  findings = compare(sketched(manifest), sketched(found))
+  comparison = Comparison { manifest: sketched(manifest), found: sketched(found), findings }
+  state.reports.insert(id, report)
+  state.comparisons.insert(id, comparison)
+}
+
+// Rampur's report "r1" says that A11 is missing, and that A12 is an extra.
+fn reported() -> State {
+  var state = staffed()
+  upload(edit state, "r1", "rampur", "A11 BB( A33 )", "A12 BB#")
+  state
+}
+
+test "only an office's postmaster uploads its records" {
+  user_id = each("asha", "bina", "suresh", "")
+  broken = broken_rule(staffed(), user_id, state => upload(edit state, "r1", "rampur", "", ""))
+  expect broken
+    == if user_id == "asha" { none } else { "only an office's postmaster uploads its records" }
+}
+
+test "an opening record is never changed or removed" {
+  rule = "an opening record is never changed or removed"
+  expect broken_rule(reported(), "asha", state => state.reports.remove("r1")) == rule
+  expect broken_rule(reported(), "asha", state => state.comparisons.remove("r1")) == rule
 }

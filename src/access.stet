@@ -1,0 +1,53 @@
+// Who may do what. A postmaster works with her own office's records, and a supervisor with all.
+import error
+import server/saved_state { Tx }
+import ./office { Office }
+import ./report { Report, Signature }
+import ./state { Post, State }
+
+// Someone who holds a post. The field is private, so that handlers can't test it themselves.
+pub check Viewer { post: Post }
+
+pub fn viewer(state: State, member_id: Str) -> Viewer {
+  post = state.posts.get(member_id) else fail error.forbidden(code: "no_post")
+  Viewer { post }
+}
+
+fn Viewer.may_see(self, office: Office) -> Bool {
+  match @post {
+    :supervisor => true
+    :postmaster(own) => own == office
+  }
+}
+
+// The office that a list is narrowed to, or none for all offices.
+pub fn Viewer.scope(self, wanted: Office?) -> Office? {
+  claim if succeeds and @post is :postmaster(own) { result == own }
+
+  if wanted is some(office) and not @may_see(office) { fail error.forbidden(code: "other_office") }
+  match @post {
+    :supervisor => wanted
+    :postmaster(own) => own
+  }
+}
+
+// Another office's report gets 404, as if it didn't exist.
+pub fn Viewer.report(self, state: State, id: Str) -> Report {
+  claim if succeeds and @post is :postmaster(own) { result.heading.office == own }
+
+  report = error.found(state.reports.get(id))
+  if not @may_see(report.heading.office) { fail error.not_found() }
+  report
+}
+
+// The office that a change's postmaster uploads for.
+pub fn own_office(state: State, tx: Tx) -> Office {
+  some(:postmaster(office)) =
+    state.posts.get(tx.user_id) else fail error.forbidden(code: "postmasters_only")
+  office
+}
+
+pub fn signature(tx: Tx) -> Signature {
+  member = tx.members.get(tx.user_id) else panic("a signed-in caller is a member")
+  Signature { by: member.name, at: tx.now }
+}

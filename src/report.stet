@@ -1,0 +1,24 @@
+// An opening record, and the discrepancy report that's made from it.
+import json { Json }
+import ./findings { Findings }
+import ./listing { Listing }
+import ./office { Office }
+
+// The office's own name for an opening record. It's chosen offline, and lets an upload be repeated.
+pub type Reference = Text where 1 <= it.size <= 100
+
+// `dispatched_at` is the time on the manifest, and `observed_at` is when the mail was checked.
+pub data Heading is Json {
+  office: Office,
+  reference: Reference,
+  dispatched_at: Moment,
+  observed_at: Moment,
+} where dispatched_at < observed_at
+
+// It holds a name and not a member's id, so that it outlasts the account.
+pub data Signature is Json { by: Text, at: Moment }
+
+pub data Report { heading: Heading, uploaded: Signature }
+
+// The large part of a report, which never changes.
+pub data Comparison { manifest: Listing, found: Listing, findings: Findings }

@@ -1,0 +1,120 @@
+// The routes for uploading opening records, and for the reports that are made from them.
+import error
+import format { Flat }
+import json { Json }
+import server/http { Request, Response, SignedIn }
+import server/verbs { Verbs }
+import ./access
+import ./findings { Findings, compare }
+import ./item { longest_number }
+import ./listing { Entry, Listing, max_items, max_nesting }
+import ./office { Office }
+import ./report { Comparison, Heading, Reference, Report, Signature }
+import ./state { database, State }
+
+pub fn add_routes(edit router: http.Router<Text>) {
+  router.with(http.Options { max_body: 2 << 20 }, group => group.write("POST /reports", upload))
+  router.read("GET /reports", list)
+  router.read("GET /reports/:id", show)
+}
+
+// A list leaves out the findings.
+data ReportView is Json {
+  id: Text,
+  heading: Flat<Heading>,
+  uploaded: Signature,
+  findings: Findings? = none,
+}
+
+fn summary(id: Str, report: Report) -> ReportView {
+  ReportView { id, heading: Flat(report.heading), uploaded: report.uploaded }
+}
+
+fn in_full(state: State, id: Str, report: Report) -> ReportView {
+  ReportView { ..summary(id, report), findings: state.comparison(id).findings }
+}
+
+data OpeningRecord is Json {
+  reference: Reference,
+  dispatched_at: Moment,
+  observed_at: Moment,
+  manifest: List<Entry>,
+  found: List<Entry>,
+}
+
+// A time in the future would outrank every true sighting, but a phone's clock may run a little
+// fast.
+const clock_tolerance = 5m
+
+fn upload(caller: SignedIn<Text>, request: Request, record: OpeningRecord) -> Response {
+  OpeningRecord { reference, dispatched_at, observed_at, .. } = record
+  error.check(dispatched_at < observed_at, "observed_at must be after dispatched_at")
+  error.check(observed_at <= Clock.now() + clock_tolerance, "observed_at is in the future")
+  manifest = read_listing("manifest", record.manifest)
+  found = read_listing("found", record.found)
+
+  // Other writers wait for a change, so the comparison comes before it.
+  findings = request.compute(() => compare(manifest, found))
+
+  database.write(request, caller, (state, tx) => {
+    heading = Heading {
+      office: access.own_office(state, tx),
+      reference,
+      dispatched_at,
+      observed_at,
+    }
+
+    if state.reports.find(it => it.reference, (heading.office, reference)) is some((id, earlier)) {
+      saved = state.comparison(id)
+      if earlier.heading != heading or saved.manifest != manifest or saved.found != found {
+        fail error.conflict("A different record has this reference.", code: "reference_taken")
+      }
+
+      return http.json_of(200, in_full(state, id, earlier))
+    }
+
+    id = tx.new_id()
+    report = Report { heading, uploaded: access.signature(tx) }
+    state.reports.insert(id, report)
+    state.comparisons.insert(id, Comparison { manifest, found, findings })
+    http.json_of(201, in_full(state, id, report))
+  })
+}
+
+fn read_listing(field: Str, entries: [Entry]) -> Listing {
+  Listing.from_entries(entries) catch problem {
+    fail match problem {
+      :unreadable(written) => invalid(
+        "{field}.{written.first_bytes(longest_number)}",
+        "must be 1 to {longest_number} letters or digits",
+      )
+      :repeated(number) => invalid("{field}.{number}", "is there twice")
+      :too_many => invalid(field, "has over {max_items} items")
+      :too_deep => invalid(field, "is over {max_nesting} bags deep")
+    }
+  }
+}
+
+fn invalid(field: Str, reason: error.Sentence) -> error.Error {
+  error.with_field(error.bad_request(reason), field)
+}
+
+fn show(caller: SignedIn<Text>, request: Request, id: Str) -> ReportView {
+  database.read(
+    request,
+    state => in_full(state, id, access.viewer(state, caller.id).report(state, id)),
+  )
+}
+
+type PageSize = Int where 1 <= it <= 200
+data Wanted is http.Query { office: Office?, from: Text = "", limit: PageSize = 50 }
+data ReportPage is Json { reports: List<ReportView>, next: Text? }
+
+fn list(caller: SignedIn<Text>, request: Request, wanted: Wanted) -> ReportPage {
+  database.read(request, state => {
+    office = access.viewer(state, caller.id).scope(wanted.office)
+    rows = state.reports.all_with_key(it => it.filter, office else "").reversed()
+    page = rows.page(wanted.from, wanted.limit, (id, report) => summary(id, report))
+    ReportPage { reports: page.items, next: page.next }
+  })
+}
