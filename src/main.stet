@@ -10,12 +10,14 @@ import server/http
 import server/members
 import server/saved_state
 import ./accounts
+import ./location_routes
 import ./report_routes
 import ./state { admin_role, database }
 
 fn add_routes(edit router: http.Router<Text>) {
   accounts.add_routes(edit router)
   report_routes.add_routes(edit router)
+  location_routes.add_routes(edit router)
   router.health("/healthz", () => true)
 }
 

@@ -158,3 +158,35 @@ test "whatever fails, an acknowledged upload is kept and a repeat isn't counted 
     expect rampur.get("/reports").int_at("reports.size") == 1
   })
 }
+
+fn office_of(client: TestClient, article: Str) -> Text {
+  client.get("/articles/{article}").text_at("last_seen.office")
+}
+
+test "a location goes by observation time, whichever upload comes first" with scenarios {
+  with_server(() => {
+    (rampur, sonpur) = (postmaster("rampur"), postmaster("sonpur"))
+    (rampur_saw, expected) = each(("06:00", "rampur"), ("04:00", "sonpur"), ("05:00", "sonpur"))
+    uploads = [
+      (rampur, record("1", "A11", "A11", seen: rampur_saw)),
+      (sonpur, record("1", "", "A11")),
+    ]
+    first = each(0, 1)
+    for (client, body) in [uploads[first], uploads[1 - first]] { _ = upload(client, body) }
+    expect office_of(rampur, "a11") == expected
+  })
+}
+
+test "an unopened bag's contents aren't seen until it's opened" with scenarios {
+  with_server(() => {
+    (rampur, sonpur) = (postmaster("rampur"), postmaster("sonpur"))
+    _ = upload(sonpur, record("1", "A11", "A11", sent: "00:00", seen: "00:30"))
+    _ = upload(rampur, record("1", "BB( CC( A11 A1 ) )", "BB( CC# )"))
+    expect rampur.get("/bags/CC").text_at("last_seen.inside") == "BB"
+    expect office_of(rampur, "A11") == "sonpur"
+    expect rampur.get("/articles/A1").text_at("error") == "never_seen"
+
+    _ = upload(rampur, record("2", "CC( A11 A1 )", "CC( A11 A1 )", seen: "06:00"))
+    expect office_of(rampur, "A11") == "rampur" and office_of(rampur, "A1") == "rampur"
+  })
+}

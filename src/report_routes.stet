@@ -9,6 +9,7 @@ import ./findings { Findings, compare }
 import ./item { longest_number }
 import ./listing { Entry, Listing, max_items, max_nesting }
 import ./office { Office }
+import ./reconcile
 import ./report { Comparison, Heading, Reference, Report, Signature }
 import ./state { database, State }
 
@@ -75,8 +76,7 @@ fn upload(caller: SignedIn<Text>, request: Request, record: OpeningRecord) -> Re
 
     id = tx.new_id()
     report = Report { heading, uploaded: access.signature(tx) }
-    state.reports.insert(id, report)
-    state.comparisons.insert(id, Comparison { manifest, found, findings })
+    reconcile.add_report(edit state, id, report, Comparison { manifest, found, findings })
     http.json_of(201, in_full(state, id, report))
   })
 }

@@ -1,8 +1,10 @@
 // The stored data, and the rules that every change to it follows.
 import server/saved_state { Tx }
 import server/store
+import ./item { Item }
 import ./office { Office }
 import ./report { Comparison, Report }
+import ./sighting { Sighting }
 
 // The library's role for the admin, who manages the staff and has no post.
 pub const admin_role = 1
@@ -13,6 +15,7 @@ pub type State {
   pub posts: store.Table<Text, Post> = store.Table(),  // by member id
   pub reports: store.Table<Text, Report, store.InMemory, ReportIndexes> = store.Table(),
   pub comparisons: store.Table<Text, Comparison> = store.Table(),  // by report id
+  pub sightings: store.Table<SightingKey, Sighting> = store.Table(),
 }
 
 pub State is store.Tables
@@ -21,6 +24,17 @@ pub const database = saved_state.Database<State>.new()
 
 pub fn State.comparison(self, report_id: Str) -> Comparison {
   @comparisons.get(report_id) else panic("every report has a comparison")
+}
+
+// An item's sightings are next to each other. Its location isn't stored, so it can't go stale.
+pub type SightingKey = (Text, Text, Text)
+
+pub fn sighting_key(item: Item, report_id: Str) -> SightingKey {
+  (item.kind.name, item.number, report_id)
+}
+
+pub fn State.sightings_of(self, item: Item) -> List<Sighting> {
+  @sightings.all().under((item.kind.name, item.number)).values()
 }
 
 pub data ReportIndexes { reference: store.Index<(Text, Text)>, filter: store.Index<Text> }
@@ -38,7 +52,7 @@ pub State is saved_state.Stored {
 
   fn rules(before: State, after: State, edit tx: Tx) {
     // A new table won't compile until it's listed here.
-    State { posts, reports, comparisons } = after
+    State { posts, reports, comparisons, sightings: _ } = after
 
     by_admin = posts.all_changes(before.posts, (_, _, _) => tx.role >= admin_role)
     tx.guard_rule("only the admin gives or takes away a post", by_admin)

@@ -1,6 +1,7 @@
 // These tests break each rule in `State.rules` on purpose. The routes never do, so nothing else
 // would notice if a rule were weakened or removed.
 import ./findings { compare }
+import ./reconcile
 import ./report { Heading, Signature }
 import ./sketch { sketched }
 
@@ -33,8 +34,7 @@ fn upload(edit state: State, id: Str, office: Str, manifest: Str, found: Str) {
   report = Report { heading, uploaded: Signature { by: "someone", at: hour(3) } }
   findings = compare(sketched(manifest), sketched(found))
   comparison = Comparison { manifest: sketched(manifest), found: sketched(found), findings }
-  state.reports.insert(id, report)
-  state.comparisons.insert(id, comparison)
+  reconcile.add_report(edit state, id, report, comparison)
 }
 
 // Rampur's report "r1" says that A11 is missing, and that A12 is an extra.

@@ -1,0 +1,52 @@
+// Where and when an item was seen.
+import ./item { Item, Number }
+import ./listing { Listing }
+import ./report { Heading }
+
+// Why the sighting is filed under its item's number.
+pub type Basis = listed | extra
+
+pub data Sighting { item: Item, report_id: Text, heading: Heading, inside: Number?, basis: Basis }
+
+// The manifest only says which sightings are extras. It can't add one, as for what it lists inside
+// an unopened bag.
+pub fn sightings_in(
+  report_id: Str,
+  heading: Heading,
+  manifest: Listing,
+  found: Listing,
+) -> List<Sighting> {
+  claim result.size == found.lines.size
+  claim every at, sighting in result {
+    sighting.item == found.lines[at].item and sighting.heading == heading
+  }
+
+  listed = Set.of(manifest.items())
+  found.lines.map(line => Sighting {
+    item: line.item,
+    report_id,
+    heading,
+    inside: found.bag_of(line)?.number,
+    basis: if listed.has(line.item) { :listed } else { :extra },
+  })
+}
+
+// Sightings at the same time go by office and reference, so the order of uploads never matters.
+fn Sighting.rank(self) -> (Moment, Text, Text) {
+  (@heading.observed_at, @heading.office, @heading.reference)
+}
+
+pub fn last_known(sightings: [Sighting]) -> Sighting? {
+  claim (result is none) == sightings.is_empty()
+  claim if result is some(last) {
+    sightings.has(last)
+      and sightings.all(other => other.heading.observed_at <= last.heading.observed_at)
+  }
+
+  sightings.max_by(sighting => sighting.rank())
+}
+
+pub proof fn upload_order_never_moves_an_item(a: [Sighting], b: [Sighting]) {
+  require is_permutation(a, b)
+  claim last_known(a)?.heading.office == last_known(b)?.heading.office
+}
