@@ -47,6 +47,14 @@ pub fn own_office(state: State, tx: Tx) -> Office {
   office
 }
 
+// A step that's only for supervisors takes one of these.
+pub check Supervisor { pub signature: Signature }
+
+pub fn supervisor(state: State, tx: Tx) -> Supervisor {
+  if state.posts.get(tx.user_id) != :supervisor { fail error.forbidden(code: "supervisors_only") }
+  Supervisor { signature: signature(tx) }
+}
+
 pub fn signature(tx: Tx) -> Signature {
   member = tx.members.get(tx.user_id) else panic("a signed-in caller is a member")
   Signature { by: member.name, at: tx.now }

@@ -190,3 +190,33 @@ test "an unopened bag's contents aren't seen until it's opened" with scenarios {
     expect office_of(rampur, "A11") == "rampur" and office_of(rampur, "A1") == "rampur"
   })
 }
+
+fn decide(client: TestClient, id: Str, verdict: Str) -> Reply {
+  client.post("/reports/{id}/decision", json.object().put("verdict", verdict).finish())
+}
+
+test "a supervisor accepts a report, and a postmaster can't" with scenarios {
+  with_server(() => {
+    (rampur, suresh) = (postmaster("rampur"), supervisor())
+    id = upload(rampur, record("1", "A11", ""))
+    expect decide(rampur, id, "accepted").status() == 403
+    expect suresh.get("/reports?status=pending").int_at("reports.size") == 1
+
+    accepted = decide(suresh, id, "accepted")
+    expect accepted.text_at("status") == "accepted" and accepted.text_at("decided.by") == "suresh"
+    expect decide(suresh, id, "accepted").body == accepted.body
+    expect decide(suresh, id, "rejected").text_at("error") == "already_accepted"
+    expect suresh.get("/reports?status=pending").int_at("reports.size") == 0
+  })
+}
+
+test "rejecting a report takes back what it said was seen" with scenarios {
+  with_server(() => {
+    (rampur, sonpur, suresh) = (postmaster("rampur"), postmaster("sonpur"), supervisor())
+    _ = upload(rampur, record("1", "A11", "A11"))
+    mistake = upload(sonpur, record("1", "", "A11", seen: "06:00"))
+    expect office_of(suresh, "A11") == "sonpur"
+    expect decide(suresh, mistake, "rejected").status() == 200
+    expect office_of(suresh, "A11") == "rampur"
+  })
+}

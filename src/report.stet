@@ -18,7 +18,20 @@ pub data Heading is Json {
 // It holds a name and not a member's id, so that it outlasts the account.
 pub data Signature is Json { by: Text, at: Moment }
 
-pub data Report { heading: Heading, uploaded: Signature }
+pub type Verdict = accepted | rejected
+pub data Decision { verdict: Verdict, signature: Signature }
+
+pub data Report { heading: Heading, uploaded: Signature, decision: Decision? = none }
+
+pub type ReportStatus = pending | accepted | rejected
+
+pub fn Report.status(self) -> ReportStatus {
+  match @decision?.verdict {
+    none => :pending
+    some(:accepted) => :accepted
+    some(:rejected) => :rejected
+  }
+}
 
 // The large part of a report, which never changes.
 pub data Comparison { manifest: Listing, found: Listing, findings: Findings }

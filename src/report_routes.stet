@@ -10,25 +10,34 @@ import ./item { longest_number }
 import ./listing { Entry, Listing, max_items, max_nesting }
 import ./office { Office }
 import ./reconcile
-import ./report { Comparison, Heading, Reference, Report, Signature }
+import ./report { Comparison, Heading, Reference, Report, ReportStatus, Signature, Verdict }
 import ./state { database, State }
 
 pub fn add_routes(edit router: http.Router<Text>) {
   router.with(http.Options { max_body: 2 << 20 }, group => group.write("POST /reports", upload))
   router.read("GET /reports", list)
   router.read("GET /reports/:id", show)
+  router.write("POST /reports/:id/decision", decide)
 }
 
 // A list leaves out the findings.
 data ReportView is Json {
   id: Text,
   heading: Flat<Heading>,
+  status: ReportStatus,
   uploaded: Signature,
+  decided: Signature?,
   findings: Findings? = none,
 }
 
 fn summary(id: Str, report: Report) -> ReportView {
-  ReportView { id, heading: Flat(report.heading), uploaded: report.uploaded }
+  ReportView {
+    id,
+    heading: Flat(report.heading),
+    status: report.status(),
+    uploaded: report.uploaded,
+    decided: report.decision?.signature,
+  }
 }
 
 fn in_full(state: State, id: Str, report: Report) -> ReportView {
@@ -99,6 +108,16 @@ fn invalid(field: Str, reason: error.Sentence) -> error.Error {
   error.with_field(error.bad_request(reason), field)
 }
 
+data NewDecision is Json { verdict: Verdict }
+
+fn decide(caller: SignedIn<Text>, request: Request, id: Str, new: NewDecision) -> Response {
+  database.write(request, caller, (state, tx) => {
+    supervisor = access.supervisor(state, tx)
+    report = reconcile.decide(edit state, id, new.verdict, supervisor)
+    http.json_of(200, in_full(state, id, report))
+  })
+}
+
 fn show(caller: SignedIn<Text>, request: Request, id: Str) -> ReportView {
   database.read(
     request,
@@ -107,13 +126,22 @@ fn show(caller: SignedIn<Text>, request: Request, id: Str) -> ReportView {
 }
 
 type PageSize = Int where 1 <= it <= 200
-data Wanted is http.Query { office: Office?, from: Text = "", limit: PageSize = 50 }
+
+data Wanted is http.Query {
+  office: Office?,
+  status: ReportStatus?,
+  from: Text = "",
+  limit: PageSize = 50,
+}
+
 data ReportPage is Json { reports: List<ReportView>, next: Text? }
 
 fn list(caller: SignedIn<Text>, request: Request, wanted: Wanted) -> ReportPage {
   database.read(request, state => {
     office = access.viewer(state, caller.id).scope(wanted.office)
-    rows = state.reports.all_with_key(it => it.filter, office else "").reversed()
+    rows = state.reports
+      .all_with_key(it => it.filter, (office else "", wanted.status?.name else ""))
+      .reversed()
     page = rows.page(wanted.from, wanted.limit, (id, report) => summary(id, report))
     ReportPage { reports: page.items, next: page.next }
   })

@@ -15,7 +15,8 @@ pub type State {
   pub posts: store.Table<Text, Post> = store.Table(),  // by member id
   pub reports: store.Table<Text, Report, store.InMemory, ReportIndexes> = store.Table(),
   pub comparisons: store.Table<Text, Comparison> = store.Table(),  // by report id
-  pub sightings: store.Table<SightingKey, Sighting> = store.Table(),
+  pub sightings: store.Table<SightingKey, Sighting, store.InMemory, SightingIndexes> =
+    store.Table(),
 }
 
 pub State is store.Tables
@@ -37,13 +38,28 @@ pub fn State.sightings_of(self, item: Item) -> List<Sighting> {
   @sightings.all().under((item.kind.name, item.number)).values()
 }
 
-pub data ReportIndexes { reference: store.Index<(Text, Text)>, filter: store.Index<Text> }
+pub data SightingIndexes { report: store.Index<Text> }
+
+pub SightingIndexes is store.Indexes<SightingKey, Sighting> {
+  fn add_keys(edit self, _key: SightingKey, sighting: Sighting) { @report.add(sighting.report_id) }
+}
+
+// A list can be narrowed by office and by status. In this index, "" stands for any.
+pub type Filter = store.Index<(Text, Text)>
+
+fn add_filters(edit filter: Filter, office: Str, status: Str) {
+  filter.add((office, status))
+  filter.add((office, ""))
+  filter.add(("", status))
+  filter.add(("", ""))
+}
+
+pub data ReportIndexes { reference: store.Index<(Text, Text)>, filter: Filter }
 
 pub ReportIndexes is store.Indexes<Text, Report> {
   fn add_keys(edit self, _id: Text, report: Report) {
     @reference.add_unique((report.heading.office, report.heading.reference))
-    @filter.add(report.heading.office)
-    @filter.add("")  // all offices
+    add_filters(edit @filter, report.heading.office, report.status().name)
   }
 }
 
@@ -70,5 +86,12 @@ pub State is saved_state.Stored {
         (_, was, now) => was is none or was?.heading == now?.heading,
       )
     tx.guard_rule("an opening record is never changed or removed", is_kept)
+
+    is_supervisor = before.posts.get(tx.user_id) == :supervisor
+    decided_once = reports.all_changes(before.reports, (_, was, now) => {
+      now?.decision == was?.decision or (is_supervisor and was?.decision is none)
+    })
+
+    tx.guard_rule("only a supervisor decides a report, and only once", decided_once)
   }
 }

@@ -2,7 +2,7 @@
 // would notice if a rule were weakened or removed.
 import ./findings { compare }
 import ./reconcile
-import ./report { Heading, Signature }
+import ./report { Decision, Heading, Signature, Verdict }
 import ./sketch { sketched }
 
 fn staffed() -> State {
@@ -55,4 +55,18 @@ test "an opening record is never changed or removed" {
   rule = "an opening record is never changed or removed"
   expect broken_rule(reported(), "asha", state => state.reports.remove("r1")) == rule
   expect broken_rule(reported(), "asha", state => state.comparisons.remove("r1")) == rule
+}
+
+fn set_verdict(edit state: State, verdict: Verdict) {
+  decision = Decision { verdict, signature: Signature { by: "someone", at: hour(4) } }
+  expect state.reports.update("r1", report => { report.decision = decision })
+}
+
+test "only a supervisor decides a report, and only once" {
+  rule = "only a supervisor decides a report, and only once"
+  var before = reported()
+  expect broken_rule(before, "suresh", state => set_verdict(edit state, :accepted)) is none
+  expect broken_rule(before, "asha", state => set_verdict(edit state, :accepted)) == rule
+  set_verdict(edit before, :rejected)
+  expect broken_rule(before, "suresh", state => set_verdict(edit state, :accepted)) == rule
 }
