@@ -3,6 +3,7 @@ import error
 import server/saved_state { Tx }
 import ./office { Office }
 import ./report { Report, Signature }
+import ./shortage { Shortage }
 import ./state { Post, State }
 
 // Someone who holds a post. The field is private, so that handlers can't test it themselves.
@@ -38,6 +39,14 @@ pub fn Viewer.report(self, state: State, id: Str) -> Report {
   report = error.found(state.reports.get(id))
   if not @may_see(report.heading.office) { fail error.not_found() }
   report
+}
+
+pub fn Viewer.shortage(self, state: State, id: Str) -> Shortage {
+  claim if succeeds and @post is :postmaster(own) { result.heading.office == own }
+
+  shortage = error.found(state.shortages.get(id))
+  if not @may_see(shortage.heading.office) { fail error.not_found() }
+  shortage
 }
 
 // The office that a change's postmaster uploads for.

@@ -12,12 +12,14 @@ import server/saved_state
 import ./accounts
 import ./location_routes
 import ./report_routes
+import ./shortage_routes
 import ./state { admin_role, database }
 
 fn add_routes(edit router: http.Router<Text>) {
   accounts.add_routes(edit router)
   report_routes.add_routes(edit router)
   location_routes.add_routes(edit router)
+  shortage_routes.add_routes(edit router)
   router.health("/healthz", () => true)
 }
 

@@ -220,3 +220,75 @@ test "rejecting a report takes back what it said was seen" with scenarios {
     expect office_of(suresh, "A11") == "rampur"
   })
 }
+
+// Accepts a report that has one shortage, and returns the shortage's path.
+fn accept(client: TestClient, report_id: Str) -> Text {
+  expect decide(client, report_id, "accepted").status() == 200
+  newest = client.get("/shortages")
+  expect newest.text_at("shortages.0.report") == report_id
+  "/shortages/{newest.text_at("shortages.0.id")}"
+}
+
+test "another office's extra closes a shortage, until its report is rejected" with scenarios {
+  with_server(() => {
+    (rampur, sonpur, suresh) = (postmaster("rampur"), postmaster("sonpur"), supervisor())
+    report = upload(rampur, record("1", "A11", ""))
+    expect suresh.get("/shortages").int_at("shortages.size") == 0
+    shortage = accept(suresh, report)
+    expect rampur.get("/shortages?status=open").int_at("shortages.size") == 1
+    expect sonpur.get(shortage).status() == 404
+
+    extra = upload(sonpur, record("1", "", "A11"))
+    expect rampur.get(shortage).text_at("item.turned_up.office") == "sonpur"
+    expect rampur.get("/shortages?status=open").int_at("shortages.size") == 0
+
+    _ = decide(suresh, extra, "rejected")
+    expect rampur.get(shortage).text_at("status") == "open"
+  })
+}
+
+test "being seen before the dispatch, or on the way, doesn't close a shortage" with scenarios {
+  with_server(() => {
+    (rampur, sonpur, suresh) = (postmaster("rampur"), postmaster("sonpur"), supervisor())
+    (manifest, seen, status) = each(
+      ("", "03:00", "open"),
+      ("", "03:01", "closed"),
+      ("A11", "05:00", "open"),
+      ("A11", "05:01", "closed"),
+    )
+    _ = upload(sonpur, record("1", manifest, "A11", seen: seen))
+    shortage = accept(suresh, upload(rampur, record("1", "A11", "", sent: "03:00", seen: "05:00")))
+    expect rampur.get(shortage).text_at("status") == status
+  })
+}
+
+test "a missing bag's shortage closes when its articles are seen, and not before" with scenarios {
+  with_server(() => {
+    (rampur, sonpur, suresh) = (postmaster("rampur"), postmaster("sonpur"), supervisor())
+    shortage = accept(suresh, upload(rampur, record("1", "BB( A11 CC( A22 ) )", "")))
+    expect suresh.get("/shortages").int_at("shortages.size") == 1
+
+    for (found, status) in [("BB#", "open"), ("BB( A11 )", "open"), ("A22", "closed")] {
+      _ = upload(sonpur, record(found, "", found))
+      expect rampur.get(shortage).text_at("status") == status
+    }
+  })
+}
+
+test "an upload that races with two acceptances closes the one shortage" with scenarios {
+  with_server(() => {
+    (rampur, sonpur, suresh) = (postmaster("rampur"), postmaster("sonpur"), supervisor())
+    report = upload(rampur, record("1", "A11", ""))
+    statuses = simulate(only: [], () => tasks.map_index(3, i => {
+      if i == 0 {
+        return sonpur.post("/reports", record("1", "", "A11")).status()
+      }
+
+      decide(suresh, report, "accepted").status()
+    }))
+
+    expect statuses == [201, 200, 200]
+    listed = suresh.get("/shortages")
+    expect listed.int_at("shortages.size") == 1 and listed.text_at("shortages.0.status") == "closed"
+  })
+}

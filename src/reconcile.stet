@@ -1,7 +1,10 @@
 // The steps that change the records. Each keeps the tables in step with one another.
 import error
+import server/saved_state { Tx }
 import ./access { Supervisor }
+import ./item { Item }
 import ./report { Comparison, Decision, Report, Verdict }
+import ./shortage { Shortage }
 import ./sighting { sightings_in }
 import ./state { State, sighting_key }
 
@@ -10,12 +13,19 @@ pub fn add_report(edit state: State, id: Str, report: Report, take comparison: C
     state.sightings.insert(sighting_key(sighting.item, id), sighting)
   }
 
+  rematch_shortages(edit state, comparison.found.items())
   state.reports.insert(id, report)
   state.comparisons.insert(id, comparison)
 }
 
 // A decision is final, and repeating it changes nothing.
-pub fn decide(edit state: State, id: Str, verdict: Verdict, supervisor: Supervisor) -> Report {
+pub fn decide(
+  edit state: State,
+  edit tx: Tx,
+  id: Str,
+  verdict: Verdict,
+  supervisor: Supervisor,
+) -> Report {
   var report = error.found(state.reports.get(id))
   if report.decision is some(earlier) {
     if earlier.verdict != verdict { fail error.conflict(code: "already_{earlier.verdict}") }
@@ -24,12 +34,38 @@ pub fn decide(edit state: State, id: Str, verdict: Verdict, supervisor: Supervis
 
   report.decision = Decision { verdict, signature: supervisor.signature }
   state.reports.put(id, report)
-  if verdict is :rejected { withdraw_sightings(edit state, id) }
+  match verdict {
+    :accepted => open_shortages(edit state, edit tx, id, report)
+    :rejected => withdraw_sightings(edit state, id)
+  }
+
   report
 }
 
+// What's missing may have turned up already, and then the shortage starts out closed.
+fn open_shortages(edit state: State, edit tx: Tx, report_id: Str, report: Report) {
+  for missing in state.comparison(report_id).findings.missing {
+    shortage = Shortage.new(report_id, report.heading, missing)
+      .matched_with(item => state.sightings_of(item))
+    state.shortages.insert(tx.new_id(), shortage)
+  }
+}
+
 fn withdraw_sightings(edit state: State, report_id: Str) {
-  for key in state.sightings.all_with_key(it => it.report, report_id).keys() {
-    state.sightings.remove(key)
+  items = state.sightings.all_with_key(it => it.report, report_id).values().map(seen => seen.item)
+  for item in items { state.sightings.remove(sighting_key(item, report_id)) }
+  rematch_shortages(edit state, items)
+}
+
+// Call this after adding or removing sightings of these items.
+fn rematch_shortages(edit state: State, items: [Item]) {
+  var ids = Set<Text>()
+  for item in items {
+    ids.extend(state.shortages.all_with_key(it => it.item, (item.kind.name, item.number)).keys())
+  }
+
+  for (id, shortage) in state.shortages.get_all(ids.keys()) {
+    matched = shortage.matched_with(item => state.sightings_of(item))
+    if matched != shortage { state.shortages.put(id, matched) }
   }
 }

@@ -113,7 +113,7 @@ data NewDecision is Json { verdict: Verdict }
 fn decide(caller: SignedIn<Text>, request: Request, id: Str, new: NewDecision) -> Response {
   database.write(request, caller, (state, tx) => {
     supervisor = access.supervisor(state, tx)
-    report = reconcile.decide(edit state, id, new.verdict, supervisor)
+    report = reconcile.decide(edit state, edit tx, id, new.verdict, supervisor)
     http.json_of(200, in_full(state, id, report))
   })
 }
@@ -125,7 +125,7 @@ fn show(caller: SignedIn<Text>, request: Request, id: Str) -> ReportView {
   )
 }
 
-type PageSize = Int where 1 <= it <= 200
+pub type PageSize = Int where 1 <= it <= 200
 
 data Wanted is http.Query {
   office: Office?,

@@ -32,7 +32,7 @@ pub fn sightings_in(
 }
 
 // Sightings at the same time go by office and reference, so the order of uploads never matters.
-fn Sighting.rank(self) -> (Moment, Text, Text) {
+pub fn Sighting.rank(self) -> (Moment, Text, Text) {
   (@heading.observed_at, @heading.office, @heading.reference)
 }
 

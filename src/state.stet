@@ -4,6 +4,7 @@ import server/store
 import ./item { Item }
 import ./office { Office }
 import ./report { Comparison, Report }
+import ./shortage { Shortage }
 import ./sighting { Sighting }
 
 // The library's role for the admin, who manages the staff and has no post.
@@ -17,6 +18,7 @@ pub type State {
   pub comparisons: store.Table<Text, Comparison> = store.Table(),  // by report id
   pub sightings: store.Table<SightingKey, Sighting, store.InMemory, SightingIndexes> =
     store.Table(),
+  pub shortages: store.Table<Text, Shortage, store.InMemory, ShortageIndexes> = store.Table(),
 }
 
 pub State is store.Tables
@@ -63,12 +65,21 @@ pub ReportIndexes is store.Indexes<Text, Report> {
   }
 }
 
+pub data ShortageIndexes { item: store.Index<(Text, Text)>, filter: Filter }
+
+pub ShortageIndexes is store.Indexes<Text, Shortage> {
+  fn add_keys(edit self, _id: Text, shortage: Shortage) {
+    for line in shortage.lines { @item.add((line.listed.kind.name, line.listed.number)) }
+    add_filters(edit @filter, shortage.heading.office, shortage.status().name)
+  }
+}
+
 pub State is saved_state.Stored {
   keeps_members = true
 
   fn rules(before: State, after: State, edit tx: Tx) {
     // A new table won't compile until it's listed here.
-    State { posts, reports, comparisons, sightings: _ } = after
+    State { posts, reports, comparisons, sightings: _, shortages } = after
 
     by_admin = posts.all_changes(before.posts, (_, _, _) => tx.role >= admin_role)
     tx.guard_rule("only the admin gives or takes away a post", by_admin)
@@ -93,5 +104,11 @@ pub State is saved_state.Stored {
     })
 
     tx.guard_rule("only a supervisor decides a report, and only once", decided_once)
+
+    from_accepted = shortages.all_changes(before.shortages, (_, _, now) => {
+      now is some(shortage) and reports.get(shortage.report_id)?.status() == :accepted
+    })
+
+    tx.guard_rule("a shortage comes from an accepted report, and is never removed", from_accepted)
   }
 }

@@ -3,6 +3,7 @@
 import ./findings { compare }
 import ./reconcile
 import ./report { Decision, Heading, Signature, Verdict }
+import ./shortage { Shortage }
 import ./sketch { sketched }
 
 fn staffed() -> State {
@@ -69,4 +70,20 @@ test "only a supervisor decides a report, and only once" {
   expect broken_rule(before, "asha", state => set_verdict(edit state, :accepted)) == rule
   set_verdict(edit before, :rejected)
   expect broken_rule(before, "suresh", state => set_verdict(edit state, :accepted)) == rule
+}
+
+fn add_shortage(edit state: State) {
+  report = state.reports.get("r1") else panic("there's no report")
+  shortage = Shortage.new("r1", report.heading, state.comparison("r1").findings.missing[0])
+  state.shortages.insert("s1", shortage)
+}
+
+test "a shortage comes from an accepted report, and is never removed" {
+  rule = "a shortage comes from an accepted report, and is never removed"
+  var before = reported()
+  expect broken_rule(before, "suresh", add_shortage) == rule
+  set_verdict(edit before, :accepted)
+  expect broken_rule(before, "suresh", add_shortage) is none
+  add_shortage(edit before)
+  expect broken_rule(before, "suresh", state => state.shortages.remove("s1")) == rule
 }

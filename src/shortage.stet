@@ -1,0 +1,79 @@
+// A missing article, or a missing bag with its contents, that a supervisor has accepted.
+import server/store
+import ./findings { Missing }
+import ./item { Item }
+import ./listing { Placed }
+import ./report { Heading }
+import ./sighting { Sighting }
+
+pub data Sought { listed: Placed, turned_up: Sighting? = none }
+
+// The first line is the missing item, and the rest are what was inside it.
+pub type Shortage {
+  pub readonly report_id: Text,
+  pub readonly heading: Heading,
+  pub readonly lines: List<Sought>,
+}
+  claim not @lines.is_empty()
+  // Nothing has turned up on the strength of another number, or of being seen before it was sent.
+  claim every line in @lines {
+    if line.turned_up is some(sighting) {
+      sighting.item == line.listed.item() and sighting.heading.observed_at > @heading.dispatched_at
+    }
+  }
+
+pub Shortage is store.Row
+pub Shortage is Equal
+
+pub fn Shortage.new(report_id: Str, heading: Heading, missing: Missing) -> Shortage {
+  lines = [Sought { listed: missing.item }] + missing.contents.map(listed => Sought { listed })
+  Shortage { report_id, heading, lines }
+}
+
+// Whether a sighting, if it's of the right item, shows where that went. Another office may open its
+// mail first, so an extra counts from the dispatch on. But an item that was seen where it was
+// expected, before it was missed here, may only have been on its way.
+pub fn Shortage.could_be_explained_by(self, sighting: Sighting) -> Bool {
+  since = if sighting.basis is :listed { @heading.observed_at } else { @heading.dispatched_at }
+  sighting.heading.observed_at > since
+}
+
+// Returns the shortage as these sightings leave it, with each item where it first turned up.
+pub fn Shortage.matched_with(self, sightings_of: fn(Item) -> List<Sighting>) -> Shortage {
+  lines = @lines.map(line => {
+    item = line.listed.item()
+    Sought { listed: line.listed, turned_up: @first_explanation(item, sightings_of(item)) }
+  })
+
+  Shortage { report_id: @report_id, heading: @heading, lines }
+}
+
+fn Shortage.first_explanation(self, item: Item, sightings: [Sighting]) -> Sighting? {
+  claim (result is not none)
+    == sightings.any(seen => seen.item == item and @could_be_explained_by(seen))
+
+  sightings
+    .filter(seen => seen.item == item and @could_be_explained_by(seen))
+    .min_by(seen => seen.rank())
+}
+
+pub type ShortageStatus = open | closed
+
+// A bag needn't turn up itself once all that went missing inside it has.
+pub fn Shortage.status(self) -> ShortageStatus {
+  claim if result is :closed {
+    every line in @lines {
+      if line.listed.kind is :article { line.turned_up is not none }
+    }
+  }
+
+  claim if @lines.all(line => line.turned_up is not none) { result is :closed }
+
+  bags_with_contents = Set.of(@lines.filter_map(line => line.listed.inside))
+  is_closed = @lines.all(line => {
+    line.turned_up is not none
+      or (line.listed.kind is :bag and bags_with_contents.has(line.listed.number))
+  })
+
+  if is_closed { :closed } else { :open }
+}
