@@ -65,3 +65,12 @@ fn is_one_slip_apart(first: [u8], second: [u8]) -> Bool {
   if a.is_empty() { return false }
   a[1..] == b[1..] or (a[0] == b[1] and a[1] == b[0] and a[2..] == b[2..])
 }
+
+// The number, and each way of dropping one character from it. Two items that are near each other
+// share one of these, so an index of them finds near matches without a scan.
+pub fn Item.near_keys(self) -> List<Text> {
+  var keys: List<Text> = [@number]
+  for at in 0..@number.size { keys.push(@number[..at] + @number[at + 1..]) }
+  keys.dedup()
+  keys
+}

@@ -63,6 +63,9 @@ test "short numbers are near just when a slip turns one into the other" {
     slips = slips_of(a)
     for b in numbers {
       expect article(a).is_near(article(b)) == (a != b and slips.has(b))
+      if slips.has(b) {
+        expect article(a).near_keys().any(key => article(b).near_keys().has(key))
+      }
     }
   }
 }

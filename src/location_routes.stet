@@ -6,7 +6,7 @@ import server/verbs { Verbs }
 import ./access
 import ./item { Item, Kind, Number, read_number }
 import ./office { Office }
-import ./sighting { Sighting, last_known }
+import ./sighting { Confirmation, Sighting, last_known }
 import ./state { database }
 
 pub fn add_routes(edit router: http.Router<Text>) {
@@ -19,11 +19,24 @@ pub fn add_routes(edit router: http.Router<Text>) {
   })
 }
 
-pub data Place is Json { office: Office, observed_at: Moment, inside: Number?, report: Text }
+pub data Place is Json {
+  office: Office,
+  observed_at: Moment,
+  inside: Number?,
+  report: Text,
+  confirmed: Confirmation?,
+}
 
 pub fn place_of(sighting: Sighting) -> Place {
   Sighting { heading, inside, report_id, .. } = sighting
-  Place { office: heading.office, observed_at: heading.observed_at, inside, report: report_id }
+  confirmed = if sighting.basis is :confirmed(confirmation) { some(confirmation) } else { none }
+  Place {
+    office: heading.office,
+    observed_at: heading.observed_at,
+    inside,
+    report: report_id,
+    confirmed,
+  }
 }
 
 data Location is Json { kind: Kind, number: Number, last_seen: Place }

@@ -292,3 +292,84 @@ test "an upload that races with two acceptances closes the one shortage" with sc
     expect listed.int_at("shortages.size") == 1 and listed.text_at("shortages.0.status") == "closed"
   })
 }
+
+fn confirm(
+  client: TestClient,
+  shortage: Str,
+  listed_as: Str,
+  found_as: Str,
+  report: Str,
+  kind: Str = "article",
+) -> Int {
+  body = json.object()
+    .put("kind", kind)
+    .put("listed_as", listed_as)
+    .put("found_as", found_as)
+    .put("report", report)
+    .finish()
+  client.post("{shortage}/confirmations", body).status()
+}
+
+const true_number = "EE123456785IN"
+const miscopy = "EE124356785IN"
+
+test "a near match at another office closes a shortage only once it's confirmed" with scenarios {
+  with_server(() => {
+    (rampur, sonpur, suresh) = (postmaster("rampur"), postmaster("sonpur"), supervisor())
+    shortage = accept(suresh, upload(rampur, record("1", true_number, "")))
+    extra = upload(sonpur, record("1", "", "{miscopy} EE123456799IN"))
+    _ = decide(suresh, extra, "accepted")
+    expect confirm(rampur, shortage, true_number, miscopy, extra) == 403
+    expect confirm(suresh, shortage, true_number, "EE123456799IN", extra) == 409
+    expect rampur.get(shortage).text_at("status") == "open"
+    expect rampur.get(shortage).text_at("item.near_matches.0.found_as") == miscopy
+    expect rampur.get("/articles/{true_number}").status() == 404
+
+    for _ in 0..2 {
+      expect confirm(suresh, shortage, true_number, miscopy, extra) == 204
+    }
+
+    expect rampur.get(shortage).text_at("status") == "closed"
+    expect rampur.get(shortage).text_at("item.turned_up.confirmed.signature.by") == "suresh"
+    expect office_of(rampur, true_number) == "sonpur"
+    expect rampur.get("/articles/{miscopy}").status() == 404
+  })
+}
+
+test "if the manifest has the slip, the article stays under its true number" with scenarios {
+  with_server(() => {
+    (rampur, suresh) = (postmaster("rampur"), supervisor())
+    report = upload(rampur, record("1", miscopy, true_number))
+    shortage = accept(suresh, report)
+    expect confirm(suresh, shortage, miscopy, true_number, report) == 204
+    expect rampur.get(shortage).text_at("status") == "closed"
+    expect office_of(rampur, true_number) == "rampur"
+  })
+}
+
+test "confirming an unopened bag's label doesn't vouch for its contents" with scenarios {
+  with_server(() => {
+    (rampur, suresh) = (postmaster("rampur"), supervisor())
+    report = upload(rampur, record("1", "BB1( A11 )", "BB7#"))
+    shortage = accept(suresh, report)
+    expect confirm(suresh, shortage, "BB1", "BB7", report, "bag") == 204
+    expect rampur.get("/bags/BB1").status() == 200 and rampur.get("/articles/A11").status() == 404
+    expect rampur.get(shortage).text_at("status") == "open"
+  })
+}
+
+test "two supervisors can't confirm one extra as two articles" with scenarios {
+  with_server(() => {
+    (rampur, supervisors) = (postmaster("rampur"), [supervisor(), supervisor("tara")])
+    lost = ["A11", "A12"]
+    shortages =
+      lost.map(number => accept(supervisors[0], upload(rampur, record(number, number, ""))))
+    extra = upload(rampur, record("extra", "", "A13"))
+    statuses = simulate(
+      only: [],
+      () => tasks.map_index(2, i => confirm(supervisors[i], shortages[i], lost[i], "A13", extra)),
+    )
+    expect statuses.sorted() == [204, 409]
+    expect rampur.get("/shortages?status=closed").int_at("shortages.size") == 1
+  })
+}

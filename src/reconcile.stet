@@ -1,11 +1,13 @@
 // The steps that change the records. Each keeps the tables in step with one another.
 import error
+import json { Json }
 import server/saved_state { Tx }
 import ./access { Supervisor }
-import ./item { Item }
+import ./item { Item, Kind, Number }
+import ./near_matches { near_matches_for }
 import ./report { Comparison, Decision, Report, Verdict }
 import ./shortage { Shortage }
-import ./sighting { sightings_in }
+import ./sighting { Confirmation, Sighting, sightings_in }
 import ./state { State, sighting_key }
 
 pub fn add_report(edit state: State, id: Str, report: Report, take comparison: Comparison) {
@@ -55,6 +57,41 @@ fn withdraw_sightings(edit state: State, report_id: Str) {
   items = state.sightings.all_with_key(it => it.report, report_id).values().map(seen => seen.item)
   for item in items { state.sightings.remove(sighting_key(item, report_id)) }
   rematch_shortages(edit state, items)
+}
+
+// Says that an extra in `report` is a missing item.
+pub data NearMatch is Json { kind: Kind, listed_as: Number, found_as: Number, report: Text }
+
+// Files the extra's sighting under the listed number. Repeating it changes nothing.
+pub fn confirm(edit state: State, shortage: Shortage, near: NearMatch, supervisor: Supervisor) {
+  item = Item { kind: near.kind, number: near.listed_as }
+  line = error.check_field(
+    "listed_as",
+    shortage.lines.first_where(sought => sought.listed.item() == item),
+    "isn't in this shortage",
+  )
+  key = sighting_key(item, near.report)
+  if state.sightings.get(key)?.basis is some(:confirmed(earlier))
+      and earlier.found_as == near.found_as {
+    return
+  }
+
+  candidates = near_matches_for(state, shortage, line)
+  extra = candidates.first_where(
+    seen => seen.report_id == near.report and seen.item.number == near.found_as
+  ) else fail error.conflict(code: "no_such_near_match")
+  confirmation = Confirmation { found_as: near.found_as, signature: supervisor.signature }
+  state.sightings.insert(key, Sighting { ..extra, item, basis: :confirmed(confirmation) })
+
+  // The manifest is taken to be right, unless the check digits say that the slip is there.
+  extra_key = sighting_key(extra.item, near.report)
+  if item.fails_check() and not extra.item.fails_check() {
+    state.sightings.put(extra_key, Sighting { ..extra, basis: :miscopied_on_list })
+  } else {
+    state.sightings.remove(extra_key)
+  }
+
+  rematch_shortages(edit state, [item, extra.item])
 }
 
 // Call this after adding or removing sightings of these items.

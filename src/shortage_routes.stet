@@ -1,19 +1,23 @@
 // The routes for shortages.
 import format { Flat }
 import json { Json }
-import server/http { Request, SignedIn }
+import server/http { Request, Response, SignedIn }
 import server/verbs { Verbs }
 import ./access
+import ./item { Number }
 import ./listing { Placed }
 import ./location_routes { Place, place_of }
+import ./near_matches { near_matches_for }
 import ./office { Office }
+import ./reconcile { NearMatch }
 import ./report_routes { PageSize }
-import ./shortage { Shortage, ShortageStatus }
-import ./state { database }
+import ./shortage { Shortage, ShortageStatus, Sought }
+import ./state { database, State }
 
 pub fn add_routes(edit router: http.Router<Text>) {
   router.read("GET /shortages", list)
   router.read("GET /shortages/:id", show)
+  router.write("POST /shortages/:id/confirmations", confirm)
 }
 
 data ShortageView is Json {
@@ -25,14 +29,17 @@ data ShortageView is Json {
   contents: List<LineView>,
 }
 
-data LineView { listed: Flat<Placed>, turned_up: Place? }
+data LineView { listed: Flat<Placed>, turned_up: Place?, near_matches: List<NearMatchView> }
+data NearMatchView { found_as: Number, place: Flat<Place> }
 
-fn view(id: Str, shortage: Shortage) -> ShortageView {
-  lines = shortage.lines.map(line => LineView {
-    listed: Flat(line.listed),
-    turned_up: line.turned_up.map(place_of),
-  })
+fn line_view(state: State, shortage: Shortage, line: Sought) -> LineView {
+  near_matches = near_matches_for(state, shortage, line)
+    .map(extra => NearMatchView { found_as: extra.item.number, place: Flat(place_of(extra)) })
+  LineView { listed: Flat(line.listed), turned_up: line.turned_up.map(place_of), near_matches }
+}
 
+fn view(state: State, id: Str, shortage: Shortage) -> ShortageView {
+  lines = shortage.lines.map(line => line_view(state, shortage, line))
   ShortageView {
     id,
     report: shortage.report_id,
@@ -44,7 +51,19 @@ fn view(id: Str, shortage: Shortage) -> ShortageView {
 }
 
 fn show(caller: SignedIn<Text>, request: Request, id: Str) -> ShortageView {
-  database.read(request, state => view(id, access.viewer(state, caller.id).shortage(state, id)))
+  database.read(
+    request,
+    state => view(state, id, access.viewer(state, caller.id).shortage(state, id)),
+  )
+}
+
+fn confirm(caller: SignedIn<Text>, request: Request, id: Str, near: NearMatch) -> Response {
+  database.write(request, caller, (state, tx) => {
+    supervisor = access.supervisor(state, tx)
+    shortage = access.viewer(state, tx.user_id).shortage(state, id)
+    reconcile.confirm(edit state, shortage, near, supervisor)
+    http.empty(204)
+  })
 }
 
 data Wanted is http.Query {
@@ -62,7 +81,7 @@ fn list(caller: SignedIn<Text>, request: Request, wanted: Wanted) -> ShortagePag
     rows = state.shortages
       .all_with_key(it => it.filter, (office else "", wanted.status?.name else ""))
       .reversed()
-    page = rows.page(wanted.from, wanted.limit, (id, shortage) => view(id, shortage))
+    page = rows.page(wanted.from, wanted.limit, (id, shortage) => view(state, id, shortage))
     ShortagePage { shortages: page.items, next: page.next }
   })
 }

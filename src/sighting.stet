@@ -1,10 +1,16 @@
 // Where and when an item was seen.
 import ./item { Item, Number }
 import ./listing { Listing }
-import ./report { Heading }
+import ./report { Heading, Signature }
 
 // Why the sighting is filed under its item's number.
-pub type Basis = listed | extra
+pub type Basis =
+  | listed
+  | extra
+  | miscopied_on_list  // It was an extra, until it was confirmed as what a manifest had miscopied.
+  | confirmed(Confirmation)  // It was found under another number.
+
+pub data Confirmation { found_as: Number, signature: Signature }
 
 pub data Sighting { item: Item, report_id: Text, heading: Heading, inside: Number?, basis: Basis }
 

@@ -40,10 +40,15 @@ pub fn State.sightings_of(self, item: Item) -> List<Sighting> {
   @sightings.all().under((item.kind.name, item.number)).values()
 }
 
-pub data SightingIndexes { report: store.Index<Text> }
+pub data SightingIndexes { report: store.Index<Text>, extra_near: store.Index<Text> }
 
 pub SightingIndexes is store.Indexes<SightingKey, Sighting> {
-  fn add_keys(edit self, _key: SightingKey, sighting: Sighting) { @report.add(sighting.report_id) }
+  fn add_keys(edit self, _key: SightingKey, sighting: Sighting) {
+    @report.add(sighting.report_id)
+    if sighting.basis is :extra {
+      for key in sighting.item.near_keys() { @extra_near.add(key) }
+    }
+  }
 }
 
 // A list can be narrowed by office and by status. In this index, "" stands for any.
@@ -79,7 +84,7 @@ pub State is saved_state.Stored {
 
   fn rules(before: State, after: State, edit tx: Tx) {
     // A new table won't compile until it's listed here.
-    State { posts, reports, comparisons, sightings: _, shortages } = after
+    State { posts, reports, comparisons, sightings, shortages } = after
 
     by_admin = posts.all_changes(before.posts, (_, _, _) => tx.role >= admin_role)
     tx.guard_rule("only the admin gives or takes away a post", by_admin)
@@ -110,5 +115,11 @@ pub State is saved_state.Stored {
     })
 
     tx.guard_rule("a shortage comes from an accepted report, and is never removed", from_accepted)
+
+    by_supervisor = is_supervisor or sightings.all_changes(before.sightings, (_, was, now) => {
+      was is none and now?.basis is some(:listed | :extra)
+    })
+
+    tx.guard_rule("only a supervisor confirms or withdraws a sighting", by_supervisor)
   }
 }

@@ -4,6 +4,7 @@ import ./findings { compare }
 import ./reconcile
 import ./report { Decision, Heading, Signature, Verdict }
 import ./shortage { Shortage }
+import ./sighting { Confirmation }
 import ./sketch { sketched }
 
 fn staffed() -> State {
@@ -86,4 +87,17 @@ test "a shortage comes from an accepted report, and is never removed" {
   expect broken_rule(before, "suresh", add_shortage) is none
   add_shortage(edit before)
   expect broken_rule(before, "suresh", state => state.shortages.remove("s1")) == rule
+}
+
+test "only a supervisor confirms or withdraws a sighting" {
+  rule = "only a supervisor confirms or withdraws a sighting"
+  before = reported()
+  (lost, extra) = (Item { kind: :article, number: "A11" }, Item { kind: :article, number: "A12" })
+  confirmation = Confirmation { found_as: "A12", signature: Signature { by: "asha", at: hour(4) } }
+  seen = Sighting { ..before.sightings_of(extra)[0], item: lost, basis: :confirmed(confirmation) }
+  key = sighting_key(lost, "r1")
+  expect broken_rule(before, "suresh", state => state.sightings.insert(key, seen)) is none
+  expect broken_rule(before, "asha", state => state.sightings.insert(key, seen)) == rule
+  expect broken_rule(before, "asha", state => state.sightings.remove(sighting_key(extra, "r1")))
+    == rule
 }

@@ -1,0 +1,21 @@
+// Finds the extras, at any office, that may be a missing item under a miscopied number.
+import ./shortage { Shortage, Sought }
+import ./sighting { Sighting }
+import ./state { SightingKey, State, sighting_key }
+
+pub fn near_matches_for(state: State, shortage: Shortage, line: Sought) -> List<Sighting> {
+  if line.turned_up is not none { return [] }
+
+  item = line.listed.item()
+  var keys = Set<SightingKey>()
+  for near_key in item.near_keys() {
+    keys.extend(state.sightings.all_with_key(it => it.extra_near, near_key).keys())
+  }
+
+  state.sightings.get_all(keys.keys()).map(((_, extra)) => extra).filter(extra => {
+    // A record that has both numbers saw two different things.
+    extra.item.is_near(item)
+      and shortage.could_be_explained_by(extra)
+      and not state.sightings.has(sighting_key(item, extra.report_id))
+  })
+}
