@@ -1,4 +1,5 @@
-import ./sketch { sketched }
+import ./listing { Entry }
+import ./sketch { Stroke, drawn, sketched }
 
 fn findings_of(manifest: Str, found: Str) -> Findings {
   compare(sketched(manifest), sketched(found))
@@ -62,4 +63,70 @@ test "a miscopied bag label doesn't misplace the bag's contents" {
 test "a failed check digit is reported once, whichever side has it" {
   findings = findings_of("EE123456785IN EE000000001IN EE000000002IN", "EE000000002IN EE000000003IN")
   expect findings.failed_check_digits == ["EE000000001IN", "EE000000002IN", "EE000000003IN"]
+}
+
+// A plain model, which walks the nested entries as a postmaster would.
+
+fn number_of(entry: Entry) -> Text {
+  match entry {
+    :article(label) | :unopened_bag(label) => label.number
+    :bag(bag) => bag.number
+  }
+}
+
+fn contents_of(entry: Entry) -> List<Entry> {
+  if entry is :bag(bag) { bag.contents } else { [] }
+}
+
+data Spot { inside: Text, is_unopened: Bool }
+
+fn spots(entries: [Entry], inside: Str = "none") -> List<(Text, Spot)> {
+  entries.flat_map(entry => {
+    spot = Spot { inside, is_unopened: entry is :unopened_bag(_) }
+    [(number_of(entry), spot)] + spots(contents_of(entry), number_of(entry))
+  })
+}
+
+// What went wherever its bag did: all of it, but for what was found and what's inside that.
+fn still_inside(entries: [Entry], found: Map<Text, Spot>) -> List<Text> {
+  entries
+    .filter(entry => not found.has(number_of(entry)))
+    .flat_map(entry => [number_of(entry)] + still_inside(contents_of(entry), found))
+}
+
+fn flattened(entries: [Entry]) -> List<Entry> {
+  entries.flat_map(entry => [entry] + flattened(contents_of(entry)))
+}
+
+fn model_summary(manifest: [Entry], received: [Entry]) -> Text {
+  (listed, found) = (Map.of_pairs(spots(manifest)), Map.of_pairs(spots(received)))
+  var parts = List<Text>(), unchecked = List<Text>(), reported = List<Text>()
+  for entry in flattened(manifest) {
+    (number, inside) = (number_of(entry), still_inside(contents_of(entry), found))
+    if found.get(number) is some(spot) {
+      if spot.is_unopened { unchecked.extend(inside) }
+    } else if not unchecked.has(number) and not reported.has(number) {
+      parts.push("missing {number} [{inside.join(" ")}]")
+      reported.extend(inside)
+    }
+  }
+
+  for number, expected in listed {
+    if found.get(number) is some(spot) and spot.inside != expected.inside {
+      parts.push("{number} in {spot.inside} not {expected.inside}")
+    }
+  }
+
+  parts.extend(
+    found.keys().filter(number => not listed.has(number)).map(number => "extra {number}")
+  )
+  parts.extend(
+    listed.keys().filter(number => unchecked.has(number)).map(number => "unchecked {number}")
+  )
+  parts.join(", ")
+}
+
+test "the findings agree with a plain model" (listed: List<Stroke>, received: List<Stroke>) {
+  (manifest, found) = (drawn(listed), drawn(received))
+  expect summary(manifest, found) == model_summary(sketch.entries(manifest), sketch.entries(found))
 }

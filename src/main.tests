@@ -1,7 +1,7 @@
 // These tests run the real server on a simulated network, disk and clock.
 import json
 import tasks
-import server/scenarios { Reply, TestClient, anonymous, as_user }
+import server/scenarios { Reply, TestClient, anonymous, as_user, kill, start }
 import ./sketch
 
 fn with_server(scenario: fn()) {
@@ -371,5 +371,147 @@ test "two supervisors can't confirm one extra as two articles" with scenarios {
     )
     expect statuses.sorted() == [204, 409]
     expect rampur.get("/shortages?status=closed").int_at("shortages.size") == 1
+  })
+}
+
+// A plain model of the whole service, for loose articles. It keeps only the uploads, and works out
+// locations and shortages afresh after each step. The two numbers are one slip apart.
+
+type Branch = rampur | sonpur
+type Article = a11 | a12
+type Hour = Int where 0 <= it <= 3
+type Pick = Int where 0 <= it <= 3
+data Mail { branch: Branch, sent: Hour, delay: Hour, listed: List<Article>, found: List<Article> }
+type Step = send(Mail) | accept(Pick) | reject(Pick) | confirm(Pick) | crash
+type Steps = List<Step> where it.size <= 12
+
+data Upload { id: Text, mail: Mail, verdict: Text? = none, corrected_to: Article? = none }
+
+fn Mail.seen(self) -> Int { @sent + 1 + @delay }
+
+fn Upload.saw(self, article: Article) -> Bool {
+  @verdict != "rejected"
+    and if @corrected_to is some(corrected) {
+      article == corrected
+    } else {
+      @mail.found.has(article)
+    }
+}
+
+fn Upload.explains(self, article: Article, short: Upload) -> Bool {
+  was_expected = @mail.listed.has(article) and @corrected_to is none
+  @saw(article) and @mail.seen() > if was_expected { short.mail.seen() } else { short.mail.sent }
+}
+
+fn model_shortages(uploads: [Upload]) -> List<(Upload, Article)> {
+  uploads.filter(sent => sent.verdict == "accepted").flat_map(short => {
+    Article.all
+      .filter(article => short.mail.listed.has(article) and not short.mail.found.has(article))
+      .map(article => (short, article))
+  })
+}
+
+fn Article.number(self) -> Text { @name.upper_ascii() }
+
+fn Article.other(self) -> Article {
+  if self is :a11 { :a12 } else { :a11 }
+}
+
+fn Mail.record(self, reference: Int) -> Text {
+  manifest = Set.of(@listed).map(article => article.number()).join(" ")
+  found = Set.of(@found).map(article => article.number()).join(" ")
+  record("{reference}", manifest, found, "0{@sent}:00", "0{@seen()}:00")
+}
+
+data Suggestion { short: Upload, article: Article, extra: Size }
+
+fn model_suggestions(uploads: [Upload]) -> List<Suggestion> {
+  var suggestions = List<Suggestion>()
+  for (short, article) in model_shortages(uploads) {
+    if uploads.any(other => other.explains(article, short)) { continue }
+    for extra, other in uploads {
+      is_extra = other.corrected_to is none and not other.mail.listed.has(article.other())
+      if is_extra and other.explains(article.other(), short) and not other.saw(article) {
+        suggestions.push(Suggestion { short, article, extra })
+      }
+    }
+  }
+
+  suggestions
+}
+
+data ListedLine { number: Text, near_matches: List<json.Tree> }
+data ListedShortage is json.Json { id: Text, report: Text, status: Text, item: ListedLine }
+
+fn listed_shortage(listed: Reply, short: Upload, article: Article) -> ListedShortage {
+  json.decode<List<ListedShortage>>(listed.json_at("shortages"))
+      .first_where(row => row.report == short.id and row.item.number == article.number())
+    else panic("a shortage isn't listed")
+}
+
+fn expect_agreement(suresh: TestClient, uploads: [Upload]) {
+  for article in Article.all {
+    latest = uploads
+      .filter(sent => sent.saw(article))
+      .map(sent => (sent.mail.seen(), "{sent.mail.branch}"))
+      .max()
+    match latest {
+      some((_, office)) => expect office_of(suresh, article.name) == office
+      none => expect suresh.get("/articles/{article}").status() == 404
+    }
+  }
+
+  listed = suresh.get("/shortages")
+  expect listed.int_at("shortages.size") == model_shortages(uploads).size
+  for (short, article) in model_shortages(uploads) {
+    row = listed_shortage(listed, short, article)
+    expect (row.status == "closed") == uploads.any(other => other.explains(article, short))
+    expect row.item.near_matches.size
+      == model_suggestions(uploads).count(near => near.short == short and near.article == article)
+  }
+}
+
+test "the service agrees with a plain model" (first: [Mail; 3], steps: Steps) with scenarios {
+  set_time_limit(120s)
+  with_server(() => {
+    (branches, suresh) = ([postmaster("rampur"), postmaster("sonpur")], supervisor())
+    var uploads = List<Upload>()
+    for step in first.map(mail => Step.send(mail))
+        + [Step.accept(0), :accept(1), :confirm(0)]
+        + steps {
+      match step {
+        :send(mail) => {
+          id = upload(branches[Int(mail.branch)], mail.record(uploads.size))
+          uploads.push(Upload { id, mail })
+        }
+        :accept(pick) | :reject(pick) => {
+          verdict = if step is :accept(_) { "accepted" } else { "rejected" }
+          edit picked = uploads[uploads.size - 1 - pick % uploads.size]
+          if picked.verdict is none { picked.verdict = verdict }
+          expect decide(suresh, picked.id, verdict).status()
+            == if picked.verdict == verdict { 200 } else { 409 }
+        }
+        :confirm(pick) => {
+          suggestions = model_suggestions(uploads)
+          if suggestions.is_empty() { continue }
+          Suggestion { short, article, extra } = suggestions[pick % suggestions.size]
+          path = "/shortages/{listed_shortage(suresh.get("/shortages"), short, article).id}"
+          expect confirm(
+            suresh,
+            path,
+            article.number(),
+            article.other().number(),
+            uploads[extra].id,
+          ) == 204
+          uploads[extra].corrected_to = article
+        }
+        :crash => {
+          kill()
+          start([])
+        }
+      }
+
+      expect_agreement(suresh, uploads)
+    }
   })
 }

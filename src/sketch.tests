@@ -23,3 +23,26 @@ fn take_entries(edit words: List<Text>) -> List<Entry> {
 }
 
 pub fn sketched(sketch: Str) -> Listing { Listing.from_entries(entries(sketch)) }
+
+// Generated mail has few numbers, so that a manifest and what's found often overlap.
+pub type Digit = Int where 0 <= it <= 3
+pub type Stroke = article(Digit) | open(Digit) | unopened(Digit) | close
+
+pub fn drawn(strokes: [Stroke]) -> Text {
+  var words = List<Text>(), used = Set<Text>(), depth = 0
+  for stroke in strokes {
+    (number, mark, step) = match stroke {
+      :article(digit) => ("A{digit}{digit}", "", 0)
+      :open(digit) => ("B{digit}{digit}", "(", 1)
+      :unopened(digit) => ("B{digit}{digit}", "#", 0)
+      :close => ("", ")", -1)
+    }
+
+    if used.has(number) or depth + step < 0 { continue }
+    if stroke is not :close { used.add(number) }
+    depth += step
+    words.push("{number}{mark}")
+  }
+
+  words.join(" ")
+}
