@@ -1,6 +1,8 @@
 // These tests run the real server on a simulated network, disk and clock.
 import json
 import tasks
+import server/access_test { Customer }
+import server/request_search
 import server/scenarios { Reply, TestClient, anonymous, as_user, kill, start }
 import ./sketch
 
@@ -72,8 +74,8 @@ fn record(
     .put("reference", reference)
     .put("dispatched_at", today(sent))
     .put("observed_at", today(seen))
-    .raw("manifest", json.encode_deep(sketch.entries(manifest)))
-    .raw("found", json.encode_deep(sketch.entries(found)))
+    .raw("manifest", sketch.as_json(manifest))
+    .raw("found", sketch.as_json(found))
     .finish()
 }
 
@@ -372,6 +374,46 @@ test "two supervisors can't confirm one extra as two articles" with scenarios {
     expect statuses.sorted() == [204, 409]
     expect rampur.get("/shortages?status=closed").int_at("shortages.size") == 1
   })
+}
+
+// A supervisor belongs to no office, so all of them share one.
+fn with_supervisor(scenario: fn()) {
+  with_server(() => {
+    _ = supervisor()
+    scenario()
+  })
+}
+
+// Sets up an office for the next two tests, which find each route by themselves.
+fn set_up_office(name: Str) -> Customer {
+  (owner, overseer, spare) = (postmaster(name), log_in("suresh"), log_in(name))
+  mark = name.upper_ascii()
+  report = upload(owner, record("{name}-1", "{mark}11 {mark}BAG#", "{mark}12 {mark}BAG#"))
+  expect decide(overseer, report, "accepted").status() == 200
+  shortage = "/shortages/{owner.get("/shortages").text_at("shortages.0.id")}"
+  expect confirm(overseer, shortage, "{mark}11", "{mark}12", report) == 204
+  mail = "{mark}OUTER( {mark}33 {mark}INNER# )"
+  expect decide(overseer, upload(owner, record("{name}-2", mail, mail)), "rejected").status() == 200
+  _ = upload(owner, record("{name}-3", "{mark}BAG# {mark}55", "{mark}BAG# {mark}56"))
+  _ = postmaster("{name}-relief")
+  expect log_in("head").delete("/staff/{name}-relief").status() == 204
+  for path in ["/articles/{mark}11", "/bags/{mark}BAG"] { expect owner.get(path).status() == 200 }
+
+  Customer {
+    people: [owner],
+    staff: [overseer, log_in("head")],
+    staff_only: ["/staff/*", "/reports/:id/decision", "/shortages/:id/confirmations"],
+    leavers: [(spare, spare.new_request("POST", "/logout", ""))],
+  }
+}
+
+test "each route keeps offices apart, except for tracking an item" with scenarios {
+  set_time_limit(5m)
+  access_test.run(with_supervisor, set_up_office, [:shared("/articles/*"), :shared("/bags/*")])
+}
+
+test "no sequence of requests breaks a rule" (seed: request_search.Seed) with scenarios {
+  request_search.run(with_supervisor, seed, set_up_office)
 }
 
 // A plain model of the whole service, for loose articles. It keeps only the uploads, and works out

@@ -1,5 +1,6 @@
 // A short way for tests to write nested mail. In "B1( A1 B2# )", the opened bag B1 holds the
 // article A1 and the unopened bag B2.
+import json
 import ./listing { Entry, Label, Listing, OpenedBag }
 
 pub fn entries(sketch: Str) -> List<Entry> {
@@ -23,6 +24,10 @@ fn take_entries(edit words: List<Text>) -> List<Entry> {
 }
 
 pub fn sketched(sketch: Str) -> Listing { Listing.from_entries(entries(sketch)) }
+
+pub fn as_json(sketch: Str) -> Text {
+  json.encode_deep(entries(sketch)) catch _ { panic("the sketch is too deep") }
+}
 
 // Generated mail has few numbers, so that a manifest and what's found often overlap.
 pub type Digit = Int where 0 <= it <= 3
