@@ -26,7 +26,7 @@ pub fn compare(manifest: Listing, found: Listing) -> Findings {
   fates = decide(manifest, found)
   listed = Set.of(manifest.items())
   extras = found.lines.filter(line => not listed.has(line.item)).map(line => found.placed(line))
-  lost = lines_where(manifest, fates, fate => fate is :missing(_))
+  lost = lines_where(manifest, at => fates[at] is :missing(_))
   likely_copying_errors = near_pairs(lost, extras)
   written = manifest.items() + extras.map(extra => extra.item())
 
@@ -36,32 +36,43 @@ pub fn compare(manifest: Listing, found: Listing) -> Findings {
     extras,
     likely_copying_errors,
     failed_check_digits: written.filter(item => item.fails_check()).map(item => item.number),
-    unchecked: lines_where(manifest, fates, fate => fate is :unchecked),
+    unchecked: lines_where(manifest, at => fates[at] is :unchecked),
   }
 }
 
-fn lines_where(manifest: Listing, fates: [Fate], is_wanted: fn(Fate) -> Bool) -> List<Placed> {
-  var wanted = List<Placed>()
-  for at, line in manifest.lines {
-    if is_wanted(fates[at]) { wanted.push(manifest.placed(line)) }
-  }
+fn positions(manifest: Listing) -> List<Size> {
+  List.filled_by(manifest.lines.size, at => Size(at))
+}
 
-  wanted
+fn lines_where(manifest: Listing, is_wanted: fn(Size) -> Bool) -> List<Placed> {
+  positions(manifest).filter(is_wanted).map(at => manifest.placed(manifest.lines[at]))
 }
 
 fn group_missing(manifest: Listing, fates: [Fate]) -> List<Missing> {
-  var groups = Map<Size, Missing>()
-  for at, line in manifest.lines {
-    :missing(top) = fates[at] else continue
-    if top == at {
-      groups[at] = Missing { item: manifest.placed(line), contents: [] }
-    } else {
-      edit bag = groups.get(top) else panic("a bag comes before its contents")
-      bag.contents.push(manifest.placed(line))
+  require fates.size == manifest.lines.size
+
+  // There's one entry for each item that didn't go missing with its bag, and no other.
+  claim result.size == positions(manifest).count(at => fates[at] == :missing(at))
+  claim every top in 0..fates.size {
+    if fates[top] == :missing(top) { result.has(missing_under(manifest, fates, top)) }
+  }
+
+  tops = positions(manifest).filter(at => fates[at] == :missing(at))
+  tops.map(top => missing_under(manifest, fates, top))
+}
+
+fn missing_under(manifest: Listing, fates: [Fate], top: Size) -> Missing {
+  require top < fates.size and fates.size == manifest.lines.size
+
+  claim result.item.item() == manifest.lines[top].item
+  claim every at in 0..fates.size {
+    if at != top and fates[at] == :missing(top) {
+      result.contents.any(placed => placed.item() == manifest.lines[at].item)
     }
   }
 
-  groups.values()
+  contents = lines_where(manifest, at => at != top and fates[at] == :missing(top))
+  Missing { item: manifest.placed(manifest.lines[top]), contents }
 }
 
 fn near_pairs(lost: [Placed], extras: [Placed]) -> List<CopyingError> {

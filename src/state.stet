@@ -87,28 +87,35 @@ pub State is saved_state.Stored {
     State { posts, reports, comparisons, sightings, shortages } = after
 
     by_admin = posts.all_changes(before.posts, (_, _, _) => tx.role >= admin_role)
-    tx.guard_rule("only the admin gives or takes away a post", by_admin)
+    kept_by_admin = tx.keeps_rule("only the admin gives or takes away a post", by_admin)
+    proved require kept_by_admin
 
     by_postmaster = reports.all_new_values(
       before.reports,
       report => report.heading.office,
       office => before.posts.get(tx.user_id) == :postmaster(office),
     )
-    tx.guard_rule("only an office's postmaster uploads its records", by_postmaster)
+    kept_by_postmaster =
+      tx.keeps_rule("only an office's postmaster uploads its records", by_postmaster)
+    proved require kept_by_postmaster
 
-    is_kept = comparisons.all_old_rows(before.comparisons, _ => false)
+    records_fixed = comparisons.all_old_rows(before.comparisons, _ => false)
       and reports.all_changes(
         before.reports,
         (_, was, now) => was is none or was?.heading == now?.heading,
       )
-    tx.guard_rule("an opening record is never changed or removed", is_kept)
+    kept_records_fixed =
+      tx.keeps_rule("an opening record is never changed or removed", records_fixed)
+    proved require kept_records_fixed
 
     is_supervisor = before.posts.get(tx.user_id) == :supervisor
     decided_once = reports.all_changes(before.reports, (_, was, now) => {
       now?.decision == was?.decision or (is_supervisor and was?.decision is none)
     })
 
-    tx.guard_rule("only a supervisor decides a report, and only once", decided_once)
+    kept_decided_once =
+      tx.keeps_rule("only a supervisor decides a report, and only once", decided_once)
+    proved require kept_decided_once
 
     from_accepted = shortages.all_changes(before.shortages, (_, _, now) => {
       now is some(shortage) and reports.get(shortage.report_id)?.status() == :accepted
@@ -120,6 +127,8 @@ pub State is saved_state.Stored {
       was is none and now?.basis is some(:listed | :extra)
     })
 
-    tx.guard_rule("only a supervisor confirms or withdraws a sighting", by_supervisor)
+    kept_by_supervisor =
+      tx.keeps_rule("only a supervisor confirms or withdraws a sighting", by_supervisor)
+    proved require kept_by_supervisor
   }
 }
