@@ -23,6 +23,8 @@ pub data Findings is Json {
 }
 
 pub fn compare(manifest: Listing, found: Listing) -> Findings {
+  claim result.missing == group_missing(manifest, decide(manifest, found))
+
   fates = decide(manifest, found)
   listed = Set.of(manifest.items())
   extras = found.lines.filter(line => not listed.has(line.item)).map(line => found.placed(line))

@@ -26,6 +26,9 @@ pub Shortage is store.Row
 pub Shortage is Equal
 
 pub fn Shortage.new(report_id: Str, heading: Heading, missing: Missing) -> Shortage {
+  claim result.lines.map(line => line.listed) == [missing.item] + missing.contents
+  claim result.heading == heading
+
   lines = [Sought { listed: missing.item }] + missing.contents.map(listed => Sought { listed })
   Shortage { report_id, heading, lines }
 }
@@ -40,6 +43,9 @@ pub fn Shortage.could_be_explained_by(self, sighting: Sighting) -> Bool {
 
 // Returns the shortage as these sightings leave it, with each item where it first turned up.
 pub fn Shortage.matched_with(self, sightings_of: fn(Item) -> List<Sighting>) -> Shortage {
+  claim result.lines.map(line => line.listed) == @lines.map(line => line.listed)
+  claim result.heading == @heading
+
   lines = @lines.map(line => {
     item = line.listed.item()
     Sought { listed: line.listed, turned_up: @first_explanation(item, sightings_of(item)) }
