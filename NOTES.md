@@ -22,3 +22,35 @@
    supervisor hasn't confirmed.
 6. Only an office's postmaster uploads its records, and only a supervisor accepts a report.
 7. An upload that was acknowledged is never lost, and one that's sent again isn't counted twice.
+
+## Other rules
+Numbers
+- Case, spaces and hyphens in a number are ignored. What's left has to be 1 to 32 letters or digits.
+- A number that fails its check digit is flagged, and otherwise treated like any other.
+- A number that's twice on a manifest, or twice among what was found, gets the upload refused.
+
+Reports
+- An item that's found in a bag other than its listed one is misplaced. That opens no shortage.
+- A misplaced bag's contents aren't misplaced too, nor are those of a bag whose label seems
+  miscopied.
+- `observed_at` has to be after `dispatched_at`, and at most five minutes ahead of the server.
+- What a record found counts as seen from its upload, without waiting for the supervisor.
+- Of two sightings at the same time, the one whose office, and then reference, sorts last is the
+  last known location.
+- A rejected record keeps its reference, so its correction needs a new one.
+
+Shortages
+- An extra accounts for a missing item if it was seen after the manifest's dispatch, even if it was
+  uploaded first. An item that was on its finder's own list does so only if it was seen after it
+  was missed, since before then it may just have been on its way.
+- A missing bag's shortage closes when all that went missing inside it has been seen, with or
+  without the bag. A bag with nothing missing inside it has to be seen itself.
+- One extra can be confirmed as only one missing item. If it had closed another shortage under the
+  number that it was miscopied as, that one opens again.
+- A confirmation takes the manifest's number as the true one, and the miscopied number loses that
+  sighting. But if only the manifest's number fails its check digit, both numbers keep it.
+- A confirmation is undone only by rejecting the extra's report, while that's still pending.
+
+Staff
+- A postmaster has one office, and a supervisor oversees all of them. The admin reads no records.
+- Someone who has forgotten their password is removed and added again. Their records stay.
