@@ -6,7 +6,9 @@ import ./listing { Listing }
 // A missing item is reported under the line at `top`: the missing bag that it went with, or itself.
 pub type Fate = seen | unchecked | missing(top: Size)
 
-spec fn was_seen(found: Listing, item: Item) -> Bool { found.lines.any(line => line.item == item) }
+pub spec fn was_seen(found: Listing, item: Item) -> Bool {
+  found.lines.any(line => line.item == item)
+}
 
 spec fn was_left_unopened(found: Listing, item: Item) -> Bool {
   found.lines.any(line => line.item == item and not line.is_opened)

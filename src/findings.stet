@@ -7,6 +7,20 @@ import ./listing { Listing, Placed }
 // `contents` is all that went missing inside a bag, at any depth, in the manifest's order.
 pub data Missing { item: Placed, contents: List<Placed> }
 
+spec fn Missing.names(self, item: Item) -> Bool {
+  @item.item() == item or @contents.any(placed => placed.item() == item)
+}
+
+spec fn share_no_item(entries: [Missing]) -> Bool {
+  every later in 0..entries.size {
+    every earlier in 0..later {
+      every item: Item {
+        not (entries[earlier].names(item) and entries[later].names(item))
+      }
+    }
+  }
+}
+
 // An item that was loose has no bag.
 pub data Misplaced { kind: Kind, number: Number, listed_in: Number?, found_in: Number? }
 
@@ -24,6 +38,13 @@ pub data Findings is Json {
 
 pub fn compare(manifest: Listing, found: Listing) -> Findings {
   claim result.missing == group_missing(manifest, decide(manifest, found))
+
+  // Nothing that the postmaster found is called missing, by itself or beneath a bag.
+  claim every entry in result.missing {
+    every line in found.lines { not entry.names(line.item) }
+  }
+
+  claim if manifest.has_no_repeats() { share_no_item(result.missing) }
 
   fates = decide(manifest, found)
   listed = Set.of(manifest.items())
@@ -59,19 +80,41 @@ fn group_missing(manifest: Listing, fates: [Fate]) -> List<Missing> {
     if fates[top] == :missing(top) { result.has(missing_under(manifest, fates, top)) }
   }
 
+  claim every entry in result {
+    any top in 0..fates.size {
+      fates[top] == :missing(top) and entry == missing_under(manifest, fates, top)
+    }
+  }
+
+  claim if manifest.has_no_repeats() { share_no_item(result) }
+
   tops = positions(manifest).filter(at => fates[at] == :missing(at))
+  prove every later in 0..tops.size {
+    every earlier in 0..later { tops[earlier] < tops[later] }
+  }
+
   tops.map(top => missing_under(manifest, fates, top))
 }
 
 fn missing_under(manifest: Listing, fates: [Fate], top: Size) -> Missing {
   require top < fates.size and fates.size == manifest.lines.size
 
-  claim result.item.item() == manifest.lines[top].item
+  claim result.item == manifest.placed(manifest.lines[top])
   claim every at in 0..fates.size {
     if at != top and fates[at] == :missing(top) {
       result.contents.any(placed => placed.item() == manifest.lines[at].item)
     }
   }
+
+  // Nothing else is beneath it, and nothing is there twice.
+  claim every placed in result.contents {
+    any at in 0..fates.size {
+      at != top and fates[at] == :missing(top) and placed == manifest.placed(manifest.lines[at])
+    }
+  }
+
+  claim result.contents.size
+    == range_list(0, fates.size).count(at => at != top and fates[at] == :missing(top))
 
   contents = lines_where(manifest, at => at != top and fates[at] == :missing(top))
   Missing { item: manifest.placed(manifest.lines[top]), contents }

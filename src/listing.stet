@@ -23,7 +23,15 @@ pub const max_nesting = 16
 
 pub type ListingError = unreadable(Text) | repeated(Number) | too_many | too_deep
 
+pub spec fn Listing.has_no_repeats(self) -> Bool {
+  every later in 0..@lines.size {
+    every earlier in 0..later { @lines[earlier].item != @lines[later].item }
+  }
+}
+
 pub fn Listing.from_entries(entries: [Entry]) -> Listing {
+  claim if succeeds { result.has_no_repeats() }
+
   var lines = List<Line>()
   add_lines(edit lines, entries, none, 0)
 
@@ -69,6 +77,12 @@ pub data Placed is Json { kind: Kind, number: Number, inside: Number? }
 pub fn Placed.item(self) -> Item { Item { kind: @kind, number: @number } }
 
 pub fn Listing.placed(self, line: Line) -> Placed {
+  claim result.item() == line.item
+  claim match line.parent {
+    some(parent) => result.inside == @lines[parent].item.number
+    none => result.inside is none
+  }
+
   Placed { kind: line.item.kind, number: line.item.number, inside: @bag_of(line)?.number }
 }
 
