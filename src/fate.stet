@@ -10,7 +10,7 @@ pub spec fn was_seen(found: Listing, item: Item) -> Bool {
   found.lines.any(line => line.item == item)
 }
 
-spec fn was_left_unopened(found: Listing, item: Item) -> Bool {
+pub spec fn was_left_unopened(found: Listing, item: Item) -> Bool {
   found.lines.any(line => line.item == item and not line.is_opened)
 }
 

@@ -1,6 +1,6 @@
 // Compares a manifest with what was found, and sorts the differences into a report's sections.
 import json { Json }
-import ./fate { Fate, decide }
+import ./fate { Fate, decide, was_left_unopened, was_seen }
 import ./item { Item, Kind, Number }
 import ./listing { Listing, Placed }
 
@@ -36,6 +36,14 @@ pub data Findings is Json {
   unchecked: List<Placed>,
 }
 
+spec fn Findings.calls_missing(self, item: Item) -> Bool {
+  @missing.any(entry => entry.names(item))
+}
+
+spec fn Findings.calls_unchecked(self, item: Item) -> Bool {
+  @unchecked.any(placed => placed.item() == item)
+}
+
 pub fn compare(manifest: Listing, found: Listing) -> Findings {
   claim result.missing == group_missing(manifest, decide(manifest, found))
 
@@ -46,6 +54,35 @@ pub fn compare(manifest: Listing, found: Listing) -> Findings {
 
   claim if manifest.has_no_repeats() { share_no_item(result.missing) }
 
+  // Nothing on the list goes unaccounted for.
+  claim every line in manifest.lines {
+    was_seen(found, line.item)
+      or result.calls_missing(line.item)
+      or result.calls_unchecked(line.item)
+  }
+
+  // What wasn't found is unchecked if it may be in an unopened bag, and otherwise missing. So no
+  // loss is hidden, and nobody is blamed for what may still be there.
+  claim if manifest.has_no_repeats() {
+    every line in manifest.lines {
+      is_out_of_sight = manifest.bag_of(line) is some(bag)
+        and (was_left_unopened(found, bag) or result.calls_unchecked(bag))
+      result.calls_unchecked(line.item) == (not was_seen(found, line.item) and is_out_of_sight)
+        and result.calls_missing(line.item)
+          == (not was_seen(found, line.item) and not is_out_of_sight)
+    }
+  }
+
+  claim every placed in result.unchecked {
+    manifest.lines.any(line => placed == manifest.placed(line))
+  }
+
+  // The extras are just what was found and isn't listed.
+  claim every item: Item {
+    result.extras.any(extra => extra.item() == item)
+      == (was_seen(found, item) and manifest.lines.all(line => line.item != item))
+  }
+
   fates = decide(manifest, found)
   listed = Set.of(manifest.items())
   extras = found.lines.filter(line => not listed.has(line.item)).map(line => found.placed(line))
@@ -53,7 +90,7 @@ pub fn compare(manifest: Listing, found: Listing) -> Findings {
   likely_copying_errors = near_pairs(lost, extras)
   written = manifest.items() + extras.map(extra => extra.item())
 
-  Findings {
+  findings = Findings {
     missing: group_missing(manifest, fates),
     misplaced: find_misplaced(manifest, found, likely_copying_errors),
     extras,
@@ -61,6 +98,24 @@ pub fn compare(manifest: Listing, found: Listing) -> Findings {
     failed_check_digits: written.filter(item => item.fails_check()).map(item => item.number),
     unchecked: lines_where(manifest, at => fates[at] is :unchecked),
   }
+
+  prove every at, line in manifest.lines {
+    if fates[at] is :unchecked { findings.calls_unchecked(line.item) }
+  }
+
+  prove every at, line in manifest.lines {
+    if fates[at] is :missing(_) { findings.calls_missing(line.item) }
+  }
+
+  prove every at, line in manifest.lines {
+    if manifest.has_no_repeats() and findings.calls_unchecked(line.item) { fates[at] is :unchecked }
+  }
+
+  prove every at, line in manifest.lines {
+    if manifest.has_no_repeats() and findings.calls_missing(line.item) { fates[at] is :missing(_) }
+  }
+
+  findings
 }
 
 fn positions(manifest: Listing) -> List<Size> {
