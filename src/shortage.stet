@@ -1,7 +1,7 @@
 // A missing article, or a missing bag with its contents, that a supervisor has accepted.
 import server/store
 import ./findings { Missing }
-import ./item { Item }
+import ./item { Item, Number }
 import ./listing { Placed }
 import ./report { Heading }
 import ./sighting { Sighting }
@@ -75,11 +75,34 @@ pub fn Shortage.status(self) -> ShortageStatus {
 
   claim if @lines.all(line => line.turned_up is not none) { result is :closed }
 
-  bags_with_contents = Set.of(@lines.filter_map(line => line.listed.inside))
-  is_closed = @lines.all(line => {
-    line.turned_up is not none
-      or (line.listed.kind is :bag and bags_with_contents.has(line.listed.number))
-  })
+  claim (result is :closed)
+    == every at, line in @lines { line.turned_up is not none or @is_bag_with_contents(at) }
 
-  if is_closed { :closed } else { :open }
+  // However the bags are nested, a shortage never closes with nothing seen.
+  claim if result is :closed { @lines.any(line => line.turned_up is not none) }
+
+  // A bag's contents come after it, so they're all known by the time that it's reached.
+  var bags_with_contents = Set<Number>()
+  for at, line in reverse @lines {
+    invariant every bag: Number {
+      bags_with_contents.has(bag)
+        == any later in at..@lines.size { @lines[later].listed.inside == bag }
+    }
+
+    invariant every later in at..@lines.size {
+      @lines[later].turned_up is not none or @is_bag_with_contents(later)
+    }
+
+    has_contents = line.listed.kind is :bag and bags_with_contents.has(line.listed.number)
+    if line.turned_up is none and not has_contents { return :open }
+    if line.listed.inside is some(bag) { bags_with_contents.add(bag) }
+  }
+
+  :closed
+}
+
+spec fn Shortage.is_bag_with_contents(self, at: Int) -> Bool {
+  listed = @lines[at].listed
+  listed.kind is :bag
+    and any later in at + 1..@lines.size { @lines[later].listed.inside == listed.number }
 }
