@@ -42,7 +42,8 @@ Reports
 Shortages
 - An extra accounts for a missing item if it was seen after the manifest's dispatch, even if it was
   uploaded first. An item that was on its finder's own list does so only if it was seen after it
-  was missed, since before then it may just have been on its way.
+  was missed, since before then it may just have been on its way. That includes an extra that's
+  confirmed as an item on its finder's list, though it does close that record's own shortage.
 - A missing bag's shortage closes when all that went missing inside it has been seen, with or
   without the bag. A bag with nothing missing inside it has to be seen itself.
 - One extra can be confirmed as only one missing item. If it had closed another shortage under the

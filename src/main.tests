@@ -360,6 +360,31 @@ test "confirming an unopened bag's label doesn't vouch for its contents" with sc
   })
 }
 
+test "a slip on the way doesn't close a shortage further along" with scenarios {
+  with_server(() => {
+    (rampur, sonpur, suresh) = (postmaster("rampur"), postmaster("sonpur"), supervisor())
+    (listed_as, found_as) = each((true_number, miscopy), (miscopy, true_number))
+    (seen, status) = each(("05:00", "open"), ("05:01", "closed"))
+    on_the_way = upload(sonpur, record("1", listed_as, found_as, seen: seen))
+    slip = accept(suresh, on_the_way)
+    loss = accept(suresh, upload(rampur, record("1", true_number, "", seen: "05:00")))
+
+    expect confirm(suresh, slip, listed_as, found_as, on_the_way) == 204
+    expect sonpur.get(slip).text_at("status") == "closed"
+    expect rampur.get(loss).text_at("status") == status
+  })
+}
+
+test "a slip on the way isn't offered as a near match" with scenarios {
+  with_server(() => {
+    (rampur, sonpur, suresh) = (postmaster("rampur"), postmaster("sonpur"), supervisor())
+    on_the_way = upload(sonpur, record("1", true_number, miscopy, seen: "03:00"))
+    loss = accept(suresh, upload(rampur, record("1", true_number, "", seen: "05:00")))
+    expect rampur.get(loss).int_at("item.near_matches.size") == 0
+    expect confirm(suresh, loss, true_number, miscopy, on_the_way) == 409
+  })
+}
+
 test "two supervisors can't confirm one extra as two articles" with scenarios {
   with_server(() => {
     (rampur, supervisors) = (postmaster("rampur"), [supervisor(), supervisor("tara")])

@@ -12,10 +12,17 @@ pub fn near_matches_for(state: State, shortage: Shortage, line: Sought) -> List<
     keys.extend(state.sightings.all_with_key(it => it.extra_near, near_key).keys())
   }
 
-  state.sightings.get_all(keys.keys()).map(((_, extra)) => extra).filter(extra => {
+  extras = state.sightings.get_all(keys.keys()).map(((_, extra)) => extra).filter(extra => {
     // A record that has both numbers saw two different things.
     extra.item.is_near(item)
       and shortage.could_be_explained_by(extra)
       and not state.sightings.has(sighting_key(item, extra.report_id))
   })
+
+  // Once confirmed, an extra counts as it would have without the slip. So it's no use if the item
+  // was expected there, on its way here.
+  earlier =
+    Set.of(extras.filter(extra => shortage.was_missed_after(extra)).map(extra => extra.report_id))
+  on_the_way = earlier.filter(report_id => state.is_on_manifest(item, report_id))
+  extras.filter(extra => not on_the_way.has(extra.report_id))
 }

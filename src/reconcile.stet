@@ -81,12 +81,13 @@ pub fn confirm(edit state: State, shortage: Shortage, near: NearMatch, superviso
     seen => seen.report_id == near.report and seen.item.number == near.found_as
   ) else fail error.conflict(code: "no_such_near_match")
   confirmation = Confirmation { found_as: near.found_as, signature: supervisor.signature }
-  state.sightings.insert(key, Sighting { ..extra, item, basis: :confirmed(confirmation) })
+  corrected = Sighting { ..extra, is_listed_after_all: state.is_on_manifest(item, near.report) }
+  state.sightings.insert(key, Sighting { ..corrected, item, basis: :confirmed(confirmation) })
 
   // The manifest is taken to be right, unless the check digits say that the slip is there.
   extra_key = sighting_key(extra.item, near.report)
   if item.fails_check() and not extra.item.fails_check() {
-    state.sightings.put(extra_key, Sighting { ..extra, basis: :miscopied_on_list })
+    state.sightings.put(extra_key, Sighting { ..corrected, basis: :miscopied_on_list })
   } else {
     state.sightings.remove(extra_key)
   }

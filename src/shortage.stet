@@ -37,8 +37,14 @@ pub fn Shortage.new(report_id: Str, heading: Heading, missing: Missing) -> Short
 // mail first, so an extra counts from the dispatch on. But an item that was seen where it was
 // expected, before it was missed here, may only have been on its way.
 pub fn Shortage.could_be_explained_by(self, sighting: Sighting) -> Bool {
-  since = if sighting.basis is :listed { @heading.observed_at } else { @heading.dispatched_at }
-  sighting.heading.observed_at > since
+  was_expected = sighting.basis is :listed or sighting.is_listed_after_all
+  sighting.heading.observed_at > @heading.dispatched_at
+    and not (was_expected and @was_missed_after(sighting))
+}
+
+// A record's own extra was seen at the time that the item was missed, and not on its way there.
+pub fn Shortage.was_missed_after(self, sighting: Sighting) -> Bool {
+  sighting.report_id != @report_id and sighting.heading.observed_at <= @heading.observed_at
 }
 
 // Returns the shortage as these sightings leave it, with each item where it first turned up.

@@ -12,7 +12,15 @@ pub type Basis =
 
 pub data Confirmation { found_as: Number, signature: Signature }
 
-pub data Sighting { item: Item, report_id: Text, heading: Heading, inside: Number?, basis: Basis }
+pub data Sighting {
+  item: Item,
+  report_id: Text,
+  heading: Heading,
+  inside: Number?,
+  basis: Basis,
+  // It was an extra, until it was confirmed as an item on its finder's own list.
+  is_listed_after_all: Bool = false,
+}
 
 // The manifest only says which sightings are extras. It can't add one, as for what it lists inside
 // an unopened bag.

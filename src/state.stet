@@ -29,6 +29,11 @@ pub fn State.comparison(self, report_id: Str) -> Comparison {
   @comparisons.get(report_id) else panic("every report has a comparison")
 }
 
+pub fn State.is_on_manifest(self, item: Item, report_id: Str) -> Bool {
+  @comparisons.read(report_id, record => record.manifest.lines.any(line => line.item == item))
+    else panic("every report has a comparison")
+}
+
 // An item's sightings are next to each other. Its location isn't stored, so it can't go stale.
 pub type SightingKey = (Text, Text, Text)
 
