@@ -1,9 +1,12 @@
 // These tests run the real server on a simulated network, disk and clock.
 import json
 import tasks
+import time
 import server/access_test { Customer }
 import server/request_search
-import server/scenarios { Reply, TestClient, anonymous, as_user, kill, start }
+import server/scenarios { Reply, TestClient, anonymous, as_user, kill, power_loss, start }
+import ./drawn_mail { DrawnMail, Pick }
+import ./model { Loss, Mail, Pairing, Seen, Upload }
 import ./sketch
 
 fn with_server(scenario: fn()) {
@@ -441,144 +444,183 @@ test "no sequence of requests breaks a rule" (seed: request_search.Seed) with sc
   request_search.run(with_supervisor, seed, set_up_office)
 }
 
-// A plain model of the whole service, for loose articles. It keeps only the uploads, and works out
-// locations and shortages afresh after each step. The two numbers are one slip apart.
+// The rest of this file compares the service with src/model.tests.
 
-type Branch = rampur | sonpur
-type Article = a11 | a12
-type Hour = Int where 0 <= it <= 3
-type Pick = Int where 0 <= it <= 3
-data Mail { branch: Branch, sent: Hour, delay: Hour, listed: List<Article>, found: List<Article> }
-type Step = send(Mail) | accept(Pick) | reject(Pick) | confirm(Pick) | crash
-type Steps = List<Step> where it.size <= 12
+data ShownPlace is json.Json { office: Text, observed_at: Moment, inside: Text?, report: Text }
+data ShownItem { number: Text }
+data ShownMissing { item: ShownItem, contents: List<ShownItem> }
+data ShownFindings is json.Json { missing: List<ShownMissing>, unchecked: List<ShownItem> }
+data ShownMatch { found_as: Text, report: Text }
+data ShownLine { number: Text, turned_up: ShownPlace?, near_matches: List<ShownMatch> }
 
-data Upload { id: Text, mail: Mail, verdict: Text? = none, corrected_to: Article? = none }
-
-fn Mail.seen(self) -> Int { @sent + 1 + @delay }
-
-fn Upload.saw(self, article: Article) -> Bool {
-  @verdict != "rejected"
-    and if @corrected_to is some(corrected) {
-      article == corrected
-    } else {
-      @mail.found.has(article)
-    }
+data ShownShortage is json.Json {
+  id: Text,
+  report: Text,
+  status: Text,
+  item: ShownLine,
+  contents: List<ShownLine>,
 }
 
-fn Upload.explains(self, article: Article, short: Upload) -> Bool {
-  was_expected = @mail.listed.has(article) and @corrected_to is none
-  @saw(article) and @mail.seen() > if was_expected { short.mail.seen() } else { short.mail.sent }
-}
-
-fn model_shortages(uploads: [Upload]) -> List<(Upload, Article)> {
-  uploads.filter(sent => sent.verdict == "accepted").flat_map(short => {
-    Article.all
-      .filter(article => short.mail.listed.has(article) and not short.mail.found.has(article))
-      .map(article => (short, article))
-  })
-}
-
-fn Article.number(self) -> Text { @name.upper_ascii() }
-
-fn Article.other(self) -> Article {
-  if self is :a11 { :a12 } else { :a11 }
-}
-
-fn Mail.record(self, reference: Int) -> Text {
-  manifest = Set.of(@listed).map(article => article.number()).join(" ")
-  found = Set.of(@found).map(article => article.number()).join(" ")
-  record("{reference}", manifest, found, "0{@sent}:00", "0{@seen()}:00")
-}
-
-data Suggestion { short: Upload, article: Article, extra: Size }
-
-fn model_suggestions(uploads: [Upload]) -> List<Suggestion> {
-  var suggestions = List<Suggestion>()
-  for (short, article) in model_shortages(uploads) {
-    if uploads.any(other => other.explains(article, short)) { continue }
-    for extra, other in uploads {
-      is_extra = other.corrected_to is none and not other.mail.listed.has(article.other())
-      if is_extra and other.explains(article.other(), short) and not other.saw(article) {
-        suggestions.push(Suggestion { short, article, extra })
-      }
-    }
+fn shown_place(seen: Seen) -> ShownPlace {
+  ShownPlace {
+    office: seen.by.mail.branch.name,
+    observed_at: time.parse(today(on_the_hour(seen.by.mail.seen))) else panic("it isn't a time"),
+    inside: seen.spot.inside,
+    report: seen.by.id,
   }
-
-  suggestions
 }
 
-data ListedLine { number: Text, near_matches: List<json.Tree> }
-data ListedShortage is json.Json { id: Text, report: Text, status: Text, item: ListedLine }
+fn on_the_hour(hour: Int) -> Text { "{hour.zero_pad(2)}:00" }
 
-fn listed_shortage(listed: Reply, short: Upload, article: Article) -> ListedShortage {
-  json.decode<List<ListedShortage>>(listed.json_at("shortages"))
-      .first_where(row => row.report == short.id and row.item.number == article.number())
+fn shown_shortages(client: TestClient, query: Str = "") -> List<ShownShortage> {
+  json.decode<List<ShownShortage>>(client.get("/shortages?limit=200{query}").json_at("shortages"))
+}
+
+fn row_for(rows: [ShownShortage], loss: Loss) -> ShownShortage {
+  rows.first_where(row => row.report == loss.short.id and row.item.number == loss.numbers[0])
     else panic("a shortage isn't listed")
 }
 
-fn expect_agreement(suresh: TestClient, uploads: [Upload]) {
-  for article in Article.all {
-    latest = uploads
-      .filter(sent => sent.saw(article))
-      .map(sent => (sent.mail.seen(), "{sent.mail.branch}"))
-      .max()
-    match latest {
-      some((_, office)) => expect office_of(suresh, article.name) == office
-      none => expect suresh.get("/articles/{article}").status() == 404
-    }
-  }
+fn expect_findings(reply: Reply, sent: Upload) {
+  ShownFindings { missing, unchecked } = json.decode<ShownFindings>(reply.json_at("findings"))
+  expect missing.map(entry => ([entry.item] + entry.contents).map(item => item.number))
+    == sent.missing()
+  expect unchecked.map(item => item.number).sorted() == sent.unchecked().sorted()
+}
 
-  listed = suresh.get("/shortages")
-  expect listed.int_at("shortages.size") == model_shortages(uploads).size
-  for (short, article) in model_shortages(uploads) {
-    row = listed_shortage(listed, short, article)
-    expect (row.status == "closed") == uploads.any(other => other.explains(article, short))
-    expect row.item.near_matches.size
-      == model_suggestions(uploads).count(near => near.short == short and near.article == article)
+fn expect_locations(suresh: TestClient, uploads: [Upload]) {
+  for number in model.articles + model.bags {
+    reply = suresh.get("/{model.kind_of(number)}s/{number}")
+    match model.sightings(uploads, number).last() {
+      some(seen) => expect json.decode<ShownPlace>(reply.json_at("last_seen")) == shown_place(seen)
+      none => expect reply.status() == 404
+    }
   }
 }
 
-test "the service agrees with a plain model" (first: [Mail; 3], steps: Steps) with scenarios {
+fn expect_shortages(suresh: TestClient, uploads: [Upload]) {
+  rows = shown_shortages(suresh)
+  expect rows.size == model.losses(uploads).size
+  expect shown_shortages(suresh, "&status=open") == rows.filter(row => row.status == "open")
+
+  near_matches = model.pairings(uploads).filter(pairing => pairing.is_near_match(uploads))
+  for loss in model.losses(uploads) {
+    row = row_for(rows, loss)
+    lines = [row.item] + row.contents
+    expect lines.map(line => line.number) == loss.numbers
+    expect (row.status == "closed") == loss.is_closed(uploads)
+    for line in lines {
+      expect line.turned_up == model.turned_up(uploads, loss.short, line.number).map(shown_place)
+      expected = near_matches.filter(near => near.loss == loss and near.listed_as == line.number)
+      expect line.near_matches.map(near => (near.report, near.found_as)).sorted()
+        == expected.map(near => (uploads[near.finder].id, near.found_as)).sorted()
+    }
+  }
+}
+
+// A Pick counts back from the newest upload. `confirm` picks a near match, and `guess` any pairing.
+type Step =
+  | send(DrawnMail)
+  | send_again(Pick)
+  | accept(Pick)
+  | reject(Pick)
+  | confirm(Pick)
+  | guess(Pick)
+  | crash
+  | lose_power
+
+type Steps = List<Step> where it.size <= 12
+
+data Trial { branches: List<TestClient>, suresh: TestClient, uploads: List<Upload> = [] }
+
+fn Trial.new() -> Trial {
+  Trial { branches: [postmaster("rampur"), postmaster("sonpur")], suresh: supervisor() }
+}
+
+fn Trial.post(self, reference: Str, mail: Mail) -> Reply {
+  body =
+    record(reference, mail.manifest, mail.found, on_the_hour(mail.sent), on_the_hour(mail.seen))
+  @branches[Int(mail.branch)].post("/reports", body)
+}
+
+fn Trial.send(edit self, mail: Mail) {
+  reference = "{@uploads.size * 7 % 23}"  // These break ties, so they aren't in the uploads' order.
+  reply = @post(reference, mail)
+  expect reply.status() == 201
+  sent = Upload.new(reply.text_at("id"), reference, mail)
+  expect_findings(reply, sent)
+  @uploads.push(sent)
+}
+
+fn Trial.position_of(self, pick: Pick) -> Int { @uploads.size - 1 - pick % @uploads.size }
+
+fn Trial.decide(edit self, pick: Pick, verdict: Str) {
+  at = @position_of(pick)
+  edit picked = @uploads[at]
+  if picked.verdict is none { picked.verdict = verdict }
+  expect decide(@suresh, picked.id, verdict).status()
+    == if picked.verdict == verdict { 200 } else { 409 }
+}
+
+fn Trial.confirm(edit self, pairings: [Pairing], pick: Pick) {
+  if pairings.is_empty() { return }
+  pairing = pairings[pick % pairings.size]
+  Pairing { loss, listed_as, found_as, finder } = pairing
+  if pairing.is_near_match(@uploads) { @uploads[finder].confirmed_as[found_as] = listed_as }
+
+  path = "/shortages/{row_for(shown_shortages(@suresh), loss).id}"
+  status =
+    confirm(@suresh, path, listed_as, found_as, @uploads[finder].id, model.kind_of(listed_as))
+  is_confirmed = @uploads[finder].confirmed_as.get(found_as) == listed_as
+  expect status == if is_confirmed and @uploads[finder].verdict != "rejected" { 204 } else { 409 }
+}
+
+fn Trial.play(edit self, steps: [Step]) {
+  for step in steps {
+    match step {
+      :send(drawn) => @send(drawn.mail())
+      :send_again(pick) => {
+        sent = @uploads[@position_of(pick)]
+        reply = @post(sent.reference, sent.mail)
+        expect reply.status() == 200 and reply.text_at("id") == sent.id
+        expect_findings(reply, sent)
+      }
+      :accept(pick) => @decide(pick, "accepted")
+      :reject(pick) => @decide(pick, "rejected")
+      :confirm(pick) =>
+        @confirm(model.pairings(@uploads).filter(near => near.is_near_match(@uploads)), pick)
+      :guess(pick) => @confirm(model.pairings(@uploads), pick)
+      :crash | :lose_power => {
+        if step is :crash { kill() } else { power_loss() }
+        start([])
+      }
+    }
+
+    expect_locations(@suresh, @uploads)
+    expect_shortages(@suresh, @uploads)
+  }
+}
+
+test "the service agrees with a plain model" (first: [DrawnMail; 3], steps: Steps) with scenarios {
   set_time_limit(120s)
   with_server(() => {
-    (branches, suresh) = ([postmaster("rampur"), postmaster("sonpur")], supervisor())
-    var uploads = List<Upload>()
-    for step in first.map(mail => Step.send(mail))
-        + [Step.accept(0), :accept(1), :confirm(0)]
-        + steps {
-      match step {
-        :send(mail) => {
-          id = upload(branches[Int(mail.branch)], mail.record(uploads.size))
-          uploads.push(Upload { id, mail })
-        }
-        :accept(pick) | :reject(pick) => {
-          verdict = if step is :accept(_) { "accepted" } else { "rejected" }
-          edit picked = uploads[uploads.size - 1 - pick % uploads.size]
-          if picked.verdict is none { picked.verdict = verdict }
-          expect decide(suresh, picked.id, verdict).status()
-            == if picked.verdict == verdict { 200 } else { 409 }
-        }
-        :confirm(pick) => {
-          suggestions = model_suggestions(uploads)
-          if suggestions.is_empty() { continue }
-          Suggestion { short, article, extra } = suggestions[pick % suggestions.size]
-          path = "/shortages/{listed_shortage(suresh.get("/shortages"), short, article).id}"
-          expect confirm(
-            suresh,
-            path,
-            article.number(),
-            article.other().number(),
-            uploads[extra].id,
-          ) == 204
-          uploads[extra].corrected_to = article
-        }
-        :crash => {
-          kill()
-          start([])
-        }
-      }
+    var trial = Trial.new()
+    trial.play(
+      first.map(mail => Step.send(mail)) + [Step.accept(0), :accept(1), :confirm(0)] + steps
+    )
+  })
+}
 
-      expect_agreement(suresh, uploads)
-    }
+// Drawn steps seldom come in this order.
+test "the service agrees with the model as confirmations are made and taken back" (
+  mail: [DrawnMail; 4],
+  picks: [Pick; 3],
+) with scenarios {
+  set_time_limit(120s)
+  with_server(() => {
+    var trial = Trial.new()
+    trial.play(mail.map(drawn => Step.send(drawn)) + [Step.accept(0), :accept(2)])
+    trial.play(picks.map(pick => Step.confirm(pick)))
+    trial.play([:lose_power, :reject(1), :reject(3)])
   })
 }

@@ -1,0 +1,67 @@
+// Generated mail for the model. It draws what happens to each item, since a manifest and a record
+// that were drawn apart would seldom have a bag in common.
+import ./model { Branch, Mail, Spot }
+
+pub type Pick = Int where 0 <= it <= 3
+
+type Outcome = arrives | lost | miscopied(Pick) | loose | unlisted
+
+// `inside` picks one of the bags that are listed before it, or none.
+data DrawnItem { number: Pick, inside: Pick, outcome: Outcome, is_unopened: Bool }
+
+pub data DrawnMail {
+  branch: Branch,
+  sent: Pick,
+  delay: Pick,
+  bags: [DrawnItem?; 3],
+  articles: [DrawnItem?; 3],
+}
+
+pub fn DrawnMail.mail(self) -> Mail {
+  var listed = List<Spot>(), found = List<Spot>(), opened_as = Map<Text, Text>()
+  for (number, drawn) in numbered(@bags, model.bags) + numbered(@articles, model.articles) {
+    if listed.any(spot => spot.number == number) { continue }
+    bags = listed.map(spot => spot.number).filter(bag => model.bags.has(bag)).reversed()
+    inside: Text? = bags.get(drawn.inside % (bags.size + 1))
+    if drawn.outcome is not :unlisted { listed.push(Spot { number, inside }) }
+
+    slips = model.one_slip_from(number)
+    written = if drawn.outcome is :miscopied(slip) { slips[slip % slips.size] } else { number }
+    if drawn.outcome is :lost or found.any(spot => spot.number == written) { continue }
+
+    // Nothing is found inside a bag that's lost or unopened.
+    found_in: Text? = match inside {
+      some(bag) if drawn.outcome is not :loose => opened_as.get(bag) else continue
+      else => none
+    }
+
+    found.push(Spot { number: written, inside: found_in, is_unopened: drawn.is_unopened })
+    if not drawn.is_unopened { opened_as[number] = written }
+  }
+
+  Mail {
+    branch: @branch,
+    sent: @sent,
+    seen: @sent + 1 + @delay,
+    manifest: sketch_of(listed),
+    found: sketch_of(found),
+  }
+}
+
+fn numbered(items: [DrawnItem?], numbers: [Text]) -> List<(Text, DrawnItem)> {
+  items.filter_map(item => item.map(drawn => (numbers[drawn.number], drawn)))
+}
+
+fn sketch_of(spots: [Spot], inside: Text? = none) -> Text {
+  spots
+    .filter(spot => spot.inside == inside)
+    .map(spot => {
+      if not model.bags.has(spot.number) { return spot.number }
+      if spot.is_unopened {
+        "{spot.number}#"
+      } else {
+        "{spot.number}( {sketch_of(spots, spot.number)} )"
+      }
+    })
+    .join(" ")
+}

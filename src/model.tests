@@ -1,0 +1,164 @@
+// A plain model of the whole service, written from NOTES.md. It keeps only the uploads and what the
+// supervisor said of them, and works out everything else afresh. It calls none of the rules' code.
+import ./listing { Entry }
+import ./sketch
+
+// The model knows just these numbers, so it needs no arithmetic on them.
+pub const letter = "EE123456785IN"
+pub const parcel = "CE123456785IN"
+pub const letter_miscopy = "EE124356785IN"
+pub const parcel_miscopy = "CE124356785IN"
+pub const articles: List<Text> = [letter, letter_miscopy, parcel, parcel_miscopy]
+pub const bags: List<Text> = ["BB1", "BB7", "CC22", "CC23"]
+
+// There's a pair for each way in which two numbers can pass or fail their check digits.
+pub fn one_slip_from(number: Str) -> List<Text> {
+  pairs: List<(Text, Text)> = [
+    (letter, letter_miscopy),
+    (parcel, parcel_miscopy),
+    (letter, parcel),
+    (letter_miscopy, parcel_miscopy),
+    ("BB1", "BB7"),
+    ("CC22", "CC23"),
+  ]
+
+  pairs.filter(pair => pair.0 == number).map(pair => pair.1)
+    + pairs.filter(pair => pair.1 == number).map(pair => pair.0)
+}
+
+fn fails_check(number: Str) -> Bool { number == letter_miscopy or number == parcel_miscopy }
+
+pub fn kind_of(number: Str) -> Text {
+  if bags.has(number) { "bag" } else { "article" }
+}
+
+pub type Branch = rampur | sonpur
+
+// The times are hours, and the two sides are sketches.
+pub data Mail { branch: Branch, sent: Int, seen: Int, manifest: Text, found: Text }
+
+pub data Spot { number: Text, inside: Text?, is_unopened: Bool = false }
+
+fn spots(entries: [Entry], inside: Text? = none) -> List<Spot> {
+  entries.flat_map(entry => match entry {
+    :bag(bag) => [Spot { number: bag.number, inside }] + spots(bag.contents, bag.number)
+    :unopened_bag(label) => [Spot { number: label.number, inside, is_unopened: true }]
+    :article(label) => [Spot { number: label.number, inside }]
+  })
+}
+
+pub data Upload {
+  id: Text,
+  reference: Text,
+  mail: Mail,
+  listed: List<Spot>,
+  found: List<Spot>,
+  verdict: Text? = none,
+  confirmed_as: Map<Text, Text> = Map(),  // by the number that was found
+}
+
+pub fn Upload.new(id: Str, reference: Str, mail: Mail) -> Upload {
+  (listed, found) = (spots(sketch.entries(mail.manifest)), spots(sketch.entries(mail.found)))
+  Upload { id, reference, mail, listed, found }
+}
+
+fn Upload.lists(self, number: Str) -> Bool { @listed.any(spot => spot.number == number) }
+fn Upload.has_found(self, number: Str) -> Bool { @found.any(spot => spot.number == number) }
+
+// What went wherever the bag did: all of it, but for what was found and what's inside that.
+fn Upload.still_inside(self, bag: Str) -> List<Text> {
+  @listed
+    .filter(spot => spot.inside == bag and not @has_found(spot.number))
+    .flat_map(spot => [spot.number] + @still_inside(spot.number))
+}
+
+pub fn Upload.unchecked(self) -> List<Text> {
+  @found.filter(spot => spot.is_unopened).flat_map(spot => @still_inside(spot.number))
+}
+
+// Each missing item, followed by its contents.
+pub fn Upload.missing(self) -> List<List<Text>> {
+  @listed
+    .filter(spot => not @has_found(spot.number))
+    .filter(
+      spot => spot.inside is none
+        or @found.any(bag => spot.inside == bag.number and not bag.is_unopened)
+    )
+    .map(spot => [spot.number] + @still_inside(spot.number))
+}
+
+// The numbers under which something that was found counts as seen.
+fn Upload.counts_as(self, written: Text) -> List<Text> {
+  if @verdict == "rejected" { return [] }
+  listed_as = @confirmed_as.get(written) else return [written]
+  if fails_check(listed_as) and not fails_check(written) {
+    [listed_as, written]
+  } else {
+    [listed_as]
+  }
+}
+
+pub data Seen { by: Upload, spot: Spot }
+
+// The earliest comes first.
+pub fn sightings(uploads: [Upload], number: Str) -> List<Seen> {
+  uploads
+    .flat_map(by => by.found.map(spot => Seen { by, spot }))
+    .filter(seen => seen.by.counts_as(seen.spot.number).has(number))
+    .sorted_by(seen => (seen.by.mail.seen, "{seen.by.mail.branch}", seen.by.reference))
+}
+
+// Whether this upload is late enough to explain a loss, by something that's taken to be `number`.
+fn Upload.is_in_time(self, number: Str, short: Upload) -> Bool {
+  @mail.seen > if @lists(number) and @id != short.id { short.mail.seen } else { short.mail.sent }
+}
+
+pub fn turned_up(uploads: [Upload], short: Upload, number: Str) -> Seen? {
+  sightings(uploads, number).first_where(seen => {
+    seen.by.is_in_time(seen.by.confirmed_as.get(seen.spot.number) else seen.spot.number, short)
+  })
+}
+
+pub data Loss { short: Upload, numbers: List<Text> }
+
+// The oldest upload's come first.
+pub fn losses(uploads: [Upload]) -> List<Loss> {
+  uploads
+    .filter(short => short.verdict == "accepted")
+    .flat_map(short => short.missing().map(numbers => Loss { short, numbers }))
+}
+
+pub fn Loss.is_closed(self, uploads: [Upload]) -> Bool {
+  @numbers
+    .filter(number => @short.still_inside(number).is_empty())
+    .all(number => turned_up(uploads, @short, number) is not none)
+}
+
+// A missing number, and one that the upload at `finder` wrote, a slip away from it.
+pub data Pairing { loss: Loss, listed_as: Text, found_as: Text, finder: Size }
+
+// Most of these aren't near matches, and have to be refused.
+pub fn pairings(uploads: [Upload]) -> List<Pairing> {
+  var all = List<Pairing>()
+  for loss in losses(uploads) {
+    for listed_as in loss.numbers {
+      for found_as in one_slip_from(listed_as) {
+        for finder, upload in uploads {
+          if upload.has_found(found_as) { all.push(Pairing { loss, listed_as, found_as, finder }) }
+        }
+      }
+    }
+  }
+
+  all
+}
+
+pub fn Pairing.is_near_match(self, uploads: [Upload]) -> Bool {
+  finder = uploads[@finder]
+  is_extra = not finder.lists(@found_as) and not finder.confirmed_as.has(@found_as)
+  is_extra
+    and finder.verdict != "rejected"
+    and finder.is_in_time(@listed_as, @loss.short)
+    and not sightings(uploads, @listed_as).any(seen => seen.by.id == finder.id)
+    and turned_up(uploads, @loss.short, @listed_as) is none
+}
