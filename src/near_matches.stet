@@ -4,15 +4,27 @@ import ./sighting { Sighting }
 import ./state { SightingKey, State, sighting_key }
 
 pub fn near_matches_for(state: State, shortage: Shortage, line: Sought) -> List<Sighting> {
+  claim every extra in result {
+    extra.basis is :extra
+      and extra.item.kind == line.listed.kind
+      and extra.item.is_near(line.listed.item())
+  }
+
+  claim if state.is_valid() {
+    every extra in result { state.holds(extra) }
+  }
+
   if line.turned_up is not none { return [] }
 
   item = line.listed.item()
   var keys = Set<SightingKey>()
   for near_key in item.near_keys() {
+    invariant every key in keys { state.sightings.row(key)?.basis == :extra }
+
     keys.extend(state.sightings.all_with_key(it => it.extra_near, near_key).keys())
   }
 
-  extras = state.sightings.get_all(keys.keys()).map(((_, extra)) => extra).filter(extra => {
+  extras = keys.filter_map(key => state.sightings.get(key)).filter(extra => {
     // A record that has both numbers saw two different things.
     extra.item.is_near(item)
       and shortage.could_be_explained_by(extra)

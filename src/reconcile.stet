@@ -8,10 +8,22 @@ import ./near_matches { near_matches_for }
 import ./report { Comparison, Decision, Report, Verdict }
 import ./shortage { Shortage }
 import ./sighting { Confirmation, Sighting, sightings_in }
-import ./state { State, sighting_key }
+import ./state { SightingKey, State, sighting_key }
 
 pub fn add_report(edit state: State, id: Str, report: Report, take comparison: Comparison) {
-  for sighting in sightings_in(id, report.heading, comparison.manifest, comparison.found) {
+  require report.decision is none
+  claim if (old state).is_valid() { state.is_valid() }
+
+  seen = sightings_in(id, report.heading, comparison.manifest, comparison.found)
+  for sighting in seen {
+    invariant every key: SightingKey {
+      state.sightings.row(key) == (old state).sightings.row(key)
+        or ((old state).sightings.row(key) is none
+          and state.sightings.row(key) is some(added)
+          and seen.has(added)
+          and key == sighting_key(added.item, id))
+    }
+
     state.sightings.insert(sighting_key(sighting.item, id), sighting)
   }
 
@@ -28,6 +40,8 @@ pub fn decide(
   verdict: Verdict,
   supervisor: Supervisor,
 ) -> Report {
+  claim if succeeds and (old state).is_valid() { state.is_valid() }
+
   var report = error.found(state.reports.get(id))
   if report.decision is some(earlier) {
     if earlier.verdict != verdict { fail error.conflict(code: "already_{earlier.verdict}") }
@@ -64,6 +78,8 @@ pub data NearMatch is Json { kind: Kind, listed_as: Number, found_as: Number, re
 
 // Files the extra's sighting under the listed number. Repeating it changes nothing.
 pub fn confirm(edit state: State, shortage: Shortage, near: NearMatch, supervisor: Supervisor) {
+  claim if succeeds and (old state).is_valid() { state.is_valid() }
+
   item = Item { kind: near.kind, number: near.listed_as }
   line = error.check_field(
     "listed_as",

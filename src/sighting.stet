@@ -22,6 +22,17 @@ pub data Sighting {
   is_listed_after_all: Bool = false,
 }
 
+// The item as its finder wrote it down.
+pub fn Sighting.found_as(self) -> Item {
+  :confirmed(confirmation) = @basis else return @item
+  Item { kind: @item.kind, number: confirmation.found_as }
+}
+
+pub fn Sighting.is_among(self, found: Listing) -> Bool {
+  written = @found_as()
+  found.lines.any(line => line.item == written and found.bag_of(line)?.number == @inside)
+}
+
 // The manifest only says which sightings are extras. It can't add one, as for what it lists inside
 // an unopened bag.
 pub fn sightings_in(
@@ -33,6 +44,12 @@ pub fn sightings_in(
   claim result.size == found.lines.size
   claim every at, sighting in result {
     sighting.item == found.lines[at].item and sighting.heading == heading
+  }
+
+  claim every sighting in result {
+    sighting.report_id == report_id
+      and sighting.basis is :listed | :extra
+      and sighting.is_among(found)
   }
 
   listed = Set.of(manifest.items())

@@ -1,4 +1,6 @@
 // The stored data, and the rules that every change to it follows.
+part validity
+
 import server/saved_state { Tx }
 import server/store
 import ./item { Item }
@@ -49,6 +51,12 @@ pub data SightingIndexes { report: store.Index<Text>, extra_near: store.Index<Te
 
 pub SightingIndexes is store.Indexes<SightingKey, Sighting> {
   fn add_keys(edit self, _key: SightingKey, sighting: Sighting) {
+    claim every id: Text {
+      @report.has(id) == ((old @report).has(id) or id == sighting.report_id)
+    }
+
+    claim sighting.basis is :extra or identical(@extra_near, old @extra_near)
+
     @report.add(sighting.report_id)
     if sighting.basis is :extra {
       for key in sighting.item.near_keys() { @extra_near.add(key) }
@@ -82,6 +90,14 @@ pub ShortageIndexes is store.Indexes<Text, Shortage> {
     for line in shortage.lines { @item.add((line.listed.kind.name, line.listed.number)) }
     add_filters(edit @filter, shortage.heading.office, shortage.status().name)
   }
+}
+
+fn State.is_on_record(self, key: SightingKey, sighting: Sighting) -> Bool {
+  report = @reports.get(sighting.report_id) else return false
+  key == sighting_key(sighting.item, sighting.report_id)
+    and report.status() is not :rejected
+    and report.heading == sighting.heading
+    and @comparisons.read(sighting.report_id, record => sighting.is_among(record.found)) == true
 }
 
 pub State is saved_state.Stored {
@@ -135,5 +151,16 @@ pub State is saved_state.Stored {
     kept_by_supervisor =
       tx.keeps_rule("only a supervisor confirms or withdraws a sighting", by_supervisor)
     proved require kept_by_supervisor
+
+    on_record = sightings.all_changes(before.sightings, (key, _, now) => {
+      if now is some(sighting) { after.is_on_record(key, sighting) } else { true }
+    })
+
+    tx.guard_rule("a sighting is of what its record found, there and then", on_record)
+
+    if not tx.skips_proof {
+      proved require if before.is_valid() { after.is_valid() }
+      proved require if before.is_valid() { on_record }
+    }
   }
 }

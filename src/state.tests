@@ -101,3 +101,44 @@ test "only a supervisor confirms or withdraws a sighting" {
   expect broken_rule(before, "asha", state => state.sightings.remove(sighting_key(extra, "r1")))
     == rule
 }
+
+fn article(number: Str) -> Item { Item { kind: :article, number } }
+
+fn State.extra(self) -> Sighting { @sightings_of(article("A12"))[0] }
+
+fn State.file(edit self, sighting: Sighting) {
+  @sightings.put(sighting_key(sighting.item, sighting.report_id), sighting)
+}
+
+test "a sighting is of what its record found, there and then" {
+  rule = "a sighting is of what its record found, there and then"
+  extra = reported().extra()
+  forged = each(
+    Sighting { ..extra, item: article("A33"), inside: "BB", basis: :listed },  // BB wasn't opened.
+    Sighting { ..extra, item: article("A11"), basis: :listed },
+    Sighting { ..extra, item: article("A99") },
+    Sighting { ..extra, item: article("BB") },
+    Sighting { ..extra, report_id: "r2" },
+  )
+  expect broken_rule(reported(), each("asha", "bina", "suresh"), state => state.file(forged))
+    == rule
+}
+
+test "not even a supervisor can move a sighting, or bring back a rejected one" {
+  rule = "a sighting is of what its record found, there and then"
+  var before = reported()
+  extra = before.extra()
+  moved = each(
+    Sighting { ..extra, heading: Heading { ..extra.heading, office: "sonpur" } },
+    Sighting { ..extra, heading: Heading { ..extra.heading, observed_at: hour(9) } },
+    Sighting { ..extra, inside: "BB" },
+  )
+  expect broken_rule(before, "suresh", state => state.file(moved)) == rule
+
+  other_key = sighting_key(article("A33"), "r1")
+  expect broken_rule(before, "suresh", state => state.sightings.put(other_key, extra)) == rule
+
+  set_verdict(edit before, :rejected)
+  before.sightings.clear()
+  expect broken_rule(before, "suresh", state => state.file(extra)) == rule
+}
