@@ -100,6 +100,20 @@ fn State.is_on_record(self, key: SightingKey, sighting: Sighting) -> Bool {
     and @comparisons.read(sighting.report_id, record => sighting.is_among(record.found)) == true
 }
 
+fn uses_up_an_extra(before: State, after: State, confirmed: Sighting) -> Bool {
+  extra_key = sighting_key(confirmed.found_as(), confirmed.report_id)
+  confirmed.found_as().is_near(confirmed.item)
+    and before.sightings.get(extra_key)?.basis == :extra
+    and after.sightings.get(extra_key)?.basis != :extra
+}
+
+fn State.has_confirmed(self, extra: Sighting) -> Bool {
+  @sightings
+    .all_with_key(it => it.report, extra.report_id)
+    .values()
+    .any(other => other.basis is :confirmed(_) and other.found_as() == extra.item)
+}
+
 pub State is saved_state.Stored {
   keeps_members = true
 
@@ -158,9 +172,35 @@ pub State is saved_state.Stored {
 
     tx.guard_rule("a sighting is of what its record found, there and then", on_record)
 
+    from_extra = sightings.all_changes(before.sightings, (_, was, now) => match (was, now) {
+      (none, some(added)) if added.basis is :confirmed(_) => uses_up_an_extra(before, after, added)
+      (none, some(added)) => not before.reports.has(added.report_id)
+      else => true
+    })
+
+    tx.guard_rule(
+      "a sighting comes with its upload, or uses up an extra that's one slip away",
+      from_extra,
+    )
+
+    still_stands = sightings.all_changes(before.sightings, (_, was, now) => {
+      earlier = was else return true
+      reports.get(earlier.report_id)?.status() == :rejected
+        or (earlier.basis is :extra
+          and now?.basis is none | some(:miscopied_on_list)
+          and after.has_confirmed(earlier))
+    })
+
+    tx.guard_rule(
+      "a sighting stands until it's rejected, or confirmed as another number",
+      still_stands,
+    )
+
     if not tx.skips_proof {
       proved require if before.is_valid() { after.is_valid() }
       proved require if before.is_valid() { on_record }
+      proved require if before.is_valid() { from_extra }
+      proved require if before.is_valid() { still_stands }
     }
   }
 }

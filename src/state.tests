@@ -89,25 +89,36 @@ test "a shortage comes from an accepted report, and is never removed" {
   expect broken_rule(before, "suresh", state => state.shortages.remove("s1")) == rule
 }
 
-test "only a supervisor confirms or withdraws a sighting" {
-  rule = "only a supervisor confirms or withdraws a sighting"
-  before = reported()
-  (lost, extra) = (Item { kind: :article, number: "A11" }, Item { kind: :article, number: "A12" })
-  confirmation = Confirmation { found_as: "A12", signature: Signature { by: "asha", at: hour(4) } }
-  seen = Sighting { ..before.sightings_of(extra)[0], item: lost, basis: :confirmed(confirmation) }
-  key = sighting_key(lost, "r1")
-  expect broken_rule(before, "suresh", state => state.sightings.insert(key, seen)) is none
-  expect broken_rule(before, "asha", state => state.sightings.insert(key, seen)) == rule
-  expect broken_rule(before, "asha", state => state.sightings.remove(sighting_key(extra, "r1")))
-    == rule
-}
-
 fn article(number: Str) -> Item { Item { kind: :article, number } }
 
 fn State.extra(self) -> Sighting { @sightings_of(article("A12"))[0] }
 
 fn State.file(edit self, sighting: Sighting) {
   @sightings.put(sighting_key(sighting.item, sighting.report_id), sighting)
+}
+
+fn State.withdraw(edit self, sighting: Sighting) {
+  @sightings.remove(sighting_key(sighting.item, sighting.report_id))
+}
+
+fn confirmed_as(number: Str, found: Sighting) -> Sighting {
+  signature = Signature { by: "someone", at: hour(4) }
+  confirmation = Confirmation { found_as: found.item.number, signature }
+  Sighting { ..found, item: Item { ..found.item, number }, basis: :confirmed(confirmation) }
+}
+
+fn State.refile(edit self, found: Sighting, number: Str) {
+  @file(confirmed_as(number, found))
+  @withdraw(found)
+}
+
+test "only a supervisor confirms or withdraws a sighting" {
+  rule = "only a supervisor confirms or withdraws a sighting"
+  extra = reported().extra()
+  expect broken_rule(reported(), "suresh", state => state.refile(extra, "A11")) is none
+  expect broken_rule(reported(), "asha", state => state.refile(extra, "A11")) == rule
+  expect broken_rule(reported(), "asha", state => state.file(confirmed_as("A11", extra))) == rule
+  expect broken_rule(reported(), "asha", state => state.withdraw(extra)) == rule
 }
 
 test "a sighting is of what its record found, there and then" {
@@ -141,4 +152,44 @@ test "not even a supervisor can move a sighting, or bring back a rejected one" {
   set_verdict(edit before, :rejected)
   before.sightings.clear()
   expect broken_rule(before, "suresh", state => state.file(extra)) == rule
+}
+
+fn State.listed_bag(self) -> Sighting { @sightings_of(Item { kind: :bag, number: "BB" })[0] }
+
+test "a sighting comes with its upload, or uses up an extra that's one slip away" {
+  rule = "a sighting comes with its upload, or uses up an extra that's one slip away"
+  var before = reported()
+  (extra, bag) = (before.extra(), before.listed_bag())
+  expect broken_rule(
+    before,
+    "bina",
+    state => upload(edit state, "r2", "sonpur", "A11", "CC( A11 )"),
+  ) is none
+  expect broken_rule(before, "suresh", state => state.refile(extra, "A33")) == rule
+  expect broken_rule(before, "suresh", state => state.refile(bag, "BB1")) == rule
+  expect broken_rule(before, "suresh", state => state.file(confirmed_as("A11", extra))) == rule
+
+  before.refile(extra, "A11")
+  expect broken_rule(before, "suresh", state => state.refile(extra, "A13")) == rule
+  expect broken_rule(before, "asha", state => state.file(extra)) == rule
+}
+
+test "a sighting stands until it's rejected, or confirmed as another number" {
+  rule = "a sighting stands until it's rejected, or confirmed as another number"
+  var before = reported()
+  (extra, bag) = (before.extra(), before.listed_bag())
+  for sighting in [extra, bag] {
+    expect broken_rule(before, "suresh", state => state.withdraw(sighting)) == rule
+  }
+
+  for edited in [
+    Sighting { ..bag, basis: :extra },
+    Sighting { ..extra, basis: :listed },
+    Sighting { ..extra, basis: :miscopied_on_list },
+  ] {
+    expect broken_rule(before, "suresh", state => state.file(edited)) == rule
+  }
+
+  set_verdict(edit before, :rejected)
+  expect broken_rule(before, "suresh", state => state.withdraw(bag)) is none
 }
