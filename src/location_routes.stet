@@ -6,7 +6,7 @@ import server/verbs { Verbs }
 import ./access
 import ./item { Item, Kind, Number, read_number }
 import ./office { Office }
-import ./sighting { Confirmation, Sighting, last_known }
+import ./sighting { Confirmation, Sighting }
 import ./state { database }
 
 pub fn add_routes(edit router: http.Router<Text>) {
@@ -45,8 +45,7 @@ fn locate(caller: SignedIn<Text>, request: Request, kind: Kind, written: Str) ->
   database.read(request, state => {
     _ = access.viewer(state, caller.id)
     number = error.found(read_number(written))
-    last = last_known(state.sightings_of(Item { kind, number }))
-      else fail error.new(404, code: "never_seen")
+    last = state.last_seen(Item { kind, number }) else fail error.new(404, code: "never_seen")
     Location { kind, number, last_seen: place_of(last) }
   })
 }

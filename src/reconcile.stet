@@ -14,8 +14,14 @@ pub fn add_report(edit state: State, id: Str, report: Report, take comparison: C
   require report.decision is none
   claim if (old state).is_valid() { state.is_valid() }
 
+  // All that was found is stored as seen.
+  claim every line in (old comparison).found.lines {
+    state.sightings.row(sighting_key(line.item, id))?.heading == report.heading
+  }
+
   seen = sightings_in(id, report.heading, comparison.manifest, comparison.found)
-  for sighting in seen {
+  for done, sighting in seen {
+    invariant every at in 0..done { state.holds(seen[at]) }
     invariant every key: SightingKey {
       state.sightings.row(key) == (old state).sightings.row(key)
         or ((old state).sightings.row(key) is none

@@ -7,7 +7,7 @@ import ./item { Item }
 import ./office { Office }
 import ./report { Comparison, Report }
 import ./shortage { Shortage }
-import ./sighting { Sighting }
+import ./sighting { Sighting, last_known }
 
 // The library's role for the admin, who manages the staff and has no post.
 pub const admin_role = 1
@@ -44,7 +44,30 @@ pub fn sighting_key(item: Item, report_id: Str) -> SightingKey {
 }
 
 pub fn State.sightings_of(self, item: Item) -> List<Sighting> {
+  claim if @has_true_keys() {
+    every sighting in result { sighting.item == item and @holds(sighting) }
+  }
+
+  claim every report_id: Text {
+    if @sightings.row(sighting_key(item, report_id)) is some(sighting) { result.has(sighting) }
+  }
+
   @sightings.all().under((item.kind.name, item.number)).values()
+}
+
+pub fn State.last_seen(self, item: Item) -> Sighting? {
+  claim if @is_valid() and result is some(last) {
+    last.item == item and @holds(last) and @vouches_for(last)
+  }
+
+  // No report has a later sighting of it, whenever that was uploaded.
+  claim every report_id: Text {
+    if @sightings.row(sighting_key(item, report_id)) is some(other) {
+      result is some(last) and other.heading.observed_at <= last.heading.observed_at
+    }
+  }
+
+  last_known(@sightings_of(item))
 }
 
 pub data SightingIndexes { report: store.Index<Text>, extra_near: store.Index<Text> }

@@ -2,15 +2,23 @@
 // none of it runs.
 part of state
 
-pub spec fn State.is_valid(self) -> Bool {
+pub spec fn State.is_valid(self) -> Bool { @has_true_keys() and @has_true_sightings() }
+
+pub proof fn new_state_is_valid() { claim State {}.is_valid() }
+
+pub spec fn State.has_true_keys(self) -> Bool {
   every key: SightingKey {
     if @sightings.row(key) is some(sighting) {
-      key == sighting_key(sighting.item, sighting.report_id) and @vouches_for(sighting)
+      key == sighting_key(sighting.item, sighting.report_id)
     }
   }
 }
 
-pub proof fn new_state_is_valid() { claim State {}.is_valid() }
+spec fn State.has_true_sightings(self) -> Bool {
+  every key: SightingKey {
+    if @sightings.row(key) is some(sighting) { @vouches_for(sighting) }
+  }
+}
 
 // A record that hasn't been rejected found it, there and then. Being on a manifest isn't enough,
 // and that's the only place where an unopened bag's contents can be.
