@@ -67,15 +67,52 @@ pub fn decide(
 // What's missing may have turned up already, and then the shortage starts out closed.
 fn open_shortages(edit state: State, edit tx: Tx, report_id: Str, report: Report) {
   for missing in state.comparison(report_id).findings.missing {
-    shortage = Shortage.new(report_id, report.heading, missing)
-      .matched_with(item => state.sightings_of(item))
+    shortage = matched(state, Shortage.new(report_id, report.heading, missing))
     state.shortages.insert(tx.new_id(), shortage)
   }
 }
 
 fn withdraw_sightings(edit state: State, report_id: Str) {
+  claim if (old state).has_true_keys() {
+    every key: SightingKey {
+      was = (old state).sightings.row(key)
+      if was?.report_id == report_id {
+        state.sightings.row(key) is none
+      } else {
+        state.sightings.row(key) == was
+      }
+    }
+  }
+
+  claim if (old state).has_true_keys() and (old state).is_matched_except([]) {
+    state.is_matched_except([])
+  }
+
   items = state.sightings.all_with_key(it => it.report, report_id).values().map(seen => seen.item)
-  for item in items { state.sightings.remove(sighting_key(item, report_id)) }
+  prove every key: SightingKey {
+    if state.sightings.row(key) is some(seen) and seen.report_id == report_id {
+      items.has(seen.item)
+    }
+  }
+
+  for done, item in items {
+    invariant every at in 0..done {
+      state.sightings.row(sighting_key(items[at], report_id)) is none
+    }
+
+    invariant every key: SightingKey {
+      state.sightings.row(key) == (old state).sightings.row(key)
+        or (key.2 == report_id and state.sightings.row(key) is none)
+    }
+
+    state.sightings.remove(sighting_key(item, report_id))
+  }
+
+  prove if (old state).has_true_keys() { state.has_true_keys() }
+  prove if (old state).has_true_keys() and (old state).is_matched_except([]) {
+    state.is_matched_except(items)
+  }
+
   rematch_shortages(edit state, items)
 }
 
@@ -119,13 +156,65 @@ pub fn confirm(edit state: State, shortage: Shortage, near: NearMatch, superviso
 
 // Call this after adding or removing sightings of these items.
 fn rematch_shortages(edit state: State, items: [Item]) {
-  var ids = Set<Text>()
-  for item in items {
-    ids.extend(state.shortages.all_with_key(it => it.item, (item.kind.name, item.number)).keys())
+  claim if state.has_true_keys() and (old state).is_matched_except(items) {
+    state.is_matched_except([])
   }
 
-  for (id, shortage) in state.shortages.get_all(ids.keys()) {
-    matched = shortage.matched_with(item => state.sightings_of(item))
-    if matched != shortage { state.shortages.put(id, matched) }
+  ids = shortages_of(state, items)
+  for done, id in ids {
+    invariant if state.has_true_keys() and (old state).is_matched_except(items) {
+      every other: Text {
+        if state.shortages.row(other) is some(shortage) and not ids[done..].has(other) {
+          every line in shortage.lines { state.is_matched(shortage, line) }
+        }
+      }
+    }
+
+    shortage = state.shortages.get(id) else panic("the index only has stored shortages")
+    rematched = matched(state, shortage)
+    if rematched != shortage { state.shortages.put(id, rematched) }
   }
+}
+
+// The ids of the shortages that have a line for any of these items.
+fn shortages_of(state: State, items: [Item]) -> List<Text> {
+  claim every id: Text {
+    if state.shortages.row(id) is some(shortage) {
+      every line in shortage.lines {
+        if items.has(line.listed.item()) { result.has(id) }
+      }
+    }
+  }
+
+  var ids = Set<Text>()
+  for done, item in items {
+    invariant every id: Text {
+      if state.shortages.row(id) is some(shortage) {
+        every line in shortage.lines {
+          if items[..done].has(line.listed.item()) { ids.has(id) }
+        }
+      }
+    }
+
+    with_item = state.shortages.all_with_key(it => it.item, (item.kind.name, item.number)).keys()
+    prove every id: Text {
+      if state.shortages.row(id) is some(shortage) {
+        every line in shortage.lines {
+          if line.listed.item() == item { with_item.has(id) }
+        }
+      }
+    }
+
+    ids.extend(with_item)
+  }
+
+  ids.keys()
+}
+
+fn matched(state: State, shortage: Shortage) -> Shortage {
+  claim if state.has_true_keys() {
+    every line in result.lines { state.is_matched(result, line) }
+  }
+
+  shortage.matched_with(item => state.sightings_of(item))
 }

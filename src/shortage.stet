@@ -27,7 +27,7 @@ pub Shortage is Equal
 
 pub fn Shortage.new(report_id: Str, heading: Heading, missing: Missing) -> Shortage {
   claim result.lines.map(line => line.listed) == [missing.item] + missing.contents
-  claim result.heading == heading
+  claim result.heading == heading and result.report_id == report_id
 
   lines = [Sought { listed: missing.item }] + missing.contents.map(listed => Sought { listed })
   Shortage { report_id, heading, lines }
@@ -37,6 +37,9 @@ pub fn Shortage.new(report_id: Str, heading: Heading, missing: Missing) -> Short
 // mail first, so an extra counts from the dispatch on. But an item that was seen where it was
 // expected, before it was missed here, may only have been on its way.
 pub fn Shortage.could_be_explained_by(self, sighting: Sighting) -> Bool {
+  claim if sighting.heading.observed_at <= @heading.dispatched_at { not result }
+  claim if sighting.heading.observed_at > @heading.observed_at { result }
+
   was_expected = sighting.basis is :listed or sighting.is_listed_after_all
   sighting.heading.observed_at > @heading.dispatched_at
     and not (was_expected and @was_missed_after(sighting))
@@ -50,7 +53,10 @@ pub fn Shortage.was_missed_after(self, sighting: Sighting) -> Bool {
 // Returns the shortage as these sightings leave it, with each item where it first turned up.
 pub fn Shortage.matched_with(self, sightings_of: fn(Item) -> List<Sighting>) -> Shortage {
   claim result.lines.map(line => line.listed) == @lines.map(line => line.listed)
-  claim result.heading == @heading
+  claim result.heading == @heading and result.report_id == @report_id
+  claim every line in result.lines {
+    line.turned_up == @first_explanation(line.listed.item(), sightings_of(line.listed.item()))
+  }
 
   lines = @lines.map(line => {
     item = line.listed.item()
@@ -63,6 +69,9 @@ pub fn Shortage.matched_with(self, sightings_of: fn(Item) -> List<Sighting>) -> 
 fn Shortage.first_explanation(self, item: Item, sightings: [Sighting]) -> Sighting? {
   claim (result is not none)
     == sightings.any(seen => seen.item == item and @could_be_explained_by(seen))
+  claim if result is some(seen) {
+    sightings.has(seen) and seen.item == item and @could_be_explained_by(seen)
+  }
 
   sightings
     .filter(seen => seen.item == item and @could_be_explained_by(seen))

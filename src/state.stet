@@ -6,7 +6,7 @@ import server/store
 import ./item { Item }
 import ./office { Office }
 import ./report { Comparison, Report }
-import ./shortage { Shortage }
+import ./shortage { Shortage, Sought }
 import ./sighting { Sighting, last_known }
 
 // The library's role for the admin, who manages the staff and has no post.
@@ -110,6 +110,8 @@ pub data ShortageIndexes { item: store.Index<(Text, Text)>, filter: Filter }
 
 pub ShortageIndexes is store.Indexes<Text, Shortage> {
   fn add_keys(edit self, _id: Text, shortage: Shortage) {
+    claim every line in shortage.lines { @item.has((line.listed.kind.name, line.listed.number)) }
+
     for line in shortage.lines { @item.add((line.listed.kind.name, line.listed.number)) }
     add_filters(edit @filter, shortage.heading.office, shortage.status().name)
   }

@@ -2,7 +2,9 @@
 // none of it runs.
 part of state
 
-pub spec fn State.is_valid(self) -> Bool { @has_true_keys() and @has_true_sightings() }
+pub spec fn State.is_valid(self) -> Bool {
+  @has_true_keys() and @has_true_sightings() and @is_matched_except([])
+}
 
 pub proof fn new_state_is_valid() { claim State {}.is_valid() }
 
@@ -32,4 +34,25 @@ pub spec fn State.vouches_for(self, sighting: Sighting) -> Bool {
 
 pub spec fn State.holds(self, sighting: Sighting) -> Bool {
   @sightings.row(sighting_key(sighting.item, sighting.report_id)) == sighting
+}
+
+// Every line of every shortage is up to date, unless it's about one of these items.
+pub spec fn State.is_matched_except(self, items: [Item]) -> Bool {
+  every id: Text {
+    if @shortages.row(id) is some(shortage) {
+      every line in shortage.lines { items.has(line.listed.item()) or @is_matched(shortage, line) }
+    }
+  }
+}
+
+// A line has turned up just when a stored sighting of its very number explains it.
+pub spec fn State.is_matched(self, shortage: Shortage, line: Sought) -> Bool {
+  match line.turned_up {
+    some(sighting) => @holds(sighting) and shortage.could_be_explained_by(sighting)
+    none => every report_id: Text {
+      if @sightings.row(sighting_key(line.listed.item(), report_id)) is some(sighting) {
+        not shortage.could_be_explained_by(sighting)
+      }
+    }
+  }
 }
