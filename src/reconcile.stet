@@ -3,6 +3,7 @@ import error
 import json { Json }
 import server/saved_state { Tx }
 import ./access { Supervisor }
+import ./findings { Missing }
 import ./item { Item, Kind, Number }
 import ./near_matches { near_matches_for }
 import ./report { Comparison, Decision, Report, Verdict }
@@ -66,9 +67,26 @@ pub fn decide(
 
 // What's missing may have turned up already, and then the shortage starts out closed.
 fn open_shortages(edit state: State, edit tx: Tx, report_id: Str, report: Report) {
-  for missing in state.comparison(report_id).findings.missing {
+  // Each entry of `missing` gets a shortage, and only one.
+  claim state.comparisons.row(report_id) is some(record)
+    and state.shortages.size() == (old state).shortages.size() + record.findings.missing.size
+    and every missing in record.findings.missing { has_shortage(state, report_id, missing) }
+
+  entries = state.comparison(report_id).findings.missing
+  for done, missing in entries {
+    invariant state.shortages.size() == (old state).shortages.size() + done
+    invariant every at in 0..done { has_shortage(state, report_id, entries[at]) }
+
     shortage = matched(state, Shortage.new(report_id, report.heading, missing))
     state.shortages.insert(tx.new_id(), shortage)
+  }
+}
+
+spec fn has_shortage(state: State, report_id: Str, missing: Missing) -> Bool {
+  any id: Text {
+    state.shortages.row(id) is some(shortage)
+      and shortage.report_id == report_id
+      and shortage.is_of(missing)
   }
 }
 
@@ -156,6 +174,8 @@ pub fn confirm(edit state: State, shortage: Shortage, near: NearMatch, superviso
 
 // Call this after adding or removing sightings of these items.
 fn rematch_shortages(edit state: State, items: [Item]) {
+  claim has_same_losses(old state, state)
+  claim if (old state).has_true_shortages() { state.has_true_shortages() }
   claim if state.has_true_keys() and (old state).is_matched_except(items) {
     state.is_matched_except([])
   }
@@ -173,6 +193,15 @@ fn rematch_shortages(edit state: State, items: [Item]) {
     shortage = state.shortages.get(id) else panic("the index only has stored shortages")
     rematched = matched(state, shortage)
     if rematched != shortage { state.shortages.put(id, rematched) }
+  }
+}
+
+spec fn has_same_losses(before: State, after: State) -> Bool {
+  every id: Text {
+    match before.shortages.row(id) {
+      some(was) => after.shortages.row(id) is some(now) and now.is_same_loss(was)
+      none => after.shortages.row(id) is none
+    }
   }
 }
 
@@ -212,6 +241,8 @@ fn shortages_of(state: State, items: [Item]) -> List<Text> {
 }
 
 fn matched(state: State, shortage: Shortage) -> Shortage {
+  claim result.is_same_loss(shortage)
+  claim every missing: Missing { result.is_of(missing) == shortage.is_of(missing) }
   claim if state.has_true_keys() {
     every line in result.lines { state.is_matched(result, line) }
   }

@@ -25,8 +25,20 @@ pub type Shortage {
 pub Shortage is store.Row
 pub Shortage is Equal
 
+pub spec fn Shortage.is_of(self, missing: Missing) -> Bool {
+  @lines.map(line => line.listed) == [missing.item] + missing.contents
+}
+
+// Whether the two differ only in what has turned up.
+pub fn Shortage.is_same_loss(self, other: Shortage) -> Bool {
+  @report_id == other.report_id
+    and @heading == other.heading
+    and @lines.size == other.lines.size
+    and every at, line in @lines { line.listed == other.lines[at].listed }
+}
+
 pub fn Shortage.new(report_id: Str, heading: Heading, missing: Missing) -> Shortage {
-  claim result.lines.map(line => line.listed) == [missing.item] + missing.contents
+  claim result.is_of(missing)
   claim result.heading == heading and result.report_id == report_id
 
   lines = [Sought { listed: missing.item }] + missing.contents.map(listed => Sought { listed })

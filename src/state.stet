@@ -162,7 +162,8 @@ pub State is saved_state.Stored {
     records_fixed = comparisons.all_old_rows(before.comparisons, _ => false)
       and reports.all_changes(
         before.reports,
-        (_, was, now) => was is none or was?.heading == now?.heading,
+        (_, was, now) => was is none
+          or (was?.heading == now?.heading and was?.uploaded == now?.uploaded),
       )
     kept_records_fixed =
       tx.keeps_rule("an opening record is never changed or removed", records_fixed)
@@ -182,6 +183,12 @@ pub State is saved_state.Stored {
     })
 
     tx.guard_rule("a shortage comes from an accepted report, and is never removed", from_accepted)
+
+    same_loss = shortages.all_changes(before.shortages, (_, was, now) => {
+      if (was, now) is (some(earlier), some(later)) { later.is_same_loss(earlier) } else { true }
+    })
+
+    tx.guard_rule("a shortage keeps its office and all its lines", same_loss)
 
     by_supervisor = is_supervisor or sightings.all_changes(before.sightings, (_, was, now) => {
       was is none and now?.basis is some(:listed | :extra)
@@ -223,6 +230,8 @@ pub State is saved_state.Stored {
 
     if not tx.skips_proof {
       proved require if before.is_valid() { after.is_valid() }
+      proved require if before.is_valid() { from_accepted }
+      proved require if before.is_valid() { same_loss }
       proved require if before.is_valid() { on_record }
       proved require if before.is_valid() { from_extra }
       proved require if before.is_valid() { still_stands }

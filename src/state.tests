@@ -57,6 +57,14 @@ test "an opening record is never changed or removed" {
   rule = "an opening record is never changed or removed"
   expect broken_rule(reported(), "asha", state => state.reports.remove("r1")) == rule
   expect broken_rule(reported(), "asha", state => state.comparisons.remove("r1")) == rule
+
+  report = reported().reports.get("r1") else panic("there's no report")
+  for edited in [
+    Report { ..report, heading: Heading { ..report.heading, observed_at: hour(9) } },
+    Report { ..report, uploaded: Signature { by: "someone else", at: hour(3) } },
+  ] {
+    expect broken_rule(reported(), "asha", state => state.reports.put("r1", edited)) == rule
+  }
 }
 
 fn set_verdict(edit state: State, verdict: Verdict) {
@@ -87,6 +95,24 @@ test "a shortage comes from an accepted report, and is never removed" {
   expect broken_rule(before, "suresh", add_shortage) is none
   add_shortage(edit before)
   expect broken_rule(before, "suresh", state => state.shortages.remove("s1")) == rule
+}
+
+fn put_shortage(edit state: State, office: Str, manifest: Str) {
+  heading = Heading { office, reference: "r1", dispatched_at: hour(1), observed_at: hour(2) }
+  missing = compare(sketched(manifest), sketched("")).missing[0]
+  state.shortages.put("s1", Shortage.new("r1", heading, missing))
+}
+
+test "a shortage keeps its office and all its lines" {
+  var before = staffed()
+  upload(edit before, "r1", "rampur", "BB( A11 A22 )", "")
+  set_verdict(edit before, :accepted)
+  put_shortage(edit before, "rampur", "BB( A11 A22 )")
+
+  (office, manifest) =
+    each(("sonpur", "BB( A11 A22 )"), ("rampur", "BB( A11 )"), ("rampur", "BB( A11 A23 )"))
+  expect broken_rule(before, "suresh", state => put_shortage(edit state, office, manifest))
+    == "a shortage keeps its office and all its lines"
 }
 
 fn article(number: Str) -> Item { Item { kind: :article, number } }

@@ -3,7 +3,7 @@
 part of state
 
 pub spec fn State.is_valid(self) -> Bool {
-  @has_true_keys() and @has_true_sightings() and @is_matched_except([])
+  @has_true_keys() and @has_true_sightings() and @has_true_shortages() and @is_matched_except([])
 }
 
 pub proof fn new_state_is_valid() { claim State {}.is_valid() }
@@ -34,6 +34,19 @@ pub spec fn State.vouches_for(self, sighting: Sighting) -> Bool {
 
 pub spec fn State.holds(self, sighting: Sighting) -> Bool {
   @sightings.row(sighting_key(sighting.item, sighting.report_id)) == sighting
+}
+
+// Each shortage is a whole entry from an accepted report's `missing`.
+pub spec fn State.has_true_shortages(self) -> Bool {
+  every id: Text {
+    if @shortages.row(id) is some(shortage) {
+      @reports.row(shortage.report_id) is some(report)
+        and report.decision?.verdict == :accepted
+        and report.heading == shortage.heading
+        and @comparisons.row(shortage.report_id) is some(record)
+        and record.findings.missing.any(entry => shortage.is_of(entry))
+    }
+  }
 }
 
 // Every line of every shortage is up to date, unless it's about one of these items.
