@@ -10,6 +10,12 @@ import ./state { Post, State }
 pub check Viewer { post: Post }
 
 pub fn viewer(state: State, member_id: Str) -> Viewer {
+  claim if succeeds {
+    state.posts.row(member_id) == result.post
+  } else {
+    state.posts.row(member_id) is none
+  }
+
   post = state.posts.get(member_id) else fail error.forbidden(code: "no_post")
   Viewer { post }
 }
@@ -19,6 +25,10 @@ fn Viewer.may_see(self, office: Office) -> Bool {
     :supervisor => true
     :postmaster(own) => own == office
   }
+}
+
+spec fn Viewer.post_covers(self, office: Office) -> Bool {
+  @post == :supervisor or @post == :postmaster(office)
 }
 
 // The office that a list is narrowed to, or none for all offices.
@@ -35,6 +45,8 @@ pub fn Viewer.scope(self, wanted: Office?) -> Office? {
 // Another office's report gets 404, as if it didn't exist.
 pub fn Viewer.report(self, state: State, id: Str) -> Report {
   claim if succeeds and @post is :postmaster(own) { result.heading.office == own }
+  claim succeeds == (state.reports.row(id) is some(row) and @post_covers(row.heading.office))
+  claim if fails refusal { identical(refusal, error.not_found()) }
 
   report = error.found(state.reports.get(id))
   if not @may_see(report.heading.office) { fail error.not_found() }
@@ -43,6 +55,8 @@ pub fn Viewer.report(self, state: State, id: Str) -> Report {
 
 pub fn Viewer.shortage(self, state: State, id: Str) -> Shortage {
   claim if succeeds and @post is :postmaster(own) { result.heading.office == own }
+  claim succeeds == (state.shortages.row(id) is some(row) and @post_covers(row.heading.office))
+  claim if fails refusal { identical(refusal, error.not_found()) }
 
   shortage = error.found(state.shortages.get(id))
   if not @may_see(shortage.heading.office) { fail error.not_found() }

@@ -5,6 +5,7 @@ import time
 import server/access_test { Customer }
 import server/request_search
 import server/scenarios { Reply, TestClient, anonymous, as_user, kill, power_loss, start }
+import server/two_worlds
 import ./drawn_mail { DrawnMail, Pick }
 import ./model { Loss, Mail, Pairing, Seen, Upload }
 import ./sketch
@@ -438,6 +439,30 @@ fn set_up_office(name: Str) -> Customer {
 test "each route keeps offices apart, except for tracking an item" with scenarios {
   set_time_limit(5m)
   access_test.run(with_supervisor, set_up_office, [:shared("/articles/*"), :shared("/bags/*")])
+}
+
+// What an office found is shared, so the secret record finds nothing.
+test "an office can't tell that another has a report or a shortage" with scenarios {
+  two_worlds.run(with_server, worlds => {
+    (rampur, sonpur, suresh) = (postmaster("rampur"), postmaster("sonpur"), supervisor())
+    _ = accept(suresh, upload(sonpur, record("1", "A11", "A12 A22")))
+    secret = worlds.secretly(
+      owner: rampur,
+      outsiders: [sonpur, log_in("head"), anonymous()],
+      () => {
+        rampur.get(accept(suresh, upload(rampur, record("2", "BB( A11 A22 )", ""))))
+      },
+    )
+
+    worlds.also_get([
+      "/shortages/{secret.text_at("id")}",
+      "/reports/{secret.text_at("report")}",
+      "/shortages?limit=1",
+      "/reports?limit=1",
+      "/articles/A22",
+      "/bags/BB",
+    ])
+  })
 }
 
 test "no sequence of requests breaks a rule" (seed: request_search.Seed) with scenarios {
