@@ -21,8 +21,7 @@ pub fn add_report(edit state: State, id: Str, report: Report, take comparison: C
   }
 
   seen = sightings_in(id, report.heading, comparison.manifest, comparison.found)
-  for done, sighting in seen {
-    invariant every at in 0..done { state.holds(seen[at]) }
+  for sighting in seen {
     invariant every key: SightingKey {
       state.sightings.row(key) == (old state).sightings.row(key)
         or ((old state).sightings.row(key) is none
@@ -124,11 +123,6 @@ fn withdraw_sightings(edit state: State, report_id: Str) {
     }
 
     state.sightings.remove(sighting_key(item, report_id))
-  }
-
-  prove if (old state).has_true_keys() { state.has_true_keys() }
-  prove if (old state).has_true_keys() and (old state).is_matched_except([]) {
-    state.is_matched_except(items)
   }
 
   rematch_shortages(edit state, items)

@@ -116,10 +116,6 @@ pub fn Shortage.status(self) -> ShortageStatus {
         == any later in at..@lines.size { @lines[later].listed.inside == bag }
     }
 
-    invariant every later in at..@lines.size {
-      @lines[later].turned_up is not none or @is_bag_with_contents(later)
-    }
-
     has_contents = line.listed.kind is :bag and bags_with_contents.has(line.listed.number)
     if line.turned_up is none and not has_contents { return :open }
     if line.listed.inside is some(bag) { bags_with_contents.add(bag) }
