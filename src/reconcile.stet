@@ -47,6 +47,10 @@ pub fn decide(
   supervisor: Supervisor,
 ) -> Report {
   claim if succeeds and (old state).is_valid() { state.is_valid() }
+  claim if succeeds and verdict is :accepted and (old state).reports.row(id)?.decision is none {
+    state.comparisons.row(id) is some(record)
+      and every missing in record.findings.missing { has_shortage(state, id, missing) }
+  }
 
   var report = error.found(state.reports.get(id))
   if report.decision is some(earlier) {

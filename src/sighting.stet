@@ -52,6 +52,10 @@ pub fn sightings_in(
       and sighting.is_among(found)
   }
 
+  claim every sighting in result {
+    (sighting.basis is :listed) == manifest.lines.any(line => line.item == sighting.item)
+  }
+
   listed = Set.of(manifest.items())
   found.lines.map(line => Sighting {
     item: line.item,

@@ -228,6 +228,7 @@ pub State is saved_state.Stored {
       still_stands,
     )
 
+    // The rules that use `guard_rule` are proved here, since their proofs need valid tables.
     if not tx.skips_proof {
       proved require if before.is_valid() { after.is_valid() }
       proved require if before.is_valid() { from_accepted }
