@@ -10,6 +10,9 @@
   may also reject one, since a mistaken upload would otherwise close shortages for good.
 - **Can an office close its own shortage?** The spec speaks of other branches. An article that
   reaches the same office in a later bag closes it too.
+- **Does a miscopied number that was seen on the way close a shortage?** Say that an office lists an
+  article and miscopies it, and the next office misses it. Confirming the first office's slip leaves
+  the second's shortage open, as the right number would have, since the article may really be lost.
 
 ## Rules that must always hold
 1. A missing bag is reported once, with its contents beneath it.
@@ -45,7 +48,7 @@ Shortages
   was missed, since before then it may just have been on its way. That includes an extra that's
   confirmed as an item on its finder's list, though it does close that record's own shortage.
 - A missing bag's shortage closes when all that went missing inside it has been seen, with or
-  without the bag. A bag with nothing missing inside it has to be seen itself.
+  without the bags around it. A bag with nothing missing inside it has to be seen itself.
 - One extra can be confirmed as only one missing item. If it had closed another shortage under the
   number that it was miscopied as, that one opens again.
 - A confirmation takes the manifest's number as the true one, and the miscopied number loses that

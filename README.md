@@ -92,26 +92,29 @@ A report's `findings` are:
 
 ## What's proved and what's tested
 
-Proved for every input, trusting the server library and its store:
-- Each listed item is classed as seen, unchecked or missing. It's seen just when the postmaster
-  found it, and unchecked only under a bag that she left unopened.
-- A missing bag makes one entry in `missing`, with all that went missing inside it beneath it, and
-  those contents make no entries of their own.
-- An upload's sightings are just the items that it found, so a manifest can't add any.
-- Of an item's sightings, the last known one has the latest observation time, and its office doesn't
-  depend on their order. Storing and fetching the sightings is only tested.
-- A shortage is closed only if each of its articles has a sighting under exactly its number, from
-  after the dispatch. Keeping it up to date as sightings come and go is only tested.
-- Only a supervisor's request can confirm or withdraw a sighting, or decide a report, which is
-  decided once. Only an office's postmaster adds its records, and they're never changed or removed.
-  Only the admin gives out posts.
-- The functions that look up a report or a shortage never give a postmaster another office's. That
-  the routes use them is only tested.
+The proofs cover every input, and trust the server library and its store. Those about stored data
+cover every route, starting from an empty store. Nothing checks them of data that an earlier build
+saved.
 
-Checked at run time: only an opened bag has contents, a reference names one record, and a shortage
-comes from an accepted report and is never removed.
+| About | Proved | Only tested |
+|-|-|-|
+| Reports | Each listed item was found, or is in `missing` or `unchecked`, and only one of those. It's unchecked just when it wasn't found, and its bag was left unopened or is itself unchecked. `extras` is just what was found and isn't listed. | Reading the nested JSON, and storing the findings with their record. The other three sections, and check digits. |
+| Missing bags | A missing bag makes one entry in `missing`. All that went missing inside it is beneath it, and nothing else is. No item is in two entries. | The order of entries and contents. |
+| Sightings | All that an upload found is stored as seen. Each stored sighting is of something that a record found, at that record's office and time, and the record isn't rejected. So being listed in an unopened bag can't make one. A sighting only changes when its report is rejected, or it's an extra that's confirmed. | Whether a confirmed extra also stays under the number that it was found as. |
+| Locations | An item's last known location is its stored sighting with the latest observation time. Its office doesn't depend on the sightings' order. | Which one wins a tie. |
+| Opening shortages | Accepting a report opens a shortage for each entry in `missing`. Every shortage is such an entry, keeps all its lines and is never removed. | That no entry gets a second shortage later. |
+| Closing shortages | A shortage is closed just when each of its articles has turned up, and so has each bag with nothing missing inside it. After every change, a line has turned up only if there's a stored sighting under exactly its number, from after the dispatch. One from after it was missed is always enough. | Which sightings count between those two times. |
+| Near matches | Only a supervisor's request files a sighting under another number than its finder wrote, and that uses up the extra. | Which numbers are one slip apart, which extras are offered, and that one request confirms just the match that it names. |
+| Writing | Only an office's postmaster adds its records, and they're never changed or removed. Only a supervisor decides a report, and only once. Only the admin gives out posts. | That a valid request is accepted, and that uploads survive crashes, repeats and races. |
+| Reading | The functions that look up a report or a shortage give it just to its office and to supervisors. Another postmaster gets the same refusal as if it didn't exist. | That the routes use them, what replies and lists show, and that no count gives away another office's records. |
 
-Only tested: reading the nested JSON and writing replies; check digits; the sections of a report
-other than `missing`; finding near matches; and that uploads survive crashes, repeats and races.
-The findings, locations and shortages are compared with plain models on generated mail, and
-test/run.stet sends the largest records through the built server.
+Checked at run time, and not proved: only an opened bag has contents, and a reference names one
+record.
+
+Offices aren't wholly hidden from each other. Any postmaster can see where an item was found, and
+ids show when they were made. If her own shortage is still open after an item was seen elsewhere, she
+can also work out that it was on that office's list.
+
+The whole service is compared with a plain model (src/model.tests) after each step of generated
+runs. Those have nested and unopened bags, slips on either side, decisions, confirmations, repeats
+and power cuts. test/run.stet sends the largest records through the built server.
