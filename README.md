@@ -98,7 +98,7 @@ saved.
 
 | About | Proved | Only tested |
 |-|-|-|
-| Reports | Each listed item was found, or is in `missing` or `unchecked`, and only one of those. It's unchecked just when it wasn't found, and its bag was left unopened or is itself unchecked. `extras` is just what was found and isn't listed. | Reading the nested JSON, and storing the findings with their record. The other three sections, and check digits. |
+| Reports | A manifest is only read if it has no item twice, and then each listed item was found, or is in `missing` or `unchecked`, and only one of those. It's unchecked just when it wasn't found, and its bag was left unopened or is itself unchecked. `extras` is just what was found and isn't listed. | Reading the nested JSON, and storing the findings with their record. The other three sections, and check digits. |
 | Missing bags | A missing bag makes one entry in `missing`. All that went missing inside it is beneath it, and nothing else is. No item is in two entries. | The order of entries and contents. |
 | Sightings | All that an upload found is stored as seen. Each stored sighting is of something that a record found, at that record's office and time, and the record isn't rejected. So being listed in an unopened bag can't make one. A sighting only changes when its report is rejected, or it's an extra that's confirmed. | Whether a confirmed extra also stays under the number that it was found as. |
 | Locations | An item's last known location is its stored sighting with the latest observation time. Its office doesn't depend on the sightings' order. | Which one wins a tie. |
@@ -112,8 +112,8 @@ Checked at run time, and not proved: only an opened bag has contents, and a refe
 record.
 
 Offices aren't wholly hidden from each other. Any postmaster can see where an item was found, and
-ids show when they were made. If her own shortage is still open after an item was seen elsewhere, she
-can also work out that it was on that office's list.
+ids show when they were made. If her own shortage is still open after an item was seen elsewhere,
+she can also work out that it was on that office's list.
 
 The whole service is compared with a plain model (src/model.tests) after each step of generated
 runs. Those have nested and unopened bags, slips on either side, decisions, confirmations, repeats
