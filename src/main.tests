@@ -353,6 +353,19 @@ test "if the manifest has the slip, the article stays under its true number" wit
   })
 }
 
+test "an article that a manifest miscopied has one location under both numbers" with scenarios {
+  with_server(() => {
+    (rampur, sonpur, suresh) = (postmaster("rampur"), postmaster("sonpur"), supervisor())
+    report = upload(rampur, record("1", miscopy, true_number))
+    shortage = accept(suresh, report)
+    _ = upload(sonpur, record("1", true_number, true_number, seen: "06:00"))
+    expect rampur.get("/articles/{miscopy}").status() == 404
+
+    expect confirm(suresh, shortage, miscopy, true_number, report) == 204
+    for number in [true_number, miscopy] { expect office_of(rampur, number) == "sonpur" }
+  })
+}
+
 test "confirming an unopened bag's label doesn't vouch for its contents" with scenarios {
   with_server(() => {
     (rampur, suresh) = (postmaster("rampur"), supervisor())
