@@ -529,7 +529,7 @@ fn expect_findings(reply: Reply, sent: Upload) {
 fn expect_locations(suresh: TestClient, uploads: [Upload]) {
   for number in model.articles + model.bags {
     reply = suresh.get("/{model.kind_of(number)}s/{number}")
-    match model.sightings(uploads, number).last() {
+    match model.location(uploads, number) {
       some(seen) => expect json.decode<ShownPlace>(reply.json_at("last_seen")) == shown_place(seen)
       none => expect reply.status() == 404
     }

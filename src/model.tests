@@ -108,6 +108,13 @@ pub fn sightings(uploads: [Upload], number: Str) -> List<Seen> {
     .sorted_by(seen => (seen.by.mail.seen, "{seen.by.mail.branch}", seen.by.reference))
 }
 
+// An article that counts under two numbers is wherever its true number was last seen.
+pub fn location(uploads: [Upload], number: Str) -> Seen? {
+  last = try sightings(uploads, number).last()
+  written = last.spot.number
+  if last.by.counts_as(written).has(written) { sightings(uploads, written).last() } else { last }
+}
+
 // Whether this upload is late enough to explain a loss, by something that's taken to be `number`.
 fn Upload.is_in_time(self, number: Str, short: Upload) -> Bool {
   @mail.seen > if @lists(number) and @id != short.id { short.mail.seen } else { short.mail.sent }

@@ -67,6 +67,15 @@ pub fn State.last_seen(self, item: Item) -> Sighting? {
     }
   }
 
+  // Nor is anyone sent to where an article has since left, because a manifest miscopied its number.
+  claim if result is some(last) and last.item.fails_check() and not last.found_as().fails_check() {
+    every report_id: Text {
+      if @sightings.row(sighting_key(last.found_as(), report_id)) is some(other) {
+        other.heading.observed_at <= last.heading.observed_at
+      }
+    }
+  }
+
   last_known(@sightings_of(item))
 }
 
