@@ -52,7 +52,8 @@ Shortages
 - One extra can be confirmed as only one missing item. If it had closed another shortage under the
   number that it was miscopied as, that one opens again.
 - A confirmation takes the manifest's number as the true one, and the miscopied number loses that
-  sighting. But if only the manifest's number fails its check digit, both numbers keep it.
+  sighting. But if only the manifest's number fails its check digit, both numbers keep it, and
+  asking by the manifest's number then gives wherever the true one has been seen since.
 - A confirmation is undone only by rejecting the extra's report, while that's still pending.
 
 Staff

@@ -24,6 +24,12 @@ pub data Item is Json { kind: Kind, number: Number }
 // Only articles have a check digit. One whose number isn't shaped like UPU S10 fails too.
 pub fn Item.fails_check(self) -> Bool { @kind is :article and not is_s10(@number.bytes) }
 
+// Of two numbers for one item, the manifest's is taken to be right, unless the check digits say
+// that the slip is there.
+pub fn is_slip_on_list(listed: Item, found: Item) -> Bool {
+  listed.fails_check() and not found.fails_check()
+}
+
 // Two letters, eight digits of serial number, the check digit, and two letters for the country.
 fn is_s10(number: [u8]) -> Bool {
   number.size == 13

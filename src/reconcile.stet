@@ -4,7 +4,7 @@ import json { Json }
 import server/saved_state { Tx }
 import ./access { Supervisor }
 import ./findings { Missing }
-import ./item { Item, Kind, Number }
+import ./item { Item, Kind, Number, is_slip_on_list }
 import ./near_matches { near_matches_for }
 import ./report { Comparison, Decision, Report, Verdict }
 import ./shortage { Shortage }
@@ -159,9 +159,8 @@ pub fn confirm(edit state: State, shortage: Shortage, near: NearMatch, superviso
   corrected = Sighting { ..extra, is_listed_after_all: state.is_on_manifest(item, near.report) }
   state.sightings.insert(key, Sighting { ..corrected, item, basis: :confirmed(confirmation) })
 
-  // The manifest is taken to be right, unless the check digits say that the slip is there.
   extra_key = sighting_key(extra.item, near.report)
-  if item.fails_check() and not extra.item.fails_check() {
+  if is_slip_on_list(item, extra.item) {
     state.sightings.put(extra_key, Sighting { ..corrected, basis: :miscopied_on_list })
   } else {
     state.sightings.remove(extra_key)

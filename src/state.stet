@@ -3,7 +3,7 @@ part validity
 
 import server/saved_state { Tx }
 import server/store
-import ./item { Item }
+import ./item { Item, is_slip_on_list }
 import ./office { Office }
 import ./report { Comparison, Report }
 import ./shortage { Shortage, Sought }
@@ -55,7 +55,7 @@ pub fn State.sightings_of(self, item: Item) -> List<Sighting> {
   @sightings.all().under((item.kind.name, item.number)).values()
 }
 
-pub fn State.last_seen(self, item: Item) -> Sighting? {
+fn State.last_filed_under(self, item: Item) -> Sighting? {
   claim if @is_valid() and result is some(last) {
     last.item == item and @holds(last) and @vouches_for(last)
   }
@@ -67,16 +67,35 @@ pub fn State.last_seen(self, item: Item) -> Sighting? {
     }
   }
 
-  // Nor is anyone sent to where an article has since left, because a manifest miscopied its number.
+  last_known(@sightings_of(item))
+}
+
+// A number that's confirmed as a manifest's slip leads to the article's true number.
+pub fn State.last_seen(self, item: Item) -> Sighting? {
+  claim if @is_valid() and result is some(last) { @holds(last) and @vouches_for(last) }
+  claim match @last_filed_under(item) {
+    none => result is none
+    some(filed) => result is some(last)
+      and last.heading.observed_at >= filed.heading.observed_at
+      and (last == filed or (item.fails_check() and @last_filed_under(filed.found_as()) == last))
+  }
+
+  // Nobody is sent to where an article has since left, because a manifest miscopied its number.
   claim if result is some(last) and last.item.fails_check() and not last.found_as().fails_check() {
     every report_id: Text {
-      if @sightings.row(sighting_key(last.found_as(), report_id)) is some(other) {
+      if @is_valid() and @sightings.row(sighting_key(last.found_as(), report_id)) is some(other) {
         other.heading.observed_at <= last.heading.observed_at
       }
     }
   }
 
-  last_known(@sightings_of(item))
+  filed = try @last_filed_under(item)
+  if not is_slip_on_list(item, filed.found_as()) { return filed }
+  if @last_filed_under(filed.found_as()) is some(later) and later.rank() > filed.rank() {
+    return later
+  }
+
+  filed
 }
 
 pub data SightingIndexes { report: store.Index<Text>, extra_near: store.Index<Text> }
