@@ -11,15 +11,16 @@ data Session is Json { token: Text }
 data NewStaff is Json { name: Text, password: Text, role: Text, office: Text? = none }
 data Added is Json { name: Text }
 data Article { kind: Text = "article", number: Text }
+data Entry { kind: Text, number: Text, contents: List<Article>? = none }
 data Row is Json { id: Text }
 data Page is Json { shortages: List<Row>, next: Text? }
 
 data Record is Json {
-  reference: Text = "1",
+  reference: Text,
   dispatched_at: Text = "2020-01-06T06:00:00+05:30",
   observed_at: Text = "2020-01-06T10:00:00+05:30",
-  manifest: List<Article>,
-  found: List<Article>,
+  manifest: List<Entry>,
+  found: List<Entry>,
 }
 
 const most_items = 2_000
@@ -63,12 +64,27 @@ fn add_staff(name: Str, role: Str, office: Str? = none) -> web.Client {
 }
 
 // As many articles as a listing may have, with the longest numbers.
-fn articles(letter: Str) -> List<Article> {
-  List.filled_by(most_items, i => Article { number: "{letter}{i.zero_pad(31)}" })
+fn articles(letter: Str) -> List<Entry> {
+  loose(List.filled_by(most_items, i => "{letter}{i.zero_pad(31)}"))
 }
 
-fn upload(client: web.Client, manifest: [Article], found: [Article]) -> Text {
-  client.post_json<Row>("/reports", json.encode(Record { manifest, found })).id
+fn loose(numbers: [Text]) -> List<Entry> {
+  numbers.map(number => Entry { kind: "article", number })
+}
+
+fn bagged(numbers: [Text]) -> List<Entry> {
+  [Entry { kind: "bag", number: "BB", contents: numbers.map(number => Article { number }) }]
+}
+
+fn upload(client: web.Client, reference: Str, manifest: [Entry], found: [Entry]) -> Text {
+  client.post_json<Row>("/reports", json.encode(Record { reference, manifest, found })).id
+}
+
+fn decide(client: web.Client, id: Str, verdict: Str) {
+  _ = client.post_json<Row>(
+    "/reports/{id}/decision",
+    json.object().put("verdict", verdict).finish(),
+  )
 }
 
 fn shortages(client: web.Client, status: Str) -> List<Row> {
@@ -85,6 +101,18 @@ fn expect_open(client: web.Client, expected: Int) {
   if open != expected { panic("{open} shortages are open, and not {expected}") }
 }
 
+// Opens one shortage of 1,944 articles. Each upload then gives each of them 36 or so near matches.
+fn flood_with_near_matches(asha: web.Client, bina: web.Client, suresh: web.Client) {
+  var lost = List<Text>(), extras = List<Text>()
+  for i in 0..3 * 36 * 36 {
+    number = "Q".repeat(29) + i.to_radix(36, 3)
+    if (i + i / 36 + i / (36 * 36)) % 2 == 0 { lost.push(number) } else { extras.push(number) }
+  }
+
+  decide(suresh, upload(asha, "near", bagged(lost), []), "accepted")
+  for i in 0..12 { _ = upload(bina, "near {i}", [], loose(extras)) }
+}
+
 fn main() {
   var server = start()
   asha = add_staff("asha", "postmaster", "rampur")
@@ -92,18 +120,21 @@ fn main() {
   suresh = add_staff("suresh", "supervisor")
 
   // Every article is missing, and has a near match.
-  short = upload(asha, articles("A"), articles("B"))
-  _ = suresh.post_json<Row>("/reports/{short}/decision", `{"verdict":"accepted"}`)
+  short = upload(asha, "1", articles("A"), articles("B"))
+  decide(suresh, short, "accepted")
   expect_open(suresh, most_items)
-  extras = upload(bina, [], articles("A"))
+  extras = upload(bina, "1", [], articles("A"))
 
   // The upload, and what it closed, are really on the disk.
   _ = exec.stop(server, :kill, 0s)
   server = start()
   if shortages(suresh, "closed").size != most_items { panic("the closed shortages are lost") }
   expect_open(suresh, 0)
-  _ = suresh.post_json<Row>("/reports/{extras}/decision", `{"verdict":"rejected"}`)
+  decide(suresh, extras, "rejected")
   expect_open(suresh, most_items)
+
+  flood_with_near_matches(asha, bina, suresh)
+  expect_open(suresh, most_items + 1)
 
   // On Windows, :term is a kill.
   stopped = exec.stop(server, :term, 10s)
