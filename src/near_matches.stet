@@ -3,7 +3,12 @@ import ./shortage { Shortage, Sought }
 import ./sighting { Sighting }
 import ./state { SightingKey, State, sighting_key }
 
+// A record of 2,000 labels in a row has about 30 that are near any one number.
+pub const max_near_matches = 50
+
 pub fn near_matches_for(state: State, shortage: Shortage, line: Sought) -> List<Sighting> {
+  // However much other offices upload, they can't make a shortage too large to show.
+  claim result.size <= max_near_matches
   claim every extra in result {
     extra.basis is :extra
       and extra.item.kind == line.listed.kind
