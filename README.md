@@ -90,6 +90,10 @@ A report's `findings` are:
 | `failed_check_digits` | Article numbers that aren't valid under UPU S10 |
 | `unchecked` | What's listed inside an unopened bag, and so is neither seen nor missing |
 
+Each line of a shortage shows up to 50 `near_matches`, earliest first. If it was among too many
+similar numbers, it has `may_have_more_near_matches`. The rest are in their reports' `extras`, and can
+be confirmed all the same.
+
 ## What's proved and what's tested
 
 The proofs cover every input, and trust the server library and its store. Those about stored data

@@ -402,6 +402,32 @@ test "a slip on the way isn't offered as a near match" with scenarios {
   })
 }
 
+test "a line shows its earliest near matches, and the others can still be confirmed"
+    with scenarios {
+  with_server(() => {
+    (rampur, sonpur, suresh) = (postmaster("rampur"), postmaster("sonpur"), supervisor())
+    shortage = accept(suresh, upload(rampur, record("1", "111", "", sent: "02:00")))
+    letters = "ABCDEFGHIJKLMNOPQRSTUVWXY".char_list()
+    fifty = letters.map(letter => "11{letter} {letter}11").join(" ")
+    _ = upload(sonpur, record("too early", "", fifty, seen: "02:00"))
+    _ = upload(sonpur, record("fifty", "", fifty, seen: "06:00"))
+    expect rampur.get(shortage).int_at("item.near_matches.size") == 50
+    expect rampur.get(shortage).json_at("item.may_have_more_near_matches") == "false"
+
+    // The first is under the same index key as the fifty, and the second isn't.
+    earliest = upload(sonpur, record("earliest", "", each("11Z", "111Z"), seen: "03:00"))
+    shown = rampur.get(shortage)
+    expect shown.int_at("item.near_matches.size") == 50
+    expect shown.text_at("item.near_matches.0.report") == earliest
+    expect shown.json_at("item.may_have_more_near_matches") == "true"
+
+    latest = upload(sonpur, record("latest", "", "112", seen: "07:00"))
+    expect not rampur.get(shortage).contains(latest)
+    expect confirm(suresh, shortage, "111", "112", latest) == 204
+    expect rampur.get(shortage).text_at("status") == "closed"
+  })
+}
+
 test "two supervisors can't confirm one extra as two articles" with scenarios {
   with_server(() => {
     (rampur, supervisors) = (postmaster("rampur"), [supervisor(), supervisor("tara")])
@@ -489,7 +515,13 @@ data ShownItem { number: Text }
 data ShownMissing { item: ShownItem, contents: List<ShownItem> }
 data ShownFindings is json.Json { missing: List<ShownMissing>, unchecked: List<ShownItem> }
 data ShownMatch { found_as: Text, report: Text }
-data ShownLine { number: Text, turned_up: ShownPlace?, near_matches: List<ShownMatch> }
+
+data ShownLine {
+  number: Text,
+  turned_up: ShownPlace?,
+  near_matches: List<ShownMatch>,
+  may_have_more_near_matches: Bool,
+}
 
 data ShownShortage is json.Json {
   id: Text,
@@ -549,6 +581,7 @@ fn expect_shortages(suresh: TestClient, uploads: [Upload]) {
     expect (row.status == "closed") == loss.is_closed(uploads)
     for line in lines {
       expect line.turned_up == model.turned_up(uploads, loss.short, line.number).map(shown_place)
+      expect not line.may_have_more_near_matches
       expected = near_matches.filter(near => near.loss == loss and near.listed_as == line.number)
       expect line.near_matches.map(near => (near.report, near.found_as)).sorted()
         == expected.map(near => (uploads[near.finder].id, near.found_as)).sorted()

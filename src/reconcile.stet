@@ -5,7 +5,7 @@ import server/saved_state { Tx }
 import ./access { Supervisor }
 import ./findings { Missing }
 import ./item { Item, Kind, Number, is_slip_on_list }
-import ./near_matches { near_matches_for }
+import ./near_matches { is_near_match }
 import ./report { Comparison, Decision, Report, Verdict }
 import ./shortage { Shortage }
 import ./sighting { Confirmation, Sighting, sightings_in }
@@ -151,15 +151,16 @@ pub fn confirm(edit state: State, shortage: Shortage, near: NearMatch, superviso
     return
   }
 
-  candidates = near_matches_for(state, shortage, line)
-  extra = candidates.first_where(
-    seen => seen.report_id == near.report and seen.item.number == near.found_as
-  ) else fail error.conflict(code: "no_such_near_match")
+  extra_key = sighting_key(Item { kind: near.kind, number: near.found_as }, near.report)
+  extra = match state.sightings.get(extra_key) {
+    some(seen) if is_near_match(state, shortage, line, seen) => seen
+    else => fail error.conflict(code: "no_such_near_match")
+  }
+
   confirmation = Confirmation { found_as: near.found_as, signature: supervisor.signature }
   corrected = Sighting { ..extra, is_listed_after_all: state.is_on_manifest(item, near.report) }
   state.sightings.insert(key, Sighting { ..corrected, item, basis: :confirmed(confirmation) })
 
-  extra_key = sighting_key(extra.item, near.report)
   if is_slip_on_list(item, extra.item) {
     state.sightings.put(extra_key, Sighting { ..corrected, basis: :miscopied_on_list })
   } else {

@@ -29,13 +29,28 @@ data ShortageView is Json {
   contents: List<LineView>,
 }
 
-data LineView { listed: Flat<Placed>, turned_up: Place?, near_matches: List<NearMatchView> }
+data LineView {
+  listed: Flat<Placed>,
+  turned_up: Place?,
+  near_matches: List<NearMatchView>,
+  may_have_more_near_matches: Bool,
+}
+
 data NearMatchView { found_as: Number, place: Flat<Place> }
 
 fn line_view(state: State, shortage: Shortage, line: Sought) -> LineView {
-  near_matches = near_matches_for(state, shortage, line)
-    .map(extra => NearMatchView { found_as: extra.item.number, place: Flat(place_of(extra)) })
-  LineView { listed: Flat(line.listed), turned_up: line.turned_up.map(place_of), near_matches }
+  near = near_matches_for(state, shortage, line)
+  near_matches = near.extras.map(extra => NearMatchView {
+    found_as: extra.item.number,
+    place: Flat(place_of(extra)),
+  })
+
+  LineView {
+    listed: Flat(line.listed),
+    turned_up: line.turned_up.map(place_of),
+    near_matches,
+    may_have_more_near_matches: near.may_be_more,
+  }
 }
 
 fn view(state: State, id: Str, shortage: Shortage) -> ShortageView {

@@ -98,7 +98,10 @@ pub fn State.last_seen(self, item: Item) -> Sighting? {
   filed
 }
 
-pub data SightingIndexes { report: store.Index<Text>, extra_near: store.Index<Text> }
+pub data SightingIndexes {
+  report: store.Index<Text>,
+  extra_near: store.Index<(Text, Text, Moment)>,  // by kind, near key and observation time
+}
 
 pub SightingIndexes is store.Indexes<SightingKey, Sighting> {
   fn add_keys(edit self, _key: SightingKey, sighting: Sighting) {
@@ -110,7 +113,9 @@ pub SightingIndexes is store.Indexes<SightingKey, Sighting> {
 
     @report.add(sighting.report_id)
     if sighting.basis is :extra {
-      for key in sighting.item.near_keys() { @extra_near.add(key) }
+      for key in sighting.item.near_keys() {
+        @extra_near.add((sighting.item.kind.name, key, sighting.heading.observed_at))
+      }
     }
   }
 }
