@@ -113,6 +113,15 @@ fn flood_with_near_matches(asha: web.Client, bina: web.Client, suresh: web.Clien
   for i in 0..12 { _ = upload(bina, "near {i}", [], loose(extras)) }
 }
 
+// Opens 12 shortages of a bag whose articles have each been seen 100 times, but for H0.
+fn flood_with_sightings(bina: web.Client, suresh: web.Client) {
+  numbers = List.filled_by(most_items - 1, i => "H{i}")
+  for i in 0..100 { _ = upload(bina, "seen {i}", [], loose(numbers[1..])) }
+  for i in 0..12 {
+    decide(suresh, upload(bina, "lost {i}", bagged(numbers), []), "accepted")
+  }
+}
+
 fn main() {
   var server = start()
   asha = add_staff("asha", "postmaster", "rampur")
@@ -135,6 +144,13 @@ fn main() {
 
   flood_with_near_matches(asha, bina, suresh)
   expect_open(suresh, most_items + 1)
+
+  // One office's long history doesn't stop another's upload, or its rejection.
+  flood_with_sightings(bina, suresh)
+  last_article = upload(asha, "H0", [], loose(["H0"]))
+  expect_open(suresh, most_items + 1)
+  decide(suresh, last_article, "rejected")
+  expect_open(suresh, most_items + 13)
 
   // On Windows, :term is a kill.
   stopped = exec.stop(server, :term, 10s)
