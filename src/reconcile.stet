@@ -7,7 +7,7 @@ import ./findings { Missing }
 import ./item { Item, Kind, Number, is_slip_on_list }
 import ./near_matches { is_near_match }
 import ./report { Comparison, Decision, Report, Verdict }
-import ./shortage { Shortage }
+import ./shortage { Shortage, Sought }
 import ./sighting { Confirmation, Sighting, sightings_in }
 import ./state { SightingKey, State, sighting_key }
 
@@ -36,8 +36,8 @@ pub fn add_report(edit state: State, id: Str, report: Report, take comparison: C
     state.sightings.insert(sighting_key(sighting.item, id), sighting)
   }
 
-  rematch_shortages(edit state, comparison.found.items())
   state.reports.insert(id, report)
+  rematch_shortages(edit state, id, comparison.found.items())
   state.comparisons.insert(id, comparison)
 }
 
@@ -108,9 +108,7 @@ fn withdraw_sightings(edit state: State, report_id: Str) {
     }
   }
 
-  claim if (old state).has_true_keys() and (old state).is_matched_except([]) {
-    state.is_matched_except([])
-  }
+  claim if (old state).has_true_keys() and (old state).is_all_matched() { state.is_all_matched() }
 
   items = state.sightings.all_with_key(it => it.report, report_id).values().map(seen => seen.item)
   prove every key: SightingKey {
@@ -132,7 +130,7 @@ fn withdraw_sightings(edit state: State, report_id: Str) {
     state.sightings.remove(sighting_key(item, report_id))
   }
 
-  rematch_shortages(edit state, items)
+  rematch_shortages(edit state, report_id, items)
 }
 
 // Says that an extra in `report` is a missing item.
@@ -170,20 +168,35 @@ pub fn confirm(edit state: State, shortage: Shortage, near: NearMatch, superviso
     state.sightings.remove(extra_key)
   }
 
-  rematch_shortages(edit state, [item, extra.item])
+  rematch_shortages(edit state, near.report, [item, extra.item])
 }
 
-// Call this after adding or removing sightings of these items.
-fn rematch_shortages(edit state: State, items: [Item]) {
+// Call this after adding or removing a report's sightings of these items.
+fn rematch_shortages(edit state: State, report_id: Str, items: [Item]) {
   claim has_same_losses(old state, state)
   claim if (old state).has_true_shortages() { state.has_true_shortages() }
-  claim if state.has_true_keys() and (old state).is_matched_except(items) {
-    state.is_matched_except([])
+  claim if state.has_true_keys() and (old state).is_matched_except(report_id, items) {
+    state.is_all_matched()
+  }
+
+  claim if state.has_true_keys()
+      and (old state).is_matched_except(report_id, items)
+      and has_lost_no_sighting(old state) {
+    State.sightings_of never called
   }
 
   ids = shortages_of(state, items)
   for done, id in ids {
-    invariant if state.has_true_keys() and (old state).is_matched_except(items) {
+    invariant if state.has_true_keys() and (old state).is_matched_except(report_id, items) {
+      every other: Text {
+        if state.shortages.row(other) is some(shortage) {
+          (old state).shortages.row(other) == shortage
+            or every line in shortage.lines { state.is_matched(shortage, line) }
+        }
+      }
+    }
+
+    invariant if state.has_true_keys() and (old state).is_matched_except(report_id, items) {
       every other: Text {
         if state.shortages.row(other) is some(shortage) and not ids[done..].has(other) {
           every line in shortage.lines { state.is_matched(shortage, line) }
@@ -192,9 +205,21 @@ fn rematch_shortages(edit state: State, items: [Item]) {
     }
 
     shortage = state.shortages.get(id) else panic("the index only has stored shortages")
-    rematched = matched(state, shortage)
-    if rematched != shortage { state.shortages.put(id, rematched) }
+    updated = rematched(state, shortage, report_id)
+    if updated != shortage { state.shortages.put(id, updated) }
   }
+}
+
+spec fn has_lost_no_sighting(state: State) -> Bool {
+  every id: Text {
+    if state.shortages.row(id) is some(shortage) {
+      every line in shortage.lines { still_has_sighting(state, line) }
+    }
+  }
+}
+
+spec fn still_has_sighting(state: State, line: Sought) -> Bool {
+  if line.turned_up is some(sighting) { state.holds(sighting) } else { true }
 }
 
 spec fn has_same_losses(before: State, after: State) -> Bool {
@@ -248,5 +273,33 @@ fn matched(state: State, shortage: Shortage) -> Shortage {
     every line in result.lines { state.is_matched(result, line) }
   }
 
-  shortage.matched_with(item => state.sightings_of(item))
+  shortage.matched_with(line => state.sightings_of(line.listed.item()))
+}
+
+// Like `matched`, for when only one report's sightings have changed.
+fn rematched(state: State, shortage: Shortage, report_id: Str) -> Shortage {
+  claim result.is_same_loss(shortage)
+  claim every missing: Missing { result.is_of(missing) == shortage.is_of(missing) }
+  claim if state.has_true_keys()
+      and shortage.lines.all(line => state.is_matched_apart_from(report_id, shortage, line)) {
+    every line in result.lines { state.is_matched(result, line) }
+  }
+
+  claim if shortage.lines.all(line => still_has_sighting(state, line)) {
+    State.sightings_of never called
+  }
+
+  shortage.matched_with(line => candidates(state, line, report_id))
+}
+
+// An item's history may be long, so it's only read if the line has lost the sighting that it had.
+fn candidates(state: State, line: Sought, report_id: Str) -> List<Sighting> {
+  changed = state.sightings.get(sighting_key(line.listed.item(), report_id))
+  match (line.turned_up, changed) {
+    (some(had), _) if had.report_id == report_id and changed != had =>
+      state.sightings_of(line.listed.item())
+    (some(had), some(added)) => [had, added]
+    (some(only), none) | (none, some(only)) => [only]
+    (none, none) => []
+  }
 }

@@ -63,16 +63,15 @@ pub fn Shortage.was_missed_after(self, sighting: Sighting) -> Bool {
 }
 
 // Returns the shortage as these sightings leave it, with each item where it first turned up.
-pub fn Shortage.matched_with(self, sightings_of: fn(Item) -> List<Sighting>) -> Shortage {
+pub fn Shortage.matched_with(self, sightings_for: fn(Sought) -> List<Sighting>) -> Shortage {
   claim result.lines.map(line => line.listed) == @lines.map(line => line.listed)
   claim result.heading == @heading and result.report_id == @report_id
-  claim every line in result.lines {
-    line.turned_up == @first_explanation(line.listed.item(), sightings_of(line.listed.item()))
+  claim every at, line in @lines {
+    result.lines[at].turned_up == @first_explanation(line.listed.item(), sightings_for(line))
   }
 
   lines = @lines.map(line => {
-    item = line.listed.item()
-    Sought { listed: line.listed, turned_up: @first_explanation(item, sightings_of(item)) }
+    Sought { ..line, turned_up: @first_explanation(line.listed.item(), sightings_for(line)) }
   })
 
   Shortage { report_id: @report_id, heading: @heading, lines }

@@ -3,7 +3,7 @@
 part of state
 
 pub spec fn State.is_valid(self) -> Bool {
-  @has_true_keys() and @has_true_sightings() and @has_true_shortages() and @is_matched_except([])
+  @has_true_keys() and @has_true_sightings() and @has_true_shortages() and @is_all_matched()
 }
 
 pub proof fn new_state_is_valid() { claim State {}.is_valid() }
@@ -49,11 +49,23 @@ pub spec fn State.has_true_shortages(self) -> Bool {
   }
 }
 
-// Every line of every shortage is up to date, unless it's about one of these items.
-pub spec fn State.is_matched_except(self, items: [Item]) -> Bool {
+// Every line of every shortage is up to date.
+pub spec fn State.is_all_matched(self) -> Bool {
   every id: Text {
     if @shortages.row(id) is some(shortage) {
-      every line in shortage.lines { items.has(line.listed.item()) or @is_matched(shortage, line) }
+      every line in shortage.lines { @is_matched(shortage, line) }
+    }
+  }
+}
+
+// The same, but for what one report says of these items.
+pub spec fn State.is_matched_except(self, report_id: Str, items: [Item]) -> Bool {
+  every id: Text {
+    if @shortages.row(id) is some(shortage) {
+      every line in shortage.lines {
+        @is_matched_apart_from(report_id, shortage, line)
+          and (items.has(line.listed.item()) or @is_matched(shortage, line))
+      }
     }
   }
 }
@@ -65,6 +77,23 @@ pub spec fn State.is_matched(self, shortage: Shortage, line: Sought) -> Bool {
     none => every report_id: Text {
       if @sightings.row(sighting_key(line.listed.item(), report_id)) is some(sighting) {
         not shortage.could_be_explained_by(sighting)
+      }
+    }
+  }
+}
+
+pub spec fn State.is_matched_apart_from(
+  self,
+  report_id: Str,
+  shortage: Shortage,
+  line: Sought,
+) -> Bool {
+  match line.turned_up {
+    some(sighting) => shortage.could_be_explained_by(sighting)
+      and (sighting.report_id == report_id or @holds(sighting))
+    none => every other: Text {
+      if @sightings.row(sighting_key(line.listed.item(), other)) is some(sighting) {
+        other == report_id or not shortage.could_be_explained_by(sighting)
       }
     }
   }
