@@ -34,6 +34,8 @@ spec fn Viewer.post_covers(self, office: Office) -> Bool {
 // The office that a list is narrowed to, or none for all offices.
 pub fn Viewer.scope(self, wanted: Office?) -> Office? {
   claim if succeeds and @post is :postmaster(own) { result == own }
+  claim if succeeds and @post is :supervisor { result == wanted }
+  claim fails == (wanted is some(office) and not @post_covers(office))
 
   if wanted is some(office) and not @may_see(office) { fail error.forbidden(code: "other_office") }
   match @post {

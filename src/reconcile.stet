@@ -140,6 +140,19 @@ pub data NearMatch is Json { kind: Kind, listed_as: Number, found_as: Number, re
 pub fn confirm(edit state: State, shortage: Shortage, near: NearMatch, supervisor: Supervisor) {
   claim if succeeds and (old state).is_valid() { state.is_valid() }
 
+  // It confirms the match that it names, and no other.
+  claim if succeeds and (old state).is_valid() {
+    state.sightings.row((near.kind.name, near.listed_as, near.report))?.basis
+        is some(:confirmed(made))
+      and made.found_as == near.found_as
+  }
+
+  claim every other: SightingKey {
+    state.sightings.row(other) == (old state).sightings.row(other)
+      or other == (near.kind.name, near.listed_as, near.report)
+      or other == (near.kind.name, near.found_as, near.report)
+  }
+
   item = Item { kind: near.kind, number: near.listed_as }
   line = error.check_field(
     "listed_as",
