@@ -13,6 +13,22 @@
 - **Does a miscopied number that was seen on the way close a shortage?** Say that an office lists an
   article and miscopies it, and the next office misses it. Confirming the first office's slip leaves
   the second's shortage open, as the right number would have, since the article may really be lost.
+  Confirmations that the first build saved aren't revisited, so theirs stay closed. If that build
+  was used, its data needs a repair.
+- **Is a missent bag's list proof that its articles were just on their way?** If the wrong office
+  opens the bag against its list before the right one misses it, the shortage stays open until the
+  articles are seen again. Conversely, if an office on the way opens a bag whose contents aren't on
+  its list, they're extras, and close the shortage of one that's lost later. A destination on each
+  manifest would tell these apart.
+- **Should an extra be offered as a near match once it has closed a shortage exactly?** It is, with
+  no warning. Confirming it reopens that shortage and takes that sighting from its number, for good
+  if the finder's report is accepted. The alternative is to refuse it, or to allow an undo.
+- **Can one unlisted bag excuse the contents of two missing ones?** If the articles of BB1 and BB2
+  are all found in BB3, both labels seem miscopied and no article is misplaced, though only one
+  label can be. The alternative is to call them all misplaced.
+- **How much may one office store?** There's no quota, and rejecting a report doesn't remove it. A
+  contrived record takes about 10 MB of memory, so one account could fill the server. A few thousand
+  sightings of each article in a very large bag can also make a decision about it run out of time.
 
 ## Rules that must always hold
 1. A missing bag is reported once, with its contents beneath it.
@@ -40,6 +56,9 @@ Reports
 - What a record found counts as seen from its upload, without waiting for the supervisor.
 - Of two sightings at the same time, the one whose office, and then reference, sorts last is the
   last known location.
+- A location's `inside` is the bag's label as its finder wrote it, even if that's confirmed as a slip.
+- A reference is 1 to 100 bytes, and is compared exactly. The same mail under a second reference is
+  a second record, and accepting both opens its shortages twice.
 - A rejected record keeps its reference, so its correction needs a new one.
 
 Shortages

@@ -69,7 +69,7 @@ call $asha /articles/EE123456785IN
 | `POST /reports/:id/decision` | supervisor | A `verdict` of `accepted` opens its shortages. `rejected` takes back all that it says was seen. Either is final. |
 | `POST /shortages/:id/confirmations` | supervisor | Confirms one of the shortage's `near_matches`. |
 | `GET /reports/:id`, `GET /shortages/:id` | its office, supervisor | Shows one. |
-| `GET /reports`, `GET /shortages` | the same | Lists them, newest first. Takes `office`, `limit`, `from` (the last page's `next`) and `status`: `pending`, `accepted` or `rejected` for reports, `open` or `closed` for shortages. |
+| `GET /reports`, `GET /shortages` | the same | Lists them, newest first. A page of large rows ends early. Takes `office`, `limit` (up to 200), `from` (the last page's `next`) and `status`: `pending`, `accepted` or `rejected` for reports, `open` or `closed` for shortages. |
 | `GET /articles/:number`, `GET /bags/:number` | any postmaster, supervisor | Gives the last known location, or 404 `never_seen`. |
 | `POST /staff`, `DELETE /staff/:name` | admin | Adds or removes an account. |
 | `POST /login`, `/logout`, `/password` | any account | The last takes `old_password` and `new_password`. |
@@ -96,19 +96,21 @@ be confirmed all the same.
 
 ## What's proved and what's tested
 
-The proofs cover every input, and trust the server library and its store. Those about stored data
-cover every route, starting from an empty store. Nothing checks them of data that an earlier build
-saved.
+The proofs cover every input, and trust the server library and its store. Those about what may
+be stored cover every route, starting from an empty store. Nothing checks them of data that an
+earlier build saved. Those about what an upload, an acceptance, a confirmation or a lookup has to do
+are proved of its function, and it's only tested that the route calls that.
 
 | About | Proved | Only tested |
 |-|-|-|
 | Reports | A manifest is only read if it has no item twice, and then each listed item was found, or is in `missing` or `unchecked`, and only one of those. It's unchecked just when it wasn't found, and its bag was left unopened or is itself unchecked. `extras` is just what was found and isn't listed. | Reading the nested JSON, and storing the findings with their record. The other three sections, and check digits. |
 | Missing bags | A missing bag makes one entry in `missing`. All that went missing inside it is beneath it, and nothing else is. No item is in two entries. | The order of entries and contents. |
 | Sightings | All that an upload found is stored as seen. Each stored sighting is of something that a record found, at that record's office and time, and the record isn't rejected. So being listed in an unopened bag can't make one. A sighting only changes when its report is rejected, or it's an extra that's confirmed. | Whether a confirmed extra also stays under the number that it was found as. |
-| Locations | An item's last known location is its stored sighting with the latest observation time. Its office doesn't depend on the sightings' order. | Which one wins a tie. |
+| Locations | An item's last known location is its stored sighting with the latest observation time. If that sighting was confirmed under a number that fails its check digit, a later one under the valid number that was found takes its place. Which office is latest doesn't depend on the sightings' order. | Which one wins a tie. |
 | Opening shortages | Accepting a report opens a shortage for each entry in `missing`. Every shortage is such an entry, keeps all its lines and is never removed. | That no entry gets a second shortage later. |
-| Closing shortages | A shortage is closed just when each of its articles has turned up, and so has each bag with nothing missing inside it. After every change, a line has turned up only if there's a stored sighting under exactly its number, from after the dispatch. One from after it was missed is always enough. | Which sightings count between those two times. |
-| Near matches | Only a supervisor's request files a sighting under another number than its finder wrote, and that uses up the extra. | Which numbers are one slip apart, which extras are offered, and that one request confirms just the match that it names. |
+| Closing shortages | A shortage is closed just when each of its articles has turned up, and so has each bag with nothing missing inside it. After every change, a line has turned up only if there's a stored sighting under exactly its number, from after the dispatch. One from after it was missed is always enough. | Which sightings count between those two times, and that the earliest is the one shown. |
+| Near matches | Only a supervisor's request files a sighting under another number than its finder wrote, and that uses up the extra. It confirms just the match that it names. A line offers at most 50. | Which numbers are one slip apart, and which extras are offered. |
+| Long histories | An upload never asks for all of an item's sightings. | That requests finish in time. |
 | Writing | Only an office's postmaster adds its records, and they're never changed or removed. Only a supervisor decides a report, and only once. Only the admin gives out posts. | That a valid request is accepted, and that uploads survive crashes, repeats and races. |
 | Reading | The functions that look up a report or a shortage give it just to its office and to supervisors. Another postmaster gets the same refusal as if it didn't exist. | That the routes use them, what replies and lists show, and that no count gives away another office's records. |
 
@@ -116,9 +118,11 @@ Checked at run time, and not proved: only an opened bag has contents, and a refe
 record.
 
 Offices aren't wholly hidden from each other. Any postmaster can see where an item was found, and
-ids show when they were made. If her own shortage is still open after an item was seen elsewhere,
-she can also work out that it was on that office's list.
+whether it was confirmed as some office's missing one. Ids show when they were made. If her own
+shortage is still open after an item was seen elsewhere, she can also work out that it was on that
+office's list.
 
 The whole service is compared with a plain model (src/model.tests) after each step of generated
 runs. Those have nested and unopened bags, slips on either side, decisions, confirmations, repeats
-and power cuts. test/run.stet sends the largest records through the built server.
+and power cuts. test/run.stet sends the largest records through the built server, and floods it with
+near matches and sightings.
