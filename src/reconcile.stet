@@ -20,7 +20,7 @@ pub fn add_report(edit state: State, id: Str, report: Report, take comparison: C
     state.sightings.row(sighting_key(line.item, id))?.heading == report.heading
   }
 
-  // It reads no item's history, so what other offices have sent can't make it run out of time.
+  // It reads no item's history, since other offices can make that as long as they like.
   claim if (old state).is_valid() { State.sightings_of never called }
 
   seen = sightings_in(id, report.heading, comparison.manifest, comparison.found)
