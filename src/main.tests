@@ -4,7 +4,7 @@ import tasks
 import time
 import server/access_test { Customer }
 import server/request_search
-import server/scenarios { Reply, TestClient, anonymous, as_user, kill, power_loss, start }
+import server/scenarios { Reply, TestClient, anonymous, as_user, kill, power_loss, start, wait }
 import server/two_worlds
 import ./drawn_mail { DrawnMail, Pick }
 import ./model { Loss, Mail, Pairing, Seen, Upload }
@@ -299,6 +299,27 @@ test "an upload that races with two acceptances closes the one shortage" with sc
   })
 }
 
+data NewConfirmation is json.Json {
+  kind: Text,
+  listed_as: Text,
+  found_as: Text,
+  report: Text,
+  reopen: Bool?,
+}
+
+fn try_confirm(
+  client: TestClient,
+  shortage: Str,
+  listed_as: Str,
+  found_as: Str,
+  report: Str,
+  kind: Str = "article",
+  reopen: Bool? = none,
+) -> Reply {
+  body = json.encode(NewConfirmation { kind, listed_as, found_as, report, reopen })
+  client.post("{shortage}/confirmations", body)
+}
+
 fn confirm(
   client: TestClient,
   shortage: Str,
@@ -306,14 +327,16 @@ fn confirm(
   found_as: Str,
   report: Str,
   kind: Str = "article",
+  reopen: Bool? = none,
 ) -> Int {
-  body = json.object()
-    .put("kind", kind)
-    .put("listed_as", listed_as)
-    .put("found_as", found_as)
-    .put("report", report)
-    .finish()
-  client.post("{shortage}/confirmations", body).status()
+  try_confirm(client, shortage, listed_as, found_as, report, kind, reopen).status()
+}
+
+// Whether a confirmation was refused for the sake of the shortage at this path.
+fn warns_of(reply: Reply, shortage: Str) -> Bool {
+  reply.status() == 409
+    and reply.text_at("error") == "would_reopen"
+    and reply.text_at("message").contains(shortage.trim_prefix("/shortages/"))
 }
 
 const true_number = "EE123456785IN"
@@ -386,7 +409,13 @@ test "a slip on the way doesn't close a shortage further along" with scenarios {
     slip = accept(suresh, on_the_way)
     loss = accept(suresh, upload(rampur, record("1", true_number, "", seen: "05:00")))
 
-    expect confirm(suresh, slip, listed_as, found_as, on_the_way) == 204
+    // Until it's confirmed, the true number is an extra, which has closed the loss.
+    reopen = found_as == true_number and status == "open"
+    if reopen {
+      expect warns_of(try_confirm(suresh, slip, listed_as, found_as, on_the_way), loss)
+    }
+
+    expect confirm(suresh, slip, listed_as, found_as, on_the_way, reopen: reopen) == 204
     expect sonpur.get(slip).text_at("status") == "closed"
     expect rampur.get(loss).text_at("status") == status
   })
@@ -441,6 +470,130 @@ test "two supervisors can't confirm one extra as two articles" with scenarios {
     )
     expect statuses.sorted() == [204, 409]
     expect rampur.get("/shortages?status=closed").int_at("shortages.size") == 1
+  })
+}
+
+// Three offices on an afternoon, whose mail was all dispatched at 06:00.
+data District { rampur: TestClient, sonpur: TestClient, tikri: TestClient, suresh: TestClient }
+
+fn District.new() -> District {
+  wait(5h)
+  District {
+    rampur: postmaster("rampur"),
+    sonpur: postmaster("sonpur"),
+    tikri: postmaster("tikri"),
+    suresh: supervisor(),
+  }
+}
+
+// Returns the shortage's path.
+fn misses(office: TestClient, mail: Str, suresh: TestClient) -> Text {
+  accept(suresh, upload(office, record(mail, mail, "", sent: "06:00", seen: "10:00")))
+}
+
+// Returns the report's id.
+fn finds(office: TestClient, mail: Str, seen: Str) -> Text {
+  upload(office, record(seen, "", mail, sent: "06:00", seen: seen))
+}
+
+// Another article's valid number, one slip from `true_number`.
+const lookalike = "RE123456785IN"
+
+fn shortages_and_locations(suresh: TestClient) -> List<Text> {
+  paths: List<Text> = ["/shortages", "/articles/{true_number}", "/articles/{lookalike}"]
+  paths.map(path => suresh.get(path).body)
+}
+
+test "it takes `reopen` to confirm an extra that closed another shortage" with scenarios {
+  with_server(() => {
+    District { rampur, sonpur, tikri, suresh } = District.new()
+    (exact, near) = (misses(rampur, true_number, suresh), misses(tikri, lookalike, suresh))
+    extra = finds(sonpur, true_number, "12:00")
+    expect tikri.get(near).text_at("item.near_matches.0.found_as") == true_number
+
+    before = shortages_and_locations(suresh)
+    refusal = try_confirm(suresh, near, lookalike, true_number, extra, reopen: each(none, false))
+    expect warns_of(refusal, exact)
+    expect shortages_and_locations(suresh) == before
+    expect rampur.get(exact).text_at("status") == "closed"
+    expect tikri.get(near).text_at("status") == "open"
+    expect office_of(suresh, true_number) == "sonpur"
+    expect suresh.get("/articles/{lookalike}").text_at("error") == "never_seen"
+
+    expect confirm(suresh, near, lookalike, true_number, extra, reopen: true) == 204
+    expect rampur.get(exact).text_at("status") == "open"
+    expect tikri.get(near).text_at("status") == "closed"
+
+    after = shortages_and_locations(suresh)
+    for reopen in [none, some(false), some(true)] {
+      expect confirm(suresh, near, lookalike, true_number, extra, reopen: reopen) == 204
+      expect shortages_and_locations(suresh) == after
+    }
+  })
+}
+
+test "it takes `reopen` to move an extra between the lines of an open shortage" with scenarios {
+  with_server(() => {
+    District { rampur, sonpur, suresh, .. } = District.new()
+    shortage = misses(rampur, "KL500( {true_number} {lookalike} )", suresh)
+    extra = finds(sonpur, true_number, "12:00")
+    expect rampur.get(shortage).text_at("status") == "open"
+    expect warns_of(try_confirm(suresh, shortage, lookalike, true_number, extra), shortage)
+  })
+}
+
+test "it takes `reopen` to lose a bag, even if its shortage would stay closed" with scenarios {
+  with_server(() => {
+    District { rampur, sonpur, tikri, suresh } = District.new()
+    (exact, near) = (misses(rampur, "BB1( A11 )", suresh), misses(tikri, "BB2#", suresh))
+    extra = finds(sonpur, "BB1( A11 )", "12:00")
+    expect warns_of(try_confirm(suresh, near, "BB2", "BB1", extra, "bag"), exact)
+    expect confirm(suresh, near, "BB2", "BB1", extra, "bag", reopen: true) == 204
+    expect rampur.get(exact).text_at("status") == "closed"
+  })
+}
+
+test "there's no need for `reopen` if the article was seen again" with scenarios {
+  with_server(() => {
+    District { rampur, sonpur, tikri, suresh } = District.new()
+    (exact, near) = (misses(rampur, true_number, suresh), misses(tikri, lookalike, suresh))
+    extra = finds(sonpur, true_number, "12:00")
+    again = finds(sonpur, true_number, "13:00")
+    expect confirm(suresh, near, lookalike, true_number, extra, reopen: each(none, true)) == 204
+    for shortage in [exact, near] { expect suresh.get(shortage).text_at("status") == "closed" }
+    expect rampur.get(exact).text_at("item.turned_up.report") == again
+  })
+}
+
+test "a confirmation's other refusals come first, with or without `reopen`" with scenarios {
+  with_server(() => {
+    District { rampur, sonpur, tikri, suresh } = District.new()
+    _ = misses(rampur, true_number, suresh)
+    (near, far) = (misses(tikri, lookalike, suresh), misses(tikri, "A11", suresh))
+    extra = finds(sonpur, true_number, "12:00")
+    reopen: Bool? = each(none, true)
+    expect confirm(tikri, near, lookalike, true_number, extra, reopen: reopen) == 403
+    expect confirm(suresh, far, lookalike, true_number, extra, reopen: reopen) == 400
+    expect try_confirm(suresh, far, "A11", true_number, extra, reopen: reopen).text_at("error")
+      == "no_such_near_match"
+  })
+}
+
+test "two supervisors can't reopen a shortage by each taking one of its two sightings"
+    with scenarios {
+  with_server(() => {
+    District { rampur, sonpur, tikri, suresh } = District.new()
+    exact = misses(rampur, "A11", suresh)
+    (supervisors, lost) = ([suresh, supervisor("tara")], ["A12", "A13"])
+    shortages = lost.map(number => misses(tikri, number, suresh))
+    extras = ["12:00", "13:00"].map(seen => finds(sonpur, "A11", seen))
+    replies = simulate(only: [], () => tasks.map_index(2, i => {
+      try_confirm(supervisors[i], shortages[i], lost[i], "A11", extras[i])
+    }))
+
+    expect replies.count(reply => reply.status() == 204) == 1
+    expect replies.count(reply => warns_of(reply, exact)) == 1
+    expect rampur.get(exact).text_at("status") == "closed"
   })
 }
 
