@@ -65,3 +65,11 @@ fn sketch_of(spots: [Spot], inside: Text? = none) -> Text {
     })
     .join(" ")
 }
+
+// A record that finds just the letter. It lists nothing, the letter or another article.
+pub data DrawnFind { branch: Branch, hours_before_four: Pick, listed: Pick? }
+
+pub fn DrawnFind.mail(self) -> Mail {
+  manifest: Text = if @listed is some(pick) { model.articles[pick] } else { "" }
+  Mail { branch: @branch, sent: 0, seen: 4 - @hours_before_four, manifest, found: model.letter }
+}

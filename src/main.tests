@@ -6,7 +6,7 @@ import server/access_test { Customer }
 import server/request_search
 import server/scenarios { Reply, TestClient, anonymous, as_user, kill, power_loss, start, wait }
 import server/two_worlds
-import ./drawn_mail { DrawnMail, Pick }
+import ./drawn_mail { DrawnFind, DrawnMail, Pick }
 import ./model { Loss, Mail, Pairing, Seen, Upload }
 import ./sketch
 
@@ -786,15 +786,33 @@ fn Trial.decide(edit self, pick: Pick, verdict: Str) {
     == if picked.verdict == verdict { 200 } else { 409 }
 }
 
+fn Trial.path_of(self, loss: Loss) -> Text {
+  "/shortages/{row_for(shown_shortages(@suresh), loss).id}"
+}
+
+fn Trial.expect_agreement(self) {
+  expect_locations(@suresh, @uploads)
+  expect_shortages(@suresh, @uploads)
+}
+
 fn Trial.confirm(edit self, pairings: [Pairing], pick: Pick) {
   if pairings.is_empty() { return }
   pairing = pairings[pick % pairings.size]
   Pairing { loss, listed_as, found_as, finder } = pairing
-  if pairing.is_near_match(@uploads) { @uploads[finder].confirmed_as[found_as] = listed_as }
+  (path, report, kind) = (@path_of(loss), @uploads[finder].id, model.kind_of(listed_as))
+  after = if pairing.is_near_match(@uploads) { pairing.confirmed_in(@uploads) } else { @uploads }
 
-  path = "/shortages/{row_for(shown_shortages(@suresh), loss).id}"
-  status =
-    confirm(@suresh, path, listed_as, found_as, @uploads[finder].id, model.kind_of(listed_as))
+  // A supervisor who is warned finds that nothing has changed, and then insists.
+  reopened = model.reopened(@uploads, after)
+  reopen = not reopened.is_empty()
+  if reopen {
+    refusal = try_confirm(@suresh, path, listed_as, found_as, report, kind)
+    expect reopened.any(other => warns_of(refusal, @path_of(other)))
+    @expect_agreement()
+  }
+
+  status = confirm(@suresh, path, listed_as, found_as, report, kind, reopen)
+  @uploads = after
   is_confirmed = @uploads[finder].confirmed_as.get(found_as) == listed_as
   expect status == if is_confirmed and @uploads[finder].verdict != "rejected" { 204 } else { 409 }
 }
@@ -820,8 +838,7 @@ fn Trial.play(edit self, steps: [Step]) {
       }
     }
 
-    expect_locations(@suresh, @uploads)
-    expect_shortages(@suresh, @uploads)
+    @expect_agreement()
   }
 }
 
@@ -846,5 +863,20 @@ test "the service agrees with the model as confirmations are made and taken back
     trial.play(mail.map(drawn => Step.send(drawn)) + [Step.accept(0), :accept(2)])
     trial.play(picks.map(pick => Step.confirm(pick)))
     trial.play([:lose_power, :reject(1), :reject(3)])
+  })
+}
+
+// Drawn mail seldom gives a line a second sighting to fall back on.
+test "the service agrees with the model when shortages compete for an extra" (
+  found: [DrawnFind; 3],
+  picks: [Pick; 3],
+) with scenarios {
+  set_time_limit(120s)
+  with_server(() => {
+    var trial = Trial.new()
+    manifest = "BB1( {model.letter} {model.parcel} ) {model.letter_miscopy}"
+    trial.send(Mail { branch: :rampur, sent: 1, seen: 3, manifest, found: "" })
+    for drawn in found { trial.send(drawn.mail()) }
+    trial.play([Step.accept(3), :accept(0)] + picks.map(pick => Step.confirm(pick)))
   })
 }

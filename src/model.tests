@@ -169,3 +169,16 @@ pub fn Pairing.is_near_match(self, uploads: [Upload]) -> Bool {
     and not sightings(uploads, @listed_as).any(seen => seen.by.id == finder.id)
     and turned_up(uploads, @loss.short, @listed_as) is none
 }
+
+pub fn Pairing.confirmed_in(self, take uploads: List<Upload>) -> List<Upload> {
+  uploads[@finder].confirmed_as[@found_as] = @listed_as
+  uploads
+}
+
+// The losses in which something had turned up before, and hasn't after.
+pub fn reopened(before: [Upload], after: [Upload]) -> List<Loss> {
+  losses(before).filter(loss => loss.numbers.any(number => {
+    turned_up(before, loss.short, number) is not none
+      and turned_up(after, loss.short, number) is none
+  }))
+}

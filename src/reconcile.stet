@@ -134,7 +134,13 @@ fn withdraw_sightings(edit state: State, report_id: Str) {
 }
 
 // Says that an extra in `report` is a missing item.
-pub data NearMatch is Json { kind: Kind, listed_as: Number, found_as: Number, report: Text }
+pub data NearMatch is Json {
+  kind: Kind,
+  listed_as: Number,
+  found_as: Number,
+  report: Text,
+  reopen: Bool = false,  // Confirm it even if something that had turned up goes missing again.
+}
 
 // Files the extra's sighting under the listed number. Repeating it changes nothing.
 pub fn confirm(edit state: State, shortage: Shortage, near: NearMatch, supervisor: Supervisor) {
@@ -152,6 +158,10 @@ pub fn confirm(edit state: State, shortage: Shortage, near: NearMatch, superviso
       or other == (near.kind.name, near.listed_as, near.report)
       or other == (near.kind.name, near.found_as, near.report)
   }
+
+  // Nothing that had turned up goes missing again, unless the supervisor says that it may.
+  claim if (old state).is_valid() and not near.reopen { keeps_what_turned_up(old state, state) }
+  claim if fails { identical(state, old state) }
 
   item = Item { kind: near.kind, number: near.listed_as }
   line = error.check_field(
@@ -182,6 +192,18 @@ pub fn confirm(edit state: State, shortage: Shortage, near: NearMatch, superviso
   }
 
   rematch_shortages(edit state, near.report, [item, extra.item])
+}
+
+spec fn keeps_what_turned_up(before: State, after: State) -> Bool {
+  every id: Text {
+    if before.shortages.row(id) is some(was) {
+      after.shortages.row(id) is some(now)
+        and now.is_same_loss(was)
+        and every at, line in was.lines {
+          line.turned_up is none or now.lines[at].turned_up is not none
+        }
+    }
+  }
 }
 
 // Call this after adding or removing a report's sightings of these items.
