@@ -20,9 +20,6 @@
   articles are seen again. Conversely, if an office on the way opens a bag whose contents aren't on
   its list, they're extras, and close the shortage of one that's lost later. A destination on each
   manifest would tell these apart.
-- **Should an extra be offered as a near match once it has closed a shortage exactly?** It is, with
-  no warning. Confirming it reopens that shortage and takes that sighting from its number, for good
-  if the finder's report is accepted. The alternative is to refuse it, or to allow an undo.
 - **Can one unlisted bag excuse the contents of two missing ones?** If the articles of BB1 and BB2
   are all found in BB3, both labels seem miscopied and no article is misplaced, though only one
   label can be. The alternative is to call them all misplaced.
@@ -41,6 +38,9 @@
    supervisor hasn't confirmed.
 6. Only an office's postmaster uploads its records, and only a supervisor accepts a report.
 7. An upload that was acknowledged is never lost, and one that's sent again isn't counted twice.
+8. No confirmation makes something that had turned up go missing again, unless the supervisor said
+   `"reopen": true`.
+9. A refused confirmation changes nothing.
 
 ## Other rules
 Numbers
@@ -68,8 +68,12 @@ Shortages
   confirmed as an item on its finder's list, though it does close that record's own shortage.
 - A missing bag's shortage closes when all that went missing inside it has been seen, with or
   without the bags around it. A bag with nothing missing inside it has to be seen itself.
-- One extra can be confirmed as only one missing item. If it had closed another shortage under the
-  number that it was miscopied as, that one opens again.
+- One extra can be confirmed as only one missing item. It's offered as a near match even if another
+  line has turned up by it.
+- A confirmation's other refusals come before `would_reopen`. Repeating one that was made gets 204,
+  with or without `reopen`.
+- Confirming a slip on a manifest can need `reopen` too, since the extra then counts as having been
+  on its finder's list.
 - A confirmation takes the manifest's number as the true one, and the miscopied number loses that
   sighting. But if only the manifest's number fails its check digit, both numbers keep it, and
   asking by the manifest's number then gives wherever the true one has been seen since.

@@ -67,7 +67,7 @@ call $asha /articles/EE123456785IN
 |-|-|-|
 | `POST /reports` | postmaster | Uploads an opening record, and returns its report. Sending it again gets 200 and the same report. Another record with that `reference` gets 409. |
 | `POST /reports/:id/decision` | supervisor | A `verdict` of `accepted` opens its shortages. `rejected` takes back all that it says was seen. Either is final. |
-| `POST /shortages/:id/confirmations` | supervisor | Confirms one of the shortage's `near_matches`. |
+| `POST /shortages/:id/confirmations` | supervisor | Confirms one of the shortage's `near_matches`. It may need `reopen` (below). |
 | `GET /reports/:id`, `GET /shortages/:id` | its office, supervisor | Shows one. |
 | `GET /reports`, `GET /shortages` | the same | Lists them, newest first. A page of large rows ends early. Takes `office`, `limit` (up to 200), `from` (the last page's `next`) and `status`: `pending`, `accepted` or `rejected` for reports, `open` or `closed` for shortages. |
 | `GET /articles/:number`, `GET /bags/:number` | any postmaster, supervisor | Gives the last known location, or 404 `never_seen`. |
@@ -93,6 +93,11 @@ A report's `findings` are:
 Each line of a shortage shows up to 50 `near_matches`, earliest first. If it was among too many
 similar numbers, it has `may_have_more_near_matches`. The rest are in their reports' `extras`, and can
 be confirmed all the same.
+
+An extra may already be someone's. A confirmation gets 409 `would_reopen`, and changes nothing, if it
+would leave a line that has turned up, in any shortage, open or closed, without a `turned_up`. The
+message has the id of one such shortage. A supervisor who knows better can send the same request
+with `"reopen": true`. A pending report has no shortages yet, so its missing items give no warning.
 
 ## What's proved and what's tested
 

@@ -612,7 +612,10 @@ fn set_up_office(name: Str) -> Customer {
   report = upload(owner, record("{name}-1", "{mark}11 {mark}BAG#", "{mark}12 {mark}BAG#"))
   expect decide(overseer, report, "accepted").status() == 200
   shortage = "/shortages/{owner.get("/shortages").text_at("shortages.0.id")}"
-  expect confirm(overseer, shortage, "{mark}11", "{mark}12", report) == 204
+  for reopen in [false, true] {
+    expect confirm(overseer, shortage, "{mark}11", "{mark}12", report, reopen: reopen) == 204
+  }
+
   mail = "{mark}OUTER( {mark}33 {mark}INNER# )"
   expect decide(overseer, upload(owner, record("{name}-2", mail, mail)), "rejected").status() == 200
   _ = upload(owner, record("{name}-3", "{mark}BAG# {mark}55", "{mark}BAG# {mark}56"))

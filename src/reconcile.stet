@@ -181,17 +181,75 @@ pub fn confirm(edit state: State, shortage: Shortage, near: NearMatch, superviso
     else => fail error.conflict(code: "no_such_near_match")
   }
 
-  confirmation = Confirmation { found_as: near.found_as, signature: supervisor.signature }
   corrected = Sighting { ..extra, is_listed_after_all: state.is_on_manifest(item, near.report) }
-  state.sightings.insert(key, Sighting { ..corrected, item, basis: :confirmed(confirmation) })
-
-  if is_slip_on_list(item, extra.item) {
-    state.sightings.put(extra_key, Sighting { ..corrected, basis: :miscopied_on_list })
+  left_behind: Sighting? = if is_slip_on_list(item, extra.item) {
+    Sighting { ..corrected, basis: :miscopied_on_list }
   } else {
-    state.sightings.remove(extra_key)
+    none
+  }
+
+  if not near.reopen and shortage_relying_on(state, extra, left_behind) is some(id) {
+    fail would_reopen(id)
+  }
+
+  confirmation = Confirmation { found_as: near.found_as, signature: supervisor.signature }
+  state.sightings.insert(key, Sighting { ..corrected, item, basis: :confirmed(confirmation) })
+  match left_behind {
+    some(sighting) => state.sightings.put(extra_key, sighting)
+    none => state.sightings.remove(extra_key)
   }
 
   rematch_shortages(edit state, near.report, [item, extra.item])
+}
+
+// The id of a shortage with a line that would go missing again, if the extra were replaced.
+fn shortage_relying_on(state: State, extra: Sighting, replacement: Sighting?) -> Text? {
+  claim if state.has_true_keys() and result is none {
+    every id: Text {
+      if state.shortages.row(id) is some(shortage) {
+        not relies_on(state, shortage, extra, replacement)
+      }
+    }
+  }
+
+  claim if state.has_true_keys() and result is some(id) {
+    state.shortages.row(id) is some(shortage) and relies_on(state, shortage, extra, replacement)
+  }
+
+  ids = shortages_of(state, [extra.item])
+    .filter(id => state.test_shortage(id, shortage => shortage.has_turned_up_by(extra)))
+  if ids.is_empty() { return none }  // This saves reading the item's history.
+
+  var remaining = state.sightings_of(extra.item).filter(seen => seen.report_id != extra.report_id)
+  if replacement is some(sighting) { remaining.push(sighting) }
+  ids.first_where(id => {
+    state.test_shortage(
+      id,
+      shortage => not remaining.any(seen => shortage.could_be_explained_by(seen)),
+    )
+  })
+}
+
+// A line turned up by the extra, and neither its replacement nor another report would do instead.
+spec fn relies_on(
+  state: State,
+  shortage: Shortage,
+  extra: Sighting,
+  replacement: Sighting?,
+) -> Bool {
+  shortage.lines.any(line => line.turned_up == extra)
+    and not (replacement is some(kept) and shortage.could_be_explained_by(kept))
+    and every report_id: Text {
+      if state.sightings.row(sighting_key(extra.item, report_id)) is some(other) {
+        report_id == extra.report_id or not shortage.could_be_explained_by(other)
+      }
+    }
+}
+
+fn would_reopen(shortage_id: Str) -> error.Error {
+  // The server made the id, so it's safe in a message.
+  message = error.any_text("Something in shortage {shortage_id} would go missing again.")
+  error.conflict(message, code: "would_reopen")
 }
 
 spec fn keeps_what_turned_up(before: State, after: State) -> Bool {

@@ -62,6 +62,10 @@ pub fn Shortage.was_missed_after(self, sighting: Sighting) -> Bool {
   sighting.report_id != @report_id and sighting.heading.observed_at <= @heading.observed_at
 }
 
+pub fn Shortage.has_turned_up_by(self, sighting: Sighting) -> Bool {
+  @lines.any(line => line.turned_up is some(seen) and seen == sighting)
+}
+
 // Returns the shortage as these sightings leave it, with each item where it first turned up.
 pub fn Shortage.matched_with(self, sightings_for: fn(Sought) -> List<Sighting>) -> Shortage {
   claim result.lines.map(line => line.listed) == @lines.map(line => line.listed)

@@ -36,6 +36,11 @@ pub fn State.is_on_manifest(self, item: Item, report_id: Str) -> Bool {
     else panic("every report has a comparison")
 }
 
+// A shortage may be large, so this tests it without making a copy.
+pub fn State.test_shortage(self, id: Str, is_wanted: fn(Shortage) -> Bool) -> Bool {
+  @shortages.read(id, is_wanted) else panic("a shortage is never removed")
+}
+
 // An item's sightings are next to each other. Its location isn't stored, so it can't go stale.
 pub type SightingKey = (Text, Text, Text)
 

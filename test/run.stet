@@ -23,6 +23,14 @@ data Record is Json {
   found: List<Entry>,
 }
 
+data NearMatch is Json {
+  kind: Text = "article",
+  listed_as: Text,
+  found_as: Text,
+  report: Text,
+  reopen: Bool = false,
+}
+
 const most_items = 2_000
 const password = "a long password"
 
@@ -85,6 +93,14 @@ fn decide(client: web.Client, id: Str, verdict: Str) {
     "/reports/{id}/decision",
     json.object().put("verdict", verdict).finish(),
   )
+}
+
+// Returns the reply's status.
+fn confirm(client: web.Client, shortage: Str, near: NearMatch) -> Int {
+  request = web.Request { method: "POST", body: :json(json.encode(near)) }
+  :response(response) = client.send("/shortages/{shortage}/confirmations", request)
+    else panic("a confirmation got no reply")
+  response.status
 }
 
 fn shortages(client: web.Client, status: Str) -> List<Row> {
@@ -150,6 +166,15 @@ fn main() {
   last_article = upload(asha, "H0", [], loose(["H0"]))
   expect_open(suresh, most_items + 1)
   decide(suresh, last_article, "rejected")
+  expect_open(suresh, most_items + 13)
+
+  // Nor does it stop a confirmation that would reopen those shortages, or its refusal.
+  decide(suresh, upload(asha, "J0", loose(["J0"]), []), "accepted")
+  report = upload(asha, "H0 again", [], loose(["H0"]))
+  near = NearMatch { listed_as: "J0", found_as: "H0", report }
+  newest = suresh.get_json<Page>("/shortages?limit=1").shortages[0].id
+  statuses = [false, true].map(reopen => confirm(suresh, newest, NearMatch { ..near, reopen }))
+  if statuses != [409, 204] { panic("the confirmations got {statuses}") }
   expect_open(suresh, most_items + 13)
 
   // On Windows, :term is a kill.
