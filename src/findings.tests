@@ -60,6 +60,26 @@ test "a miscopied bag label doesn't misplace the bag's contents" {
   expect summary("BB1( A11 )", "BB7( A11 )") == "missing BB1 [], extra BB7, BB1 may be BB7"
 }
 
+const article_x = "EE200000010IN"
+const article_y = "EE300000026IN"
+
+test "two bags that were emptied into a third leave their contents misplaced" {
+  expect summary("BB1( {article_x} ) BB2( {article_y} )", "BB3( {article_x} {article_y} )")
+    == "missing BB1 [], missing BB2 [], {article_x} in BB3 not BB1, {article_y} in BB3 not BB2, "
+      + "extra BB3, BB1 may be BB3, BB2 may be BB3"
+}
+
+test "a bag that was split between two others leaves its contents misplaced" {
+  expect summary("CB1( {article_x} {article_y} )", "CB2( {article_x} ) CB3( {article_y} )")
+    == "missing CB1 [], {article_x} in CB2 not CB1, {article_y} in CB3 not CB1, "
+      + "extra CB2, extra CB3, CB1 may be CB2, CB1 may be CB3"
+}
+
+test "a second near label misplaces nothing, if none of its contents is in the found bag" {
+  expect summary("BB1( {article_x} ) BB2( {article_y} )", "BB3( {article_x} )")
+    == "missing BB1 [], missing BB2 [{article_y}], extra BB3, BB1 may be BB3, BB2 may be BB3"
+}
+
 test "a failed check digit is reported once, whichever side has it" {
   findings = findings_of("EE123456785IN EE000000001IN EE000000002IN", "EE000000002IN EE000000003IN")
   expect findings.failed_check_digits == ["EE000000001IN", "EE000000002IN", "EE000000003IN"]
