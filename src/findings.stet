@@ -2,7 +2,7 @@
 import json { Json }
 import ./fate { Fate, decide, was_left_unopened, was_seen }
 import ./item { Item, Kind, Number }
-import ./listing { Listing, Placed }
+import ./listing { Line, Listing, Placed, only_bags_are_opened }
 
 // `contents` is all that went missing inside a bag, at any depth, in the manifest's order.
 pub data Missing { item: Placed, contents: List<Placed> }
@@ -44,6 +44,29 @@ spec fn Findings.calls_unchecked(self, item: Item) -> Bool {
   @unchecked.any(placed => placed.item() == item)
 }
 
+// Of what isn't called misplaced, two items were found in one bag just when they're listed in one.
+spec fn takes_no_bag_for_two(manifest: Listing, found: Listing, misplaced: [Misplaced]) -> Bool {
+  every a in manifest.lines {
+    every found_a in found.lines {
+      every b in manifest.lines {
+        every found_b in found.lines {
+          if is_in_place(a, found_a, misplaced) and is_in_place(b, found_b, misplaced) {
+            (manifest.bag_of(a) == manifest.bag_of(b))
+              == (found.bag_of(found_a) == found.bag_of(found_b))
+          }
+        }
+      }
+    }
+  }
+}
+
+spec fn is_in_place(listed: Line, seen: Line, misplaced: [Misplaced]) -> Bool {
+  listed.item == seen.item
+    and not misplaced.any(
+      moved => moved.kind == seen.item.kind and moved.number == seen.item.number
+    )
+}
+
 pub fn compare(manifest: Listing, found: Listing) -> Findings {
   claim result.missing == group_missing(manifest, decide(manifest, found))
 
@@ -81,6 +104,12 @@ pub fn compare(manifest: Listing, found: Listing) -> Findings {
   claim every item: Item {
     result.extras.any(extra => extra.item() == item)
       == (was_seen(found, item) and manifest.lines.all(line => line.item != item))
+  }
+
+  claim if found.has_no_repeats()
+      and only_bags_are_opened(manifest.lines)
+      and only_bags_are_opened(found.lines) {
+    takes_no_bag_for_two(manifest, found, result.misplaced)
   }
 
   fates = decide(manifest, found)

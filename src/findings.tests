@@ -118,6 +118,11 @@ fn flattened(entries: [Entry]) -> List<Entry> {
   entries.flat_map(entry => [entry] + flattened(contents_of(entry)))
 }
 
+// The model's labels are a B and two digits, and none is another with its digits swapped.
+fn are_near_labels(a: Str, b: Str) -> Bool {
+  a[0] == 'B' and b[0] == 'B' and (a[1] == b[1]) != (a[2] == b[2])
+}
+
 fn model_summary(manifest: [Entry], received: [Entry]) -> Text {
   (listed, found) = (Map.of_pairs(spots(manifest)), Map.of_pairs(spots(received)))
   var parts = List<Text>(), unchecked = List<Text>(), reported = List<Text>()
@@ -131,15 +136,26 @@ fn model_summary(manifest: [Entry], received: [Entry]) -> Text {
     }
   }
 
+  extras = found.keys().filter(number => not listed.has(number))
+  pairs = listed.keys()
+    .filter(number => not found.has(number) and not unchecked.has(number))
+    .flat_map(
+      lost => extras.filter(extra => are_near_labels(lost, extra)).map(extra => (lost, extra))
+    )
+  linked = pairs.filter(pair => {
+    listed.any((number, spot) => spot.inside == pair.0 and found.get(number)?.inside == pair.1)
+  })
+
   for number, expected in listed {
-    if found.get(number) is some(spot) and spot.inside != expected.inside {
+    spot = found.get(number) else continue
+    links_of_either = linked.filter(pair => pair.0 == expected.inside or pair.1 == spot.inside)
+    if spot.inside != expected.inside and links_of_either != [(expected.inside, spot.inside)] {
       parts.push("{number} in {spot.inside} not {expected.inside}")
     }
   }
 
-  parts.extend(
-    found.keys().filter(number => not listed.has(number)).map(number => "extra {number}")
-  )
+  parts.extend(extras.map(number => "extra {number}"))
+  parts.extend(pairs.map(pair => "{pair.0} may be {pair.1}"))
   parts.extend(
     listed.keys().filter(number => unchecked.has(number)).map(number => "unchecked {number}")
   )
@@ -149,4 +165,29 @@ fn model_summary(manifest: [Entry], received: [Entry]) -> Text {
 test "the findings agree with a plain model" (listed: List<Stroke>, received: List<Stroke>) {
   (manifest, found) = (drawn(listed), drawn(received))
   expect summary(manifest, found) == model_summary(sketch.entries(manifest), sketch.entries(found))
+}
+
+// Each way of sharing two articles and a bag among some places.
+fn sharings(places: Size) -> List<List<Text>> {
+  List.filled_by(places.pow(3), choice => {
+    var shares = List.filled(places, Text())
+    for at, item in ["A00", "A11", "B99#"] {
+      shares[choice / places.pow(at) % places].add("{item} ")
+    }
+
+    shares
+  })
+}
+
+// B12 is near all three listed labels, and B13 is near B10 and B11. B11 arrives unless it's empty.
+test "the findings agree with the model, however mail moves between bags with near labels" {
+  for listed in sharings(4) {
+    for seen in sharings(5) {  // The last share is lost.
+      manifest = "{listed[0]} B10( {listed[1]} B22( {listed[2]} ) ) B11( {listed[3]} )"
+      var found = "{seen[0]} B12( {seen[1]} B13( {seen[2]} ) )"
+      if not seen[3].is_empty() { found.add(" B11( {seen[3]} )") }
+      expect summary(manifest, found)
+        == model_summary(sketch.entries(manifest), sketch.entries(found))
+    }
+  }
 }

@@ -29,8 +29,13 @@ pub spec fn Listing.has_no_repeats(self) -> Bool {
   }
 }
 
+pub spec fn only_bags_are_opened(lines: [Line]) -> Bool {
+  every line in lines { line.item.kind is :bag or not line.is_opened }
+}
+
 pub fn Listing.from_entries(entries: [Entry]) -> Listing {
   claim if succeeds { result.has_no_repeats() }
+  claim if succeeds { only_bags_are_opened(result.lines) }
 
   var lines = List<Line>()
   add_lines(edit lines, entries, none, 0)
@@ -45,6 +50,8 @@ pub fn Listing.from_entries(entries: [Entry]) -> Listing {
 }
 
 fn add_lines(edit lines: List<Line>, entries: [Entry], parent: Size?, depth: Int) {
+  claim if only_bags_are_opened(old lines) { only_bags_are_opened(lines) }
+
   for entry in entries {
     if depth > max_nesting { fail ListingError.too_deep }
     if lines.size == max_items { fail ListingError.too_many }
