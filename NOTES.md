@@ -20,9 +20,6 @@
   articles are seen again. Conversely, if an office on the way opens a bag whose contents aren't on
   its list, they're extras, and close the shortage of one that's lost later. A destination on each
   manifest would tell these apart.
-- **Can one unlisted bag excuse the contents of two missing ones?** If the articles of BB1 and BB2
-  are all found in BB3, both labels seem miscopied and no article is misplaced, though only one
-  label can be. The alternative is to call them all misplaced.
 - **How much may one office store?** There's no quota, and rejecting a report doesn't remove it. A
   contrived record takes about 10 MB of memory, so one account could fill the server. A few thousand
   sightings of each article in a very large bag can also make a decision about it run out of time.
@@ -41,6 +38,8 @@
 8. No confirmation makes something that had turned up go missing again, unless the supervisor said
    `"reopen": true`.
 9. A refused confirmation changes nothing.
+10. In deciding what's misplaced, one found bag is never taken for two listed bags, nor one listed
+    bag for two found ones.
 
 ## Other rules
 Numbers
@@ -50,8 +49,11 @@ Numbers
 
 Reports
 - An item that's found in a bag other than its listed one is misplaced. That opens no shortage.
-- A misplaced bag's contents aren't misplaced too, nor are those of a bag whose label seems
-  miscopied.
+- A misplaced bag's contents aren't misplaced too.
+- A pair of bags in `likely_copying_errors` is *linked* if something that's listed directly in one
+  was found directly in the other. That keeps those items out of `misplaced`, but only if neither
+  bag is in another linked pair.
+- A report keeps the findings that it got when it was uploaded, even if these rules change.
 - `observed_at` has to be after `dispatched_at`, and at most five minutes ahead of the server.
 - What a record found counts as seen from its upload, without waiting for the supervisor.
 - Of two sightings at the same time, the one whose office, and then reference, sorts last is the

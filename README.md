@@ -84,7 +84,7 @@ A report's `findings` are:
 | Section | What's in it |
 |-|-|
 | `missing` | Each missing article or bag, with a bag's `contents` beneath it |
-| `misplaced` | What was found in a different bag than the listed one |
+| `misplaced` | What was found in a different bag than the listed one, unless the two seem to be one bag with a miscopied label |
 | `extras` | What was found and isn't listed |
 | `likely_copying_errors` | A missing item and an extra that differ by one wrong, dropped or added character, or by two swapped neighbors. Both stay in their own sections too |
 | `failed_check_digits` | Article numbers that aren't valid under UPU S10 |

@@ -26,6 +26,12 @@ pub data Misplaced { kind: Kind, number: Number, listed_in: Number?, found_in: N
 
 pub data CopyingError { kind: Kind, listed_as: Number, found_as: Number }
 
+// Neither number is on the other side.
+spec fn CopyingError.is_unmatched(self, manifest: Listing, found: Listing) -> Bool {
+  found.lines.all(line => line.item != Item { kind: @kind, number: @listed_as })
+    and manifest.lines.all(line => line.item != Item { kind: @kind, number: @found_as })
+}
+
 // A likely copying error is only a suggestion, so its two items stay in `missing` and `extras`.
 pub data Findings is Json {
   missing: List<Missing>,
@@ -205,6 +211,11 @@ fn missing_under(manifest: Listing, fates: [Fate], top: Size) -> Missing {
 }
 
 fn near_pairs(lost: [Placed], extras: [Placed]) -> List<CopyingError> {
+  claim every pair in result {
+    lost.any(placed => placed.kind == pair.kind and placed.number == pair.listed_as)
+      and extras.any(placed => placed.kind == pair.kind and placed.number == pair.found_as)
+  }
+
   extra_items = extras.map(extra => extra.item())
   var pairs = List<CopyingError>()
   for listed in lost.map(placed => placed.item()) {
@@ -225,18 +236,67 @@ fn near_pairs(lost: [Placed], extras: [Placed]) -> List<CopyingError> {
 // Only an item's own bag is compared, so a misplaced bag's contents aren't misplaced as well. Nor
 // are those of a bag whose label seems to be miscopied.
 fn find_misplaced(manifest: Listing, found: Listing, miscopied: [CopyingError]) -> List<Misplaced> {
-  places = Map.of(found.lines, line => (line.item, found.placed(line)))
-  same_bags =
-    Set.of(miscopied.filter(pair => pair.kind is :bag).map(pair => (pair.listed_as, pair.found_as)))
+  claim if found.has_no_repeats()
+      and only_bags_are_opened(manifest.lines)
+      and only_bags_are_opened(found.lines)
+      and miscopied.all(pair => pair.is_unmatched(manifest, found)) {
+    takes_no_bag_for_two(manifest, found, result)
+  }
 
+  moved = in_other_bags(manifest, found)
+  same_bags = taken_as_one_bag(miscopied, moved)
+  moved.filter(item => not same_bags.has(item.bags()))
+}
+
+fn in_other_bags(manifest: Listing, found: Listing) -> List<Misplaced> {
+  claim every listed in manifest.lines {
+    every seen in found.lines {
+      (listed_in, found_in) = (manifest.bag_of(listed)?.number, found.bag_of(seen)?.number)
+      if found.has_no_repeats() and listed.item == seen.item and listed_in != found_in {
+        result.has(Misplaced {
+          kind: seen.item.kind,
+          number: seen.item.number,
+          listed_in,
+          found_in,
+        })
+      }
+    }
+  }
+
+  places = Map.of(found.lines, line => (line.item, found.placed(line)))
   manifest.lines.filter_map(line => {
     found_in = (try places.get(line.item)).inside
     listed_in = manifest.placed(line).inside
     if listed_in == found_in { return none }
-    if (listed_in, found_in) is (some(listed), some(written)) and same_bags.has((listed, written)) {
-      return none
-    }
-
     Misplaced { kind: line.item.kind, number: line.item.number, listed_in, found_in }
   })
+}
+
+data BagPair { listed: Number?, found: Number? }
+
+fn Misplaced.bags(self) -> BagPair { BagPair { listed: @listed_in, found: @found_in } }
+
+// Two near labels are linked if something that's listed in one was found in the other. A bag has
+// only one label, so a link is no excuse if either of its bags is in another.
+fn taken_as_one_bag(miscopied: [CopyingError], moved: [Misplaced]) -> Set<BagPair> {
+  claim every a in result {
+    every b in result { (a.listed == b.listed) == (a.found == b.found) }
+  }
+
+  claim every link in result {
+    miscopied.any(
+      pair => pair.kind is :bag and link.listed == pair.listed_as and link.found == pair.found_as
+    )
+  }
+
+  moves = Set.of(moved.map(item => item.bags()))
+  links = miscopied
+    .filter(pair => pair.kind is :bag)
+    .map(pair => BagPair { listed: pair.listed_as, found: pair.found_as })
+    .filter(pair => moves.has(pair))
+  Set.of(
+    links.filter(
+      link => links.all(other => (other.listed == link.listed) == (other.found == link.found))
+    )
+  )
 }
