@@ -597,6 +597,22 @@ test "two supervisors can't reopen a shortage by each taking one of its two sigh
   })
 }
 
+test "a line says that there may be more, if labels that aren't near hide a near match"
+    with scenarios {
+  with_server(() => {
+    District { rampur, sonpur, tikri, suresh } = District.new()
+    shortage = misses(rampur, "AB12( )", suresh)
+    letters = "ABCDEFGHIJKLMNOPQRSTUVWXYZ".char_list()
+    _ = finds(sonpur, letters.map(letter => "B12{letter}( ) B1{letter}2( )").join(" "), "11:00")
+    extra = finds(tikri, "CB12( )", "12:00")
+    line = json.decode<ShownShortage>(rampur.get(shortage).body).item
+    expect line.near_matches.any(near => near.found_as == "CB12") or line.may_have_more_near_matches
+
+    expect confirm(suresh, shortage, "AB12", "CB12", extra, "bag") == 204
+    expect rampur.get(shortage).text_at("status") == "closed"
+  })
+}
+
 // A supervisor belongs to no office, so all of them share one.
 fn with_supervisor(scenario: fn()) {
   with_server(() => {
