@@ -1,29 +1,5 @@
 # Notes
 
-## Open questions for the owner
-- **Do bag labels have a check digit?** The spec names no scheme. Articles are checked as UPU S10
-  numbers, such as EE123456785IN. Bag labels are taken as written, since a guessed scheme would
-  flag real labels.
-- **Who enters the manifest?** The list travels with the bag, so the postmaster uploads it as part
-  of her opening record. Nothing compares it with the sending office's copy.
-- **What if the supervisor won't accept a report?** The spec only speaks of accepting. A supervisor
-  may also reject one, since a mistaken upload would otherwise close shortages for good.
-- **Can an office close its own shortage?** The spec speaks of other branches. An article that
-  reaches the same office in a later bag closes it too.
-- **Does a miscopied number that was seen on the way close a shortage?** Say that an office lists an
-  article and miscopies it, and the next office misses it. Confirming the first office's slip leaves
-  the second's shortage open, as the right number would have, since the article may really be lost.
-  Confirmations that the first build saved aren't revisited, so theirs stay closed. If that build
-  was used, its data needs a repair.
-- **Is a missent bag's list proof that its articles were just on their way?** If the wrong office
-  opens the bag against its list before the right one misses it, the shortage stays open until the
-  articles are seen again. Conversely, if an office on the way opens a bag whose contents aren't on
-  its list, they're extras, and close the shortage of one that's lost later. A destination on each
-  manifest would tell these apart.
-- **How much may one office store?** There's no quota, and rejecting a report doesn't remove it. A
-  contrived record takes about 10 MB of memory, so one account could fill the server. A few thousand
-  sightings of each article in a very large bag can also make a decision about it run out of time.
-
 ## Rules that must always hold
 1. A missing bag is reported once, with its contents beneath it.
 2. Nothing on my list goes unaccounted for: it was found, it's missing, or it's in a bag that I
@@ -44,10 +20,14 @@
 ## Other rules
 Numbers
 - Case, spaces and hyphens in a number are ignored. What's left has to be 1 to 32 letters or digits.
+- Articles are checked as UPU S10 numbers. Bag labels have no check digit.
 - A number that fails its check digit is flagged, and otherwise treated like any other.
 - A number that's twice on a manifest, or twice among what was found, gets the upload refused.
 
 Reports
+- The postmaster enters the manifest, as part of her opening record. Nothing compares it with the
+  sending office's copy.
+- A supervisor may reject a report in place of accepting it.
 - An item that's found in a bag other than its listed one is misplaced. That opens no shortage.
 - A misplaced bag's contents aren't misplaced too.
 - A pair of bags in `likely_copying_errors` is *linked* if something that's listed directly in one
@@ -59,8 +39,8 @@ Reports
 - Of two sightings at the same time, the one whose office, and then reference, sorts last is the
   last known location.
 - A location's `inside` is the bag's label as its finder wrote it, even if that's confirmed as a slip.
-- A reference is 1 to 100 bytes, and is compared exactly. The same mail under a second reference is
-  a second record, and accepting both opens its shortages twice.
+- A reference is compared exactly. The same mail under a second reference is a second record, and
+  accepting both opens its shortages twice.
 - A rejected record keeps its reference, so its correction needs a new one.
 
 Shortages
@@ -68,6 +48,10 @@ Shortages
   uploaded first. An item that was on its finder's own list does so only if it was seen after it
   was missed, since before then it may just have been on its way. That includes an extra that's
   confirmed as an item on its finder's list, though it does close that record's own shortage.
+- So a confirmed slip on the way leaves a later shortage open, as the right number would have.
+- Manifests name no destination, so a missent bag that's opened against its list counts as on its
+  way, and an extra that's seen on the way can close the shortage of an article that's lost later.
+- An office may close its own shortage, by finding the item in later mail.
 - A missing bag's shortage closes when all that went missing inside it has been seen, with or
   without the bags around it. A bag with nothing missing inside it has to be seen itself.
 - One extra can be confirmed as only one missing item. It's offered as a near match even if another
@@ -83,4 +67,5 @@ Shortages
 
 Staff
 - A postmaster has one office, and a supervisor oversees all of them. The admin reads no records.
+- There's no quota, since every account is a member of staff whom the admin added.
 - Someone who has forgotten their password is removed and added again. Their records stay.

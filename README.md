@@ -11,6 +11,10 @@ one office's shortages with another's extras.
 It listens on `HOST` and `PORT` (127.0.0.1:8080), and saves its data in the folder `DATA` (data).
 Records are never removed, and all of them are also held in memory.
 
+There's no quota, since every account is a member of staff whom the admin added. A contrived record
+takes about 10 MB of memory, and a few thousand sightings of each article in a very large bag can
+make a decision about it run out of time.
+
 ## A shortage, from start to finish
 
 The admin adds two postmasters and a supervisor.
@@ -77,7 +81,12 @@ call $asha /articles/EE123456785IN
 
 An entry's `kind` is `article`, `bag` or `unopened_bag`, which has no `contents`. When that bag is
 opened later, upload another record with its part of the manifest. A record's `manifest` and `found`
-may each have 2,000 items, 16 bags deep, in a body of up to 2 MiB.
+may each have 2,000 items, 16 bags deep, in a body of up to 2 MiB. Its `reference` is 1 to 100 bytes.
+
+If a bag was sent to you by mistake, record it under `found` alone, without its list, so that it and
+its contents count as extras. Manifests name no destination, so with its list it may seem to be just
+on its way. For the same reason, an extra that's seen on the way can close the shortage of an article
+that's lost later.
 
 A report's `findings` are:
 
