@@ -117,13 +117,15 @@ are proved of its function, and it's only tested that the route calls that.
 
 | About | Proved | Only tested |
 |-|-|-|
-| Reports | A manifest is only read if it has no item twice, and then each listed item was found, or is in `missing` or `unchecked`, and only one of those. It's unchecked just when it wasn't found, and its bag was left unopened or is itself unchecked. `extras` is just what was found and isn't listed. | Reading the nested JSON, and storing the findings with their record. The other three sections, and check digits. |
+| Reports | A manifest is only read if it has no item twice, and then each listed item was found, or is in `missing` or `unchecked`, and only one of those. It's unchecked just when it wasn't found, and its bag was left unopened or is itself unchecked. `extras` is just what was found and isn't listed. | Reading the nested JSON, and storing the findings with their record. `likely_copying_errors` and `failed_check_digits`. |
 | Missing bags | A missing bag makes one entry in `missing`. All that went missing inside it is beneath it, and nothing else is. No item is in two entries. | The order of entries and contents. |
+| Misplaced items | Of the listed items that were found and aren't in `misplaced`, two were found in one bag just when they're listed in one. So no bag is taken for two. | Which labels are taken as one bag's, and that nothing is called misplaced without cause. |
 | Sightings | All that an upload found is stored as seen. Each stored sighting is of something that a record found, at that record's office and time, and the record isn't rejected. So being listed in an unopened bag can't make one. A sighting only changes when its report is rejected, or it's an extra that's confirmed. | Whether a confirmed extra also stays under the number that it was found as. |
 | Locations | An item's last known location is its stored sighting with the latest observation time. If that sighting was confirmed under a number that fails its check digit, a later one under the valid number that was found takes its place. Which office is latest doesn't depend on the sightings' order. | Which one wins a tie. |
 | Opening shortages | Accepting a report opens a shortage for each entry in `missing`. Every shortage is such an entry, keeps all its lines and is never removed. | That no entry gets a second shortage later. |
 | Closing shortages | A shortage is closed just when each of its articles has turned up, and so has each bag with nothing missing inside it. After every change, a line has turned up only if there's a stored sighting under exactly its number, from after the dispatch. One from after it was missed is always enough. | Which sightings count between those two times, and that the earliest is the one shown. |
-| Near matches | Only a supervisor's request files a sighting under another number than its finder wrote, and that uses up the extra. It confirms just the match that it names. A line offers at most 50. | Which numbers are one slip apart, and which extras are offered. |
+| Near matches | Only a supervisor's request files a sighting under another number than its finder wrote, and that uses up the extra. It confirms just the match that it names. A line offers at most 50. | Which numbers are one slip apart, which extras are offered, and that a line which hides one says that it may have more. |
+| Reopening | Without `reopen`, a confirmation leaves every line that had turned up with a `turned_up`. A refused confirmation changes nothing. | That `would_reopen` is only given when it's needed, and names the right shortage, and that `reopen` gets past it. |
 | Long histories | An upload never asks for all of an item's sightings. | That requests finish in time. |
 | Writing | Only an office's postmaster adds its records, and they're never changed or removed. Only a supervisor decides a report, and only once. Only the admin gives out posts. | That a valid request is accepted, and that uploads survive crashes, repeats and races. |
 | Reading | The functions that look up a report or a shortage give it just to its office and to supervisors. Another postmaster gets the same refusal as if it didn't exist. | That the routes use them, what replies and lists show, and that no count gives away another office's records. |
