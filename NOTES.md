@@ -1,5 +1,10 @@
 # Notes
 
+## Open questions
+- Should a manifest's confirmed slip and its true number share one return? For now an item is a kind
+  and a number. So if one shortage missed the article under the slip, and another under its true
+  number, each has a return, which is noted or waived under its own number.
+
 ## Rules that must always hold
 1. A missing bag is reported once, with its contents beneath it.
 2. Nothing on my list goes unaccounted for: it was found, it's missing, or it's in a bag that I
@@ -16,6 +21,11 @@
 9. A refused confirmation changes nothing.
 10. In deciding what's misplaced, one found bag is never taken for two listed bags, nor one listed
     bag for two found ones.
+11. Nothing is `home` until the office that missed it has found it.
+12. Noting or waiving never changes a last known location, a `turned_up`, or whether a shortage is
+    open.
+13. Of another office's shortages, returns show a postmaster only the items last seen at her own
+    office, and where they go.
 
 ## Other rules
 Numbers
@@ -64,6 +74,26 @@ Shortages
   sighting. But if only the manifest's number fails its check digit, both numbers keep it, and
   asking by the manifest's number then gives wherever the true one has been seen since.
 - A confirmation is undone only by rejecting the extra's report, while that's still pending.
+
+Returns
+- An item has one return at most. It belongs to the shortage that missed the item last, by
+  `observed_at` with ties broken as for locations, and exists while that line has a `turned_up`.
+- A bag with missing contents has a return only while its shortage is open.
+- Returns follow the records as they now stand, including those that were stored before there were
+  returns.
+- A return is `home` if its shortage's office found it at or after the time of the line's
+  `turned_up`. Otherwise it's `waived` if a waiver stands, `sent` if the office where it was last
+  seen has a note from no earlier than that sighting, and else `held`.
+- If the line's number was confirmed as a slip, and only it fails its check digit, finding the true
+  number counts for `home` too. The confirmed sighting has to be from after the line's dispatch,
+  since an older one may be of another article that was miscopied the same way.
+- A note belongs to its number and its office, and not to a shortage. The earliest that fits is shown.
+- Noting an item that's already `sent` stores nothing, though its `sent_at` is still checked. An item
+  that's twice in one request is noted once.
+- A waiver covers only its shortage's line. It stands until the sighting that was `last_seen` when it
+  was given is rejected, or confirmed away from its number. A new waiver may then take its place.
+- A postmaster sees the returns to her office, and those last seen at it that aren't `home`. The admin
+  gets 403, as for the other lists.
 
 Staff
 - A postmaster has one office, and a supervisor oversees all of them. The admin reads no records.
