@@ -8,10 +8,12 @@ import server/auth
 import server/config
 import server/http
 import server/members
+import server/rules
 import server/saved_state
 import ./accounts
 import ./location_routes
 import ./report_routes
+import ./returns
 import ./shortage_routes
 import ./state { admin_role, database }
 
@@ -25,6 +27,13 @@ fn add_routes(edit router: http.Router<Text>) {
 
 fn sign_in(request: http.SignInRequest) -> auth.SignIn<Text> {
   members.identify_caller(request, database.members())
+}
+
+// Only the first start has any to do, so later ones work even if the disk is full.
+fn add_returns_to_old_shortages() {
+  while database.state().unfollowed_from is not none {
+    database.change(rules.no_caller(), (state, _) => returns.catch_up(edit state, max_lines: 5_000))
+  }
 }
 
 // HOSTS lists the names that the server answers to, and DATA is the folder for its data.
@@ -43,6 +52,7 @@ fn main() {
   http_config.validate(host)
   with saved_state.Store = database.open() {
     members.add_admin_from_env("ADMIN_NAME", "ADMIN_PASSWORD", database, admin_role)
+    add_returns_to_old_shortages()
     cores.each(config.core_count(port), _ => {
       http.serve(
         host,

@@ -4,7 +4,9 @@ import tasks
 import time
 import server/access_test { Customer }
 import server/request_search
-import server/scenarios { Reply, TestClient, anonymous, as_user, kill, power_loss, start, wait }
+import server/scenarios {
+  Reply, TestClient, anonymous, as_user, kill, power_loss, set_disk_fault, start, wait,
+}
 import server/two_worlds
 import ./drawn_mail { DrawnFind, DrawnMail, Pick }
 import ./model { Loss, Mail, Pairing, Seen, Upload }
@@ -473,11 +475,11 @@ test "two supervisors can't confirm one extra as two articles" with scenarios {
   })
 }
 
-// Three offices on an afternoon, whose mail was all dispatched at 06:00.
+// Three offices on an evening, whose mail was all dispatched at 06:00.
 data District { rampur: TestClient, sonpur: TestClient, tikri: TestClient, suresh: TestClient }
 
 fn District.new() -> District {
-  wait(5h)
+  wait(11h)
   District {
     rampur: postmaster("rampur"),
     sonpur: postmaster("sonpur"),
@@ -487,8 +489,8 @@ fn District.new() -> District {
 }
 
 // Returns the shortage's path.
-fn misses(office: TestClient, mail: Str, suresh: TestClient) -> Text {
-  accept(suresh, upload(office, record(mail, mail, "", sent: "06:00", seen: "10:00")))
+fn misses(office: TestClient, mail: Str, suresh: TestClient, seen: Str = "10:00") -> Text {
+  accept(suresh, upload(office, record(mail, mail, "", sent: "06:00", seen: seen)))
 }
 
 // Returns the report's id.
@@ -613,6 +615,88 @@ test "a line says that there may be more, if labels that aren't near hide a near
   })
 }
 
+const x = "EE200000010IN"
+const y = "EE300000026IN"
+
+// Each line's `return`, or "-" if it leaves that out.
+fn line_returns(client: TestClient, shortage: Str) -> List<Text> {
+  shown = json.decode<ShownShortage>(client.get(shortage).body)
+  ([shown.item] + shown.contents).map(line => line.return_status else "-")
+}
+
+test "a line that has turned up is held until its own office finds it" with scenarios {
+  with_server(() => {
+    District { rampur, sonpur, tikri, suresh } = District.new()
+    shortage = misses(rampur, x, suresh)
+    expect not rampur.get(shortage).contains(`"return"`)
+    _ = finds(sonpur, x, "12:00")
+    _ = finds(tikri, x, "19:00")
+    expect line_returns(rampur, shortage) == ["held"]
+
+    back = finds(rampur, x, each("11:00", "12:00", "17:00"))
+    expect line_returns(rampur, shortage) == ["home"]
+    _ = decide(suresh, back, "rejected")
+    expect line_returns(rampur, shortage) == ["held"]
+  })
+}
+
+test "an office that had an article before it turned up doesn't have it back" with scenarios {
+  with_server(() => {
+    District { rampur, sonpur, suresh, .. } = District.new()
+    _ = upload(rampur, record("passing through", x, x, seen: "07:00"))
+    shortage = misses(rampur, x, suresh)
+    _ = finds(sonpur, x, "07:01")
+    expect line_returns(rampur, shortage) == ["held"]
+  })
+}
+
+test "the shortage that missed an item last has its return, whichever is accepted first"
+    with scenarios {
+  with_server(() => {
+    District { rampur, sonpur, tikri, suresh } = District.new()
+    (seen, expected) = each(("09:00", "held -"), ("10:00", "- held"), ("11:00", "- held"))
+    _ = finds(sonpur, x, "12:00")
+    shortages = if each(false, true) {
+      [misses(rampur, x, suresh), misses(tikri, x, suresh, seen)]
+    } else {
+      [misses(tikri, x, suresh, seen), misses(rampur, x, suresh)].reversed()
+    }
+
+    expect shortages.flat_map(shortage => line_returns(suresh, shortage)).join(" ") == expected
+  })
+}
+
+test "a bag's return ends when its shortage closes, even by a later shortage's article"
+    with scenarios {
+  with_server(() => {
+    District { rampur, sonpur, tikri, suresh } = District.new()
+    shortage = misses(rampur, "BB( CC( ) {x} )", suresh)
+    _ = misses(tikri, x, suresh, "11:00")
+    _ = finds(sonpur, "BB( CC( ) )", "12:00")
+    expect line_returns(rampur, shortage) == ["held", "held", "-"]
+
+    last = finds(sonpur, x, "13:00")
+    expect line_returns(rampur, shortage) == ["-", "held", "-"]
+    _ = decide(suresh, last, "rejected")
+    expect line_returns(rampur, shortage) == ["held", "held", "-"]
+  })
+}
+
+test "returns can be read after a restart, even if the disk is full" with scenarios {
+  with_server(() => {
+    District { rampur, sonpur, suresh, .. } = District.new()
+    shortage = misses(rampur, x, suresh)
+    _ = finds(sonpur, x, "12:00")
+    set_disk_fault(:full)
+    expect rampur.post("/reports", record("refused", "", x, seen: "13:00")).status() == 507
+    expect line_returns(rampur, shortage) == ["held"]
+
+    kill()
+    start([])
+    expect line_returns(rampur, shortage) == ["held"]
+  })
+}
+
 // A supervisor belongs to no office, so all of them share one.
 fn with_supervisor(scenario: fn()) {
   with_server(() => {
@@ -693,7 +777,10 @@ data ShownLine {
   turned_up: ShownPlace?,
   near_matches: List<ShownMatch>,
   may_have_more_near_matches: Bool,
+  return_status: Text?,
 }
+
+ShownLine is json.Json { return_status as "return" }
 
 data ShownShortage is json.Json {
   id: Text,

@@ -7,6 +7,7 @@ import ./findings { Missing }
 import ./item { Item, Kind, Number, is_slip_on_list }
 import ./near_matches { is_near_match }
 import ./report { Comparison, Decision, Report, Verdict }
+import ./returns
 import ./shortage { Shortage, Sought }
 import ./sighting { Confirmation, Sighting, sightings_in }
 import ./state { SightingKey, State, sighting_key }
@@ -38,6 +39,7 @@ pub fn add_report(edit state: State, id: Str, report: Report, take comparison: C
 
   state.reports.insert(id, report)
   rematch_shortages(edit state, id, comparison.found.items())
+  returns.follow_items(edit state, comparison.found.items())
   state.comparisons.insert(id, comparison)
 }
 
@@ -84,7 +86,9 @@ fn open_shortages(edit state: State, edit tx: Tx, report_id: Str, report: Report
     invariant every at in 0..done { has_shortage(state, report_id, entries[at]) }
 
     shortage = matched(state, Shortage.new(report_id, report.heading, missing))
-    state.shortages.insert(tx.new_id(), shortage)
+    id = tx.new_id()
+    state.shortages.insert(id, shortage)
+    returns.follow_shortage(edit state, id)
   }
 }
 
@@ -131,6 +135,7 @@ fn withdraw_sightings(edit state: State, report_id: Str) {
   }
 
   rematch_shortages(edit state, report_id, items)
+  returns.follow_items(edit state, items)
 }
 
 // Says that an extra in `report` is a missing item.
@@ -200,6 +205,7 @@ pub fn confirm(edit state: State, shortage: Shortage, near: NearMatch, superviso
   }
 
   rematch_shortages(edit state, near.report, [item, extra.item])
+  returns.follow_items(edit state, [item, extra.item])
 }
 
 // The id of a shortage with a line that would go missing again, if the extra were replaced.
@@ -216,14 +222,14 @@ fn shortage_relying_on(state: State, extra: Sighting, replacement: Sighting?) ->
     state.shortages.row(id) is some(shortage) and relies_on(state, shortage, extra, replacement)
   }
 
-  ids = shortages_of(state, [extra.item])
-    .filter(id => state.test_shortage(id, shortage => shortage.has_turned_up_by(extra)))
+  ids = state.shortages_of([extra.item])
+    .filter(id => state.read_shortage(id, shortage => shortage.has_turned_up_by(extra)))
   if ids.is_empty() { return none }  // This saves reading the item's history.
 
   var remaining = state.sightings_of(extra.item).filter(seen => seen.report_id != extra.report_id)
   if replacement is some(sighting) { remaining.push(sighting) }
   ids.first_where(id => {
-    state.test_shortage(
+    state.read_shortage(
       id,
       shortage => not remaining.any(seen => shortage.could_be_explained_by(seen)),
     )
@@ -278,7 +284,7 @@ fn rematch_shortages(edit state: State, report_id: Str, items: [Item]) {
     State.sightings_of never called
   }
 
-  ids = shortages_of(state, items)
+  ids = state.shortages_of(items)
   for done, id in ids {
     invariant if state.has_true_keys() and (old state).is_matched_except(report_id, items) {
       every other: Text {
@@ -322,41 +328,6 @@ spec fn has_same_losses(before: State, after: State) -> Bool {
       none => after.shortages.row(id) is none
     }
   }
-}
-
-// The ids of the shortages that have a line for any of these items.
-fn shortages_of(state: State, items: [Item]) -> List<Text> {
-  claim every id: Text {
-    if state.shortages.row(id) is some(shortage) {
-      every line in shortage.lines {
-        if items.has(line.listed.item()) { result.has(id) }
-      }
-    }
-  }
-
-  var ids = Set<Text>()
-  for done, item in items {
-    invariant every id: Text {
-      if state.shortages.row(id) is some(shortage) {
-        every line in shortage.lines {
-          if items[..done].has(line.listed.item()) { ids.has(id) }
-        }
-      }
-    }
-
-    with_item = state.shortages.all_with_key(it => it.item, (item.kind.name, item.number)).keys()
-    prove every id: Text {
-      if state.shortages.row(id) is some(shortage) {
-        every line in shortage.lines {
-          if line.listed.item() == item { with_item.has(id) }
-        }
-      }
-    }
-
-    ids.extend(with_item)
-  }
-
-  ids.keys()
 }
 
 fn matched(state: State, shortage: Shortage) -> Shortage {

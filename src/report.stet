@@ -15,6 +15,9 @@ pub data Heading is Json {
   observed_at: Moment,
 } where dispatched_at < observed_at
 
+// Records of the same time go by office and reference, so the order of uploads never matters.
+pub fn Heading.rank(self) -> (Moment, Text, Text) { (@observed_at, @office, @reference) }
+
 // It holds a name and not a member's id, so that it outlasts the account.
 pub data Signature is Json { by: Text, at: Moment }
 

@@ -132,3 +132,22 @@ spec fn Shortage.is_bag_with_contents(self, at: Int) -> Bool {
   listed.kind is :bag
     and any later in at + 1..@lines.size { @lines[later].listed.inside == listed.number }
 }
+
+// When each of these items turned up, or none if it isn't due back. A bag with missing contents is
+// only due while the shortage is open. Any line can change that, so such bags are always included.
+pub fn Shortage.due_back(self, items: Set<Item>) -> List<(Item, Moment?)> {
+  is_open = @status() is :open
+  var due = List<(Item, Moment?)>(), bags_with_contents = Set<Number>()
+  for line in reverse @lines {
+    item = line.listed.item()
+    if item.kind is :bag and bags_with_contents.has(item.number) {
+      due.push((item, if is_open { line.turned_up?.heading.observed_at } else { none }))
+    } else if items.has(item) {
+      due.push((item, line.turned_up?.heading.observed_at))
+    }
+
+    if line.listed.inside is some(bag) { bags_with_contents.add(bag) }
+  }
+
+  due
+}

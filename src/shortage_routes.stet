@@ -7,10 +7,12 @@ import ./access
 import ./item { Number }
 import ./listing { Placed }
 import ./location_routes { Place, place_of }
+import ./mail_return { ReturnStatus }
 import ./near_matches { near_matches_for }
 import ./office { Office }
 import ./reconcile { NearMatch }
 import ./report_routes { PageSize }
+import ./returns { return_of }
 import ./shortage { Shortage, ShortageStatus, Sought }
 import ./state { database, State }
 
@@ -34,27 +36,32 @@ data LineView {
   turned_up: Place?,
   near_matches: List<NearMatchView>,
   may_have_more_near_matches: Bool,
+  return_status: ReturnStatus?,
 }
+
+LineView is Json { return_status as "return" }
 
 data NearMatchView { found_as: Number, place: Flat<Place> }
 
-fn line_view(state: State, shortage: Shortage, line: Sought) -> LineView {
+fn line_view(state: State, id: Str, shortage: Shortage, line: Sought) -> LineView {
   near = near_matches_for(state, shortage, line)
   near_matches = near.extras.map(extra => NearMatchView {
     found_as: extra.item.number,
     place: Flat(place_of(extra)),
   })
 
+  due = return_of(state, line.listed.item())
   LineView {
     listed: Flat(line.listed),
     turned_up: line.turned_up.map(place_of),
     near_matches,
     may_have_more_near_matches: near.may_be_more,
+    return_status: if due?.loss.shortage_id == id { due?.status } else { none },
   }
 }
 
 fn view(state: State, id: Str, shortage: Shortage) -> ShortageView {
-  lines = shortage.lines.map(line => line_view(state, shortage, line))
+  lines = shortage.lines.map(line => line_view(state, id, shortage, line))
   ShortageView {
     id,
     report: shortage.report_id,

@@ -66,10 +66,7 @@ pub fn sightings_in(
   })
 }
 
-// Sightings at the same time go by office and reference, so the order of uploads never matters.
-pub fn Sighting.rank(self) -> (Moment, Text, Text) {
-  (@heading.observed_at, @heading.office, @heading.reference)
-}
+pub fn Sighting.rank(self) -> (Moment, Text, Text) { @heading.rank() }
 
 pub fn last_known(sightings: [Sighting]) -> Sighting? {
   claim (result is none) == sightings.is_empty()

@@ -4,6 +4,7 @@ part validity
 import server/saved_state { Tx }
 import server/store
 import ./item { Item, is_slip_on_list }
+import ./mail_return { FiledReturn, Loss }
 import ./office { Office }
 import ./report { Comparison, Report }
 import ./shortage { Shortage, Sought }
@@ -21,6 +22,12 @@ pub type State {
   pub sightings: store.Table<SightingKey, Sighting, store.InMemory, SightingIndexes> =
     store.Table(),
   pub shortages: store.Table<Text, Shortage, store.InMemory, ShortageIndexes> = store.Table(),
+
+  // src/returns.stet works these out from the other tables.
+  pub last_losses: store.Table<ItemKey, Loss> = store.Table(),
+  pub returns: store.Table<ItemKey, FiledReturn> = store.Table(),
+  // The shortages from this id on were stored before there were returns, and have none yet.
+  pub unfollowed_from: Text? = "",
 }
 
 pub State is store.Tables
@@ -36,10 +43,49 @@ pub fn State.is_on_manifest(self, item: Item, report_id: Str) -> Bool {
     else panic("every report has a comparison")
 }
 
-// A shortage may be large, so this tests it without making a copy.
-pub fn State.test_shortage(self, id: Str, is_wanted: fn(Shortage) -> Bool) -> Bool {
-  @shortages.read(id, is_wanted) else panic("a shortage is never removed")
+// A shortage may be large, so this reads it without making a copy.
+pub fn State.read_shortage<T: Owned>(self, id: Str, look: fn(Shortage) -> T) -> T {
+  @shortages.read(id, look) else panic("a shortage is never removed")
 }
+
+// The ids of the shortages that have a line for any of these items.
+pub fn State.shortages_of(self, items: [Item]) -> List<Text> {
+  claim every id: Text {
+    if @shortages.row(id) is some(shortage) {
+      every line in shortage.lines {
+        if items.has(line.listed.item()) { result.has(id) }
+      }
+    }
+  }
+
+  var ids = Set<Text>()
+  for done, item in items {
+    invariant every id: Text {
+      if @shortages.row(id) is some(shortage) {
+        every line in shortage.lines {
+          if items[..done].has(line.listed.item()) { ids.has(id) }
+        }
+      }
+    }
+
+    with_item = @shortages.all_with_key(it => it.item, (item.kind.name, item.number)).keys()
+    prove every id: Text {
+      if @shortages.row(id) is some(shortage) {
+        every line in shortage.lines {
+          if line.listed.item() == item { with_item.has(id) }
+        }
+      }
+    }
+
+    ids.extend(with_item)
+  }
+
+  ids.keys()
+}
+
+pub type ItemKey = (Text, Text)
+
+pub fn item_key(item: Item) -> ItemKey { (item.kind.name, item.number) }
 
 // An item's sightings are next to each other. Its location isn't stored, so it can't go stale.
 pub type SightingKey = (Text, Text, Text)
@@ -58,6 +104,20 @@ pub fn State.sightings_of(self, item: Item) -> List<Sighting> {
   }
 
   @sightings.all().under((item.kind.name, item.number)).values()
+}
+
+// Each office's last sighting of the item. It takes no longer if they've seen it many times.
+pub fn State.last_at_each_office(self, item: Item) -> List<Sighting> {
+  (kind, number) = item_key(item)
+  var found = List<Sighting>()
+  loop {
+    var walk = @sightings.all_by(it => it.at_office).through((kind, number))
+    if found.last() is some(done) { walk = walk.before((kind, number, done.heading.office)) }
+    match walk.reversed().limit(1).values() {
+      [last] if last.item == item => found.push(last)
+      else => return found
+    }
+  }
 }
 
 fn State.last_filed_under(self, item: Item) -> Sighting? {
@@ -106,6 +166,7 @@ pub fn State.last_seen(self, item: Item) -> Sighting? {
 pub data SightingIndexes {
   report: store.Index<Text>,
   extra_near: store.Index<(Text, Text, Moment)>,  // by kind, near key and observation time
+  at_office: store.Index<(Text, Text, Text, Moment, Text)>,  // by item, office, time and reference
 }
 
 pub SightingIndexes is store.Indexes<SightingKey, Sighting> {
@@ -116,7 +177,12 @@ pub SightingIndexes is store.Indexes<SightingKey, Sighting> {
 
     claim sighting.basis is :extra or identical(@extra_near, old @extra_near)
 
+    Sighting { item, heading, .. } = sighting
     @report.add(sighting.report_id)
+    @at_office.add(
+      (item.kind.name, item.number, heading.office, heading.observed_at, heading.reference)
+    )
+
     if sighting.basis is :extra {
       for key in sighting.item.near_keys() {
         @extra_near.add((sighting.item.kind.name, key, sighting.heading.observed_at))
@@ -182,7 +248,16 @@ pub State is saved_state.Stored {
 
   fn rules(before: State, after: State, edit tx: Tx) {
     // A new table won't compile until it's listed here.
-    State { posts, reports, comparisons, sightings, shortages } = after
+    State {
+      posts,
+      reports,
+      comparisons,
+      sightings,
+      shortages,
+      last_losses: _,
+      returns: _,
+      unfollowed_from: _,
+    } = after
 
     by_admin = posts.all_changes(before.posts, (_, _, _) => tx.role >= admin_role)
     kept_by_admin = tx.keeps_rule("only the admin gives or takes away a post", by_admin)

@@ -1,0 +1,68 @@
+// Works out the returns from the records. Uploads call this, so it never reads an item's history.
+import ./item { Item }
+import ./mail_return { Loss, Return, ReturnStatus }
+import ./sighting { last_known }
+import ./state { State, item_key }
+
+pub fn return_of(state: State, item: Item) -> Return? {
+  filed = try state.returns.get(item_key(item))
+  return_for(state, filed.loss, filed.turned_up_at)
+}
+
+fn return_for(state: State, loss: Loss, turned_up_at: Moment) -> Return {
+  sightings = state.last_at_each_office(loss.item)
+  last_seen = last_known(sightings) else panic("what has turned up has been seen")
+  is_home = sightings.any(seen => {
+    seen.heading.office == loss.heading.office and seen.heading.observed_at >= turned_up_at
+  })
+
+  status: ReturnStatus = if is_home { :home } else { :held }
+  Return { loss, turned_up_at, last_seen, status }
+}
+
+// Call this once for each shortage, in any order. It takes over the items that it missed last.
+pub fn follow_shortage(edit state: State, shortage_id: Str) {
+  shortage = state.shortages.get(shortage_id) else panic("a shortage is never removed")
+  items = shortage.lines.map(line => line.listed.item())
+  for item in items {
+    rival = state.last_losses.get(item_key(item))
+    if rival is some(loss) and loss.heading.rank() > shortage.heading.rank() { continue }
+    state.last_losses.put(item_key(item), Loss { item, shortage_id, heading: shortage.heading })
+  }
+
+  refile(edit state, shortage_id, Set.of(items))
+}
+
+// Follows the next shortages that were stored before there were returns, until it has done about
+// `max_lines` of their lines.
+pub fn catch_up(edit state: State, max_lines: Int) {
+  var lines = 0
+  while lines < max_lines and state.unfollowed_from is some(from) {
+    next = state.shortages.all().from(from).limit(2).keys()
+    if next.first() is some(id) {
+      follow_shortage(edit state, id)
+      lines += state.read_shortage(id, shortage => shortage.lines.size)
+    }
+
+    state.unfollowed_from = next.get(1)
+  }
+}
+
+// Call this once the shortages are up to date with a change to these items' sightings.
+pub fn follow_items(edit state: State, items: [Item]) {
+  changed = Set.of(items)
+  for id in state.shortages_of(items) { refile(edit state, id, changed) }
+}
+
+fn refile(edit state: State, shortage_id: Str, changed: Set<Item>) {
+  due = state.read_shortage(shortage_id, shortage => shortage.due_back(changed))
+  for (item, since) in due {
+    loss = state.last_losses.get(item_key(item)) else panic("every shortage is followed")
+    if loss.shortage_id != shortage_id { continue }
+    match since {
+      some(turned_up_at) =>
+        state.returns.put(item_key(item), return_for(state, loss, turned_up_at).filed())
+      none => state.returns.remove(item_key(item))
+    }
+  }
+}
