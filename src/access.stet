@@ -1,8 +1,11 @@
 // Who may do what. A postmaster works with her own office's records, and a supervisor with all.
 import error
 import server/saved_state { Tx }
+import server/store
+import ./mail_return { Return, ReturnStatus }
 import ./office { Office }
 import ./report { Report, Signature }
+import ./returns { return_for }
 import ./shortage { Shortage }
 import ./state { Post, State }
 
@@ -63,6 +66,25 @@ pub fn Viewer.shortage(self, state: State, id: Str) -> Shortage {
   shortage = error.found(state.shortages.get(id))
   if not @may_see(shortage.heading.office) { fail error.not_found() }
   shortage
+}
+
+// A page of returns, with the latest to turn up first.
+pub fn Viewer.returns(
+  self,
+  state: State,
+  office: Office?,
+  status: ReturnStatus?,
+  from: Str,
+  limit: Int,
+) -> store.Page<Return> {
+  scope = @scope(office)
+  rows =
+    state.returns.all_by(it => it.filter).under((scope else "", status?.name else "")).reversed()
+  rows.page<Return>(from, limit, (_, filed) => {
+    due = return_for(state, filed.loss, filed.turned_up_at)
+    if scope is some(own) and not due.concerns(own) { return none }
+    due
+  })
 }
 
 // The office that a change's postmaster uploads for.

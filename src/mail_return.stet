@@ -1,5 +1,6 @@
 // Mail that has turned up, and has to go back to the office that missed it.
 import ./item { Item }
+import ./office { Office }
 import ./report { Heading }
 import ./sighting { Sighting }
 
@@ -10,9 +11,19 @@ pub type ReturnStatus = home | held
 
 pub data Return { loss: Loss, turned_up_at: Moment, last_seen: Sighting, status: ReturnStatus }
 
-// What's kept of a return, so that it can be found. The rest is worked out when it's read.
-pub data FiledReturn { loss: Loss, turned_up_at: Moment }
+// What's kept of a return, so that it can be listed. What's shown is worked out when it's read.
+pub data FiledReturn { loss: Loss, turned_up_at: Moment, last_office: Office, status: ReturnStatus }
 
 pub fn Return.filed(self) -> FiledReturn {
-  FiledReturn { loss: @loss, turned_up_at: @turned_up_at }
+  FiledReturn {
+    loss: @loss,
+    turned_up_at: @turned_up_at,
+    last_office: @last_seen.heading.office,
+    status: @status,
+  }
+}
+
+// Whether the office is waiting for the item, or has it and may have to send it on.
+pub fn Return.concerns(self, office: Office) -> Bool {
+  @loss.heading.office == office or (@last_seen.heading.office == office and @status is not :home)
 }

@@ -13,6 +13,7 @@ import server/saved_state
 import ./accounts
 import ./location_routes
 import ./report_routes
+import ./return_routes
 import ./returns
 import ./shortage_routes
 import ./state { admin_role, database }
@@ -22,6 +23,7 @@ fn add_routes(edit router: http.Router<Text>) {
   report_routes.add_routes(edit router)
   location_routes.add_routes(edit router)
   shortage_routes.add_routes(edit router)
+  return_routes.add_routes(edit router)
   router.health("/healthz", () => true)
 }
 

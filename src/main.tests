@@ -697,6 +697,125 @@ test "returns can be read after a restart, even if the disk is full" with scenar
   })
 }
 
+data ShownReturn is json.Json {
+  kind: Text,
+  number: Text,
+  to: Text,
+  last_seen: ShownPlace,
+  status: Text,
+}
+
+fn shown_returns(client: TestClient, query: Str = "") -> List<ShownReturn> {
+  json.decode<List<ShownReturn>>(client.get("/returns?{query}").json_at("returns"))
+}
+
+fn returns_of(client: TestClient, query: Str = "") -> List<Text> {
+  shown_returns(client, query)
+    .map(row => "{row.number} to {row.to}: {row.status}, seen at {row.last_seen.office}")
+}
+
+test "a return is shown to the office that missed it, its finder and the supervisor"
+    with scenarios {
+  with_server(() => {
+    District { rampur, sonpur, tikri, suresh } = District.new()
+    shortage = misses(rampur, x, suresh)
+    expect returns_of(suresh).is_empty()
+
+    report = finds(sonpur, x, "12:00")
+    for client in [rampur, sonpur, suresh] {
+      expect client.get("/returns").body
+        == `{"returns":[{"kind":"article","number":"EE200000010IN","to":"rampur","last_seen":`
+          + `{"office":"sonpur","observed_at":"2027-03-01T12:00:00.000Z","report":"`
+          + report
+          + `"},"status":"held"}]}`
+    }
+
+    expect returns_of(tikri).is_empty() and log_in("head").get("/returns").status() == 403
+    expect rampur.get(shortage).text_at("status") == "closed"
+    expect rampur.get(shortage).text_at("item.return") == "held"
+    expect sonpur.get(shortage).status() == 404
+  })
+}
+
+test "returns are listed by when they turned up, in pages, by office and by status" with scenarios {
+  with_server(() => {
+    District { rampur, sonpur, tikri, suresh } = District.new()
+    for (office, number) in [(rampur, "A1"), (rampur, "A2"), (tikri, "A3"), (sonpur, "A4")] {
+      _ = misses(office, number, suresh)
+    }
+
+    _ = finds(sonpur, "A2", "14:00")
+    _ = finds(sonpur, "A1 A3", "12:00")
+    _ = finds(tikri, "A4", "13:00")
+    _ = finds(rampur, "A1", "15:00")
+    for (client, query, expected) in [
+      (suresh, "", "A2 A4 A3 A1"),
+      (suresh, "status=home", "A1"),
+      (suresh, "office=sonpur", "A2 A4 A3"),
+      (sonpur, "", "A2 A4 A3"),
+      (tikri, "office=tikri", "A4 A3"),
+      (rampur, "status=held", "A2"),
+    ] {
+      var numbers = List<Text>(), page = client.get("/returns?limit=1&{query}")
+      while page.contains(`"next"`) {
+        numbers.push(page.text_at("returns.0.number"))
+        page = client.get("/returns?limit=1&{query}&from={page.text_at("next")}")
+      }
+
+      expect (numbers + [page.text_at("returns.0.number")]).join(" ") == expected
+    }
+
+    expect rampur.get("/returns?office=sonpur").status() == 403
+    expect suresh.get("/returns?status=open").status() == 400
+  })
+}
+
+test "a bag goes home as one return, until its contents are seen" with scenarios {
+  with_server(() => {
+    District { rampur, sonpur, suresh, .. } = District.new()
+    shortage = misses(rampur, "KL500( {x} {y} )", suresh)
+    _ = finds(sonpur, "KL500#", "12:00")
+    expect returns_of(suresh) == ["KL500 to rampur: held, seen at sonpur"]
+
+    _ = finds(rampur, "KL500#", "15:00")
+    expect returns_of(suresh) == ["KL500 to rampur: home, seen at rampur"]
+    expect rampur.get(shortage).text_at("status") == "open"
+    for number in [x, y] {
+      expect rampur.get("/articles/{number}").text_at("error") == "never_seen"
+    }
+
+    _ = finds(rampur, "KL500( {x} {y} )", "16:00")
+    expect returns_of(suresh).sorted()
+      == ["{x} to rampur: home, seen at rampur", "{y} to rampur: home, seen at rampur"]
+  })
+}
+
+test "an article that's missed again has no return until it turns up again" with scenarios {
+  with_server(() => {
+    District { rampur, sonpur, tikri, suresh } = District.new()
+    _ = misses(tikri, x, suresh, "11:00")
+    earlier = misses(rampur, x, suresh)
+    _ = finds(sonpur, x, "12:00")
+    expect returns_of(suresh) == ["{x} to tikri: held, seen at sonpur"]
+    expect returns_of(rampur).is_empty() and line_returns(rampur, earlier) == ["-"]
+
+    again = accept(suresh, upload(tikri, record("again", x, "", sent: "13:00", seen: "15:00")))
+    expect tikri.get(again).text_at("status") == "open" and returns_of(suresh).is_empty()
+  })
+}
+
+test "a confirmation with `reopen` moves a return to the other office" with scenarios {
+  with_server(() => {
+    District { rampur, sonpur, tikri, suresh } = District.new()
+    (_, near) = (misses(rampur, true_number, suresh), misses(tikri, lookalike, suresh))
+    extra = finds(sonpur, true_number, "12:00")
+    expect returns_of(suresh) == ["{true_number} to rampur: held, seen at sonpur"]
+
+    expect confirm(suresh, near, lookalike, true_number, extra, reopen: true) == 204
+    expect returns_of(suresh) == ["{lookalike} to tikri: held, seen at sonpur"]
+  })
+}
+
 // A supervisor belongs to no office, so all of them share one.
 fn with_supervisor(scenario: fn()) {
   with_server(() => {
@@ -733,14 +852,24 @@ fn set_up_office(name: Str) -> Customer {
 
 test "each route keeps offices apart, except for tracking an item" with scenarios {
   set_time_limit(5m)
-  access_test.run(with_supervisor, set_up_office, [:shared("/articles/*"), :shared("/bags/*")])
+  access_test.run(with_supervisor, set_up_office, [
+    :shared("/articles/*"),
+    :shared("/bags/*"),
+    // A return shows where its item was last seen, whichever office saw it.
+    :shared_reply("GET /returns"),
+    :shared_table("returns"),
+  ])
 }
 
 // What an office found is shared, so the secret record finds nothing.
 test "an office can't tell that another has a report or a shortage" with scenarios {
   two_worlds.run(with_server, worlds => {
     (rampur, sonpur, suresh) = (postmaster("rampur"), postmaster("sonpur"), supervisor())
-    _ = accept(suresh, upload(sonpur, record("1", "A11", "A12 A22")))
+    _ = accept(suresh, upload(sonpur, record("1", "A11", "A12 A22 A33")))
+    _ = accept(suresh, upload(rampur, record("1", "A33", "")))
+
+    // An office is told whose mail it holds, so A22 moves on.
+    _ = upload(postmaster("tikri"), record("1", "", "A22", seen: "06:00"))
     secret = worlds.secretly(
       owner: rampur,
       outsiders: [sonpur, log_in("head"), anonymous()],
@@ -754,6 +883,7 @@ test "an office can't tell that another has a report or a shortage" with scenari
       "/reports/{secret.text_at("report")}",
       "/shortages?limit=1",
       "/reports?limit=1",
+      "/returns?limit=1",
       "/articles/A22",
       "/bags/BB",
     ])

@@ -9,7 +9,7 @@ pub fn return_of(state: State, item: Item) -> Return? {
   return_for(state, filed.loss, filed.turned_up_at)
 }
 
-fn return_for(state: State, loss: Loss, turned_up_at: Moment) -> Return {
+pub fn return_for(state: State, loss: Loss, turned_up_at: Moment) -> Return {
   sightings = state.last_at_each_office(loss.item)
   last_seen = last_known(sightings) else panic("what has turned up has been seen")
   is_home = sightings.any(seen => {
@@ -60,9 +60,13 @@ fn refile(edit state: State, shortage_id: Str, changed: Set<Item>) {
     loss = state.last_losses.get(item_key(item)) else panic("every shortage is followed")
     if loss.shortage_id != shortage_id { continue }
     match since {
-      some(turned_up_at) =>
-        state.returns.put(item_key(item), return_for(state, loss, turned_up_at).filed())
+      some(turned_up_at) => file(edit state, loss, turned_up_at)
       none => state.returns.remove(item_key(item))
     }
   }
+}
+
+fn file(edit state: State, loss: Loss, turned_up_at: Moment) {
+  (key, filed) = (item_key(loss.item), return_for(state, loss, turned_up_at).filed())
+  if state.returns.get(key) != filed { state.returns.put(key, filed) }
 }

@@ -25,7 +25,7 @@ pub type State {
 
   // src/returns.stet works these out from the other tables.
   pub last_losses: store.Table<ItemKey, Loss> = store.Table(),
-  pub returns: store.Table<ItemKey, FiledReturn> = store.Table(),
+  pub returns: store.Table<ItemKey, FiledReturn, store.InMemory, ReturnIndexes> = store.Table(),
   // The shortages from this id on were stored before there were returns, and have none yet.
   pub unfollowed_from: Text? = "",
 }
@@ -218,6 +218,20 @@ pub ShortageIndexes is store.Indexes<Text, Shortage> {
 
     for line in shortage.lines { @item.add((line.listed.kind.name, line.listed.number)) }
     add_filters(edit @filter, shortage.heading.office, shortage.status().name)
+  }
+}
+
+// By an office and a status, as in a Filter, and then by when the item turned up.
+pub data ReturnIndexes { filter: store.Index<(Text, Text, Moment)> }
+
+pub ReturnIndexes is store.Indexes<ItemKey, FiledReturn> {
+  fn add_keys(edit self, _item: ItemKey, filed: FiledReturn) {
+    var offices: List<Text> = ["", filed.loss.heading.office]
+    if filed.status is not :home { offices.push_unique(filed.last_office) }
+    for office in offices {
+      @filter.add((office, filed.status.name, filed.turned_up_at))
+      @filter.add((office, "", filed.turned_up_at))
+    }
   }
 }
 
