@@ -816,6 +816,54 @@ test "a confirmation with `reopen` moves a return to the other office" with scen
   })
 }
 
+test "a manifest's slip goes home under its true number" with scenarios {
+  with_server(() => {
+    District { rampur, sonpur, tikri, suresh } = District.new()
+    shortage = misses(rampur, miscopy, suresh)
+    extra = finds(sonpur, true_number, "12:00")
+    expect returns_of(suresh).is_empty()
+
+    expect confirm(suresh, shortage, miscopy, true_number, extra) == 204
+    expect returns_of(sonpur) == ["{miscopy} to rampur: held, seen at sonpur"]
+
+    // It then turned up under the slip itself, and not by the confirmation.
+    if each(false, true) { _ = finds(tikri, miscopy, "11:00") }
+    _ = finds(tikri, true_number, "13:00")
+    expect returns_of(tikri) == ["{miscopy} to rampur: held, seen at tikri"]
+
+    back = finds(rampur, true_number, "15:00")
+    expect returns_of(suresh, "status=home") == ["{miscopy} to rampur: home, seen at rampur"]
+    _ = decide(suresh, back, "rejected")
+    expect returns_of(tikri, "status=held") == ["{miscopy} to rampur: held, seen at tikri"]
+  })
+}
+
+test "finding the other number doesn't bring an article home, unless the slip was the manifest's"
+    with scenarios {
+  with_server(() => {
+    District { rampur, sonpur, suresh, .. } = District.new()
+    (listed_as, found_as) = each((true_number, miscopy), (true_number, lookalike), ("A11", "A12"))
+    shortage = misses(rampur, listed_as, suresh)
+    expect confirm(suresh, shortage, listed_as, found_as, finds(sonpur, found_as, "12:00")) == 204
+    _ = finds(rampur, found_as, "15:00")
+    expect returns_of(suresh) == ["{listed_as} to rampur: held, seen at sonpur"]
+  })
+}
+
+test "an article isn't home because another was once miscopied as its number" with scenarios {
+  with_server(() => {
+    District { rampur, sonpur, tikri, suresh } = District.new()
+    (slip, other) = ("1E123456785IN", lookalike)
+    earlier = misses(tikri, slip, suresh)
+    expect confirm(suresh, earlier, slip, other, finds(sonpur, other, "12:00")) == 204
+    later = accept(suresh, upload(rampur, record("later", slip, "", sent: "13:00", seen: "14:00")))
+    expect confirm(suresh, later, slip, true_number, finds(sonpur, true_number, "15:00")) == 204
+
+    _ = finds(rampur, other, "16:00")
+    expect returns_of(suresh) == ["{slip} to rampur: held, seen at sonpur"]
+  })
+}
+
 // A supervisor belongs to no office, so all of them share one.
 fn with_supervisor(scenario: fn()) {
   with_server(() => {

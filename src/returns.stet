@@ -1,7 +1,7 @@
 // Works out the returns from the records. Uploads call this, so it never reads an item's history.
 import ./item { Item }
 import ./mail_return { Loss, Return, ReturnStatus }
-import ./sighting { last_known }
+import ./sighting { last_known, location }
 import ./state { State, item_key }
 
 pub fn return_of(state: State, item: Item) -> Return? {
@@ -10,14 +10,27 @@ pub fn return_of(state: State, item: Item) -> Return? {
 }
 
 pub fn return_for(state: State, loss: Loss, turned_up_at: Moment) -> Return {
-  sightings = state.last_at_each_office(loss.item)
-  last_seen = last_known(sightings) else panic("what has turned up has been seen")
-  is_home = sightings.any(seen => {
-    seen.heading.office == loss.heading.office and seen.heading.observed_at >= turned_up_at
-  })
-
-  status: ReturnStatus = if is_home { :home } else { :held }
+  last_seen = location(loss.item, item => last_known(state.last_at_each_office(item)))
+    else panic("what has turned up has been seen")
+  status: ReturnStatus = if is_home(state, loss, turned_up_at) { :home } else { :held }
   Return { loss, turned_up_at, last_seen, status }
+}
+
+fn is_home(state: State, loss: Loss, turned_up_at: Moment) -> Bool {
+  ([loss.item] + true_numbers(state, loss)).any(item => {
+    state.last_at_each_office(item).any(seen => {
+      seen.heading.office == loss.heading.office and seen.heading.observed_at >= turned_up_at
+    })
+  })
+}
+
+// A sighting from before the dispatch may be of another article that was miscopied the same way.
+fn true_numbers(state: State, loss: Loss) -> List<Item> {
+  state.slips_with(loss.item)
+    .filter(
+      slip => slip.item == loss.item and slip.heading.observed_at > loss.heading.dispatched_at
+    )
+    .map(slip => slip.found_as())
 }
 
 // Call this once for each shortage, in any order. It takes over the items that it missed last.
@@ -50,8 +63,12 @@ pub fn catch_up(edit state: State, max_lines: Int) {
 
 // Call this once the shortages are up to date with a change to these items' sightings.
 pub fn follow_items(edit state: State, items: [Item]) {
-  changed = Set.of(items)
-  for id in state.shortages_of(items) { refile(edit state, id, changed) }
+  var changed = Set.of(items)
+  for item in items {
+    changed.extend(state.slips_with(item).map(slip => slip.item))
+  }
+
+  for id in state.shortages_of(changed.keys()) { refile(edit state, id, changed) }
 }
 
 fn refile(edit state: State, shortage_id: Str, changed: Set<Item>) {

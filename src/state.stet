@@ -8,7 +8,7 @@ import ./mail_return { FiledReturn, Loss }
 import ./office { Office }
 import ./report { Comparison, Report }
 import ./shortage { Shortage, Sought }
-import ./sighting { Sighting, last_known }
+import ./sighting { Sighting, last_known, location }
 
 // The library's role for the admin, who manages the staff and has no post.
 pub const admin_role = 1
@@ -135,7 +135,6 @@ fn State.last_filed_under(self, item: Item) -> Sighting? {
   last_known(@sightings_of(item))
 }
 
-// A number that's confirmed as a manifest's slip leads to the article's true number.
 pub fn State.last_seen(self, item: Item) -> Sighting? {
   claim if @is_valid() and result is some(last) { @holds(last) and @vouches_for(last) }
   claim match @last_filed_under(item) {
@@ -154,19 +153,19 @@ pub fn State.last_seen(self, item: Item) -> Sighting? {
     }
   }
 
-  filed = try @last_filed_under(item)
-  if not is_slip_on_list(item, filed.found_as()) { return filed }
-  if @last_filed_under(filed.found_as()) is some(later) and later.rank() > filed.rank() {
-    return later
-  }
+  location(item, number => @last_filed_under(number))
+}
 
-  filed
+// The confirmations of a manifest's slip in which the item's number is the slip or the true one.
+pub fn State.slips_with(self, item: Item) -> List<Sighting> {
+  @sightings.all_with_key(it => it.slip, item_key(item)).values()
 }
 
 pub data SightingIndexes {
   report: store.Index<Text>,
   extra_near: store.Index<(Text, Text, Moment)>,  // by kind, near key and observation time
   at_office: store.Index<(Text, Text, Text, Moment, Text)>,  // by item, office, time and reference
+  slip: store.Index<ItemKey>,  // by both numbers, if it's confirmed as a manifest's slip
 }
 
 pub SightingIndexes is store.Indexes<SightingKey, Sighting> {
@@ -182,6 +181,11 @@ pub SightingIndexes is store.Indexes<SightingKey, Sighting> {
     @at_office.add(
       (item.kind.name, item.number, heading.office, heading.observed_at, heading.reference)
     )
+
+    if is_slip_on_list(item, sighting.found_as()) {
+      @slip.add(item_key(item))
+      @slip.add(item_key(sighting.found_as()))
+    }
 
     if sighting.basis is :extra {
       for key in sighting.item.near_keys() {
