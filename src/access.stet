@@ -87,7 +87,7 @@ pub fn Viewer.returns(
   })
 }
 
-// The office that a change's postmaster uploads for.
+// The office that a change's postmaster acts for.
 pub fn own_office(state: State, tx: Tx) -> Office {
   some(:postmaster(office)) =
     state.posts.get(tx.user_id) else fail error.forbidden(code: "postmasters_only")

@@ -1,4 +1,5 @@
 // Mail that has turned up, and has to go back to the office that missed it.
+import json { Json }
 import ./item { Item }
 import ./office { Office }
 import ./report { Heading }
@@ -7,9 +8,26 @@ import ./sighting { Sighting }
 // A line of a shortage. The heading is that of the record that missed the item.
 pub data Loss { item: Item, shortage_id: Text, heading: Heading }
 
-pub type ReturnStatus = home | held
+// An office's word that it sent an item on.
+pub data Note is Json { sent_at: Moment, by: Text }
 
-pub data Return { loss: Loss, turned_up_at: Moment, last_seen: Sighting, status: ReturnStatus }
+pub type Progress = home | sent(Note) | held
+pub type ReturnStatus = home | sent | held
+
+pub data Return { loss: Loss, turned_up_at: Moment, last_seen: Sighting, progress: Progress }
+
+pub fn Return.status(self) -> ReturnStatus {
+  match @progress {
+    :home => :home
+    :sent(_) => :sent
+    :held => :held
+  }
+}
+
+// Whether the office may note that it has sent the item on.
+pub fn Return.is_held_at(self, office: Office) -> Bool {
+  @last_seen.heading.office == office and @progress is :held | :sent(_)
+}
 
 // What's kept of a return, so that it can be listed. What's shown is worked out when it's read.
 pub data FiledReturn { loss: Loss, turned_up_at: Moment, last_office: Office, status: ReturnStatus }
@@ -19,11 +37,11 @@ pub fn Return.filed(self) -> FiledReturn {
     loss: @loss,
     turned_up_at: @turned_up_at,
     last_office: @last_seen.heading.office,
-    status: @status,
+    status: @status(),
   }
 }
 
 // Whether the office is waiting for the item, or has it and may have to send it on.
 pub fn Return.concerns(self, office: Office) -> Bool {
-  @loss.heading.office == office or (@last_seen.heading.office == office and @status is not :home)
+  @loss.heading.office == office or (@last_seen.heading.office == office and @progress is not :home)
 }

@@ -697,12 +697,15 @@ test "returns can be read after a restart, even if the disk is full" with scenar
   })
 }
 
+data ShownNote { sent_at: Moment, by: Text }
+
 data ShownReturn is json.Json {
   kind: Text,
   number: Text,
   to: Text,
   last_seen: ShownPlace,
   status: Text,
+  sent: ShownNote?,
 }
 
 fn shown_returns(client: TestClient, query: Str = "") -> List<ShownReturn> {
@@ -864,6 +867,103 @@ test "an article isn't home because another was once miscopied as its number" wi
   })
 }
 
+data NamedItem { kind: Text, number: Text }
+data NewNote is json.Json { sent_at: Text, items: List<NamedItem> }
+
+fn note(client: TestClient, numbers: [Text], sent_at: Str, kind: Str = "article") -> Reply {
+  items = numbers.map(number => NamedItem { kind, number })
+  client.post("/returns/sent", json.encode(NewNote { sent_at: today(sent_at), items }))
+}
+
+fn is_not_held(reply: Reply, number: Str) -> Bool {
+  reply.status() == 409
+    and reply.text_at("error") == "not_held_here"
+    and reply.text_at("message").contains(number)
+}
+
+fn moment(time_of_day: Str) -> Moment {
+  time.parse(today(time_of_day)) else panic("it isn't a time")
+}
+
+// Rampur has missed X, and Sonpur has found it at 12:00, in the report whose id is returned.
+fn District.with_x_at_sonpur() -> (District, Text) {
+  district = District.new()
+  _ = misses(district.rampur, x, district.suresh)
+  report = finds(district.sonpur, x, "12:00")
+  (district, report)
+}
+
+test "only the office that holds an article notes it as sent, and its first note stays"
+    with scenarios {
+  with_server(() => {
+    (District { rampur, sonpur, suresh, .. }, _) = District.with_x_at_sonpur()
+    expect note(sonpur, [x], "11:00").status() == 400
+    expect is_not_held(note(sonpur, [x, y], "13:00"), y)
+    expect is_not_held(note(rampur, [x], "13:00"), x)
+    expect note(suresh, [x], "13:00").status() == 403
+    expect returns_of(suresh) == ["{x} to rampur: held, seen at sonpur"]
+
+    for sent_at in ["13:00", "14:00", "12:30"] { expect note(sonpur, [x], sent_at).status() == 204 }
+    expect note(sonpur, [x], "11:00").status() == 400
+    power_loss()
+    start([])
+    expect returns_of(rampur, "status=sent") == ["{x} to rampur: sent, seen at sonpur"]
+    expect shown_returns(sonpur)[0].last_seen.observed_at == moment("12:00")
+    expect shown_returns(sonpur)[0].sent == ShownNote { sent_at: moment("13:00"), by: "sonpur" }
+
+    // The note of 14:00 wasn't kept.
+    _ = finds(sonpur, x, "13:30")
+    expect returns_of(rampur, "status=held") == ["{x} to rampur: held, seen at sonpur"]
+  })
+}
+
+test "a sent article is followed through other offices until it's home" with scenarios {
+  with_server(() => {
+    (District { rampur, sonpur, tikri, suresh }, _) = District.with_x_at_sonpur()
+    expect note(sonpur, [x], "13:00").status() == 204
+    astray = finds(tikri, x, "15:00")
+    expect returns_of(tikri) == ["{x} to rampur: held, seen at tikri"]
+    expect returns_of(sonpur).is_empty()
+
+    _ = decide(suresh, astray, "rejected")
+    expect shown_returns(sonpur)[0].sent == ShownNote { sent_at: moment("13:00"), by: "sonpur" }
+
+    _ = finds(rampur, x, "17:00")
+    expect returns_of(suresh) == ["{x} to rampur: home, seen at rampur"]
+    expect is_not_held(note(rampur, [x], "18:00"), x)
+    _ = finds(tikri, x, "19:00")
+    for client in [rampur, suresh] {
+      expect returns_of(client) == ["{x} to rampur: home, seen at tikri"]
+    }
+
+    expect returns_of(sonpur).is_empty() and returns_of(tikri).is_empty()
+    expect is_not_held(note(tikri, [x], "19:30"), x)
+  })
+}
+
+test "a note's time is checked after its items, and its numbers are read as elsewhere"
+    with scenarios {
+  with_server(() => {
+    (District { sonpur, .. }, _) = District.with_x_at_sonpur()
+    for sent_at in ["11:59", "20:10"] {
+      expect is_not_held(note(sonpur, [x, y], sent_at), y)
+      expect note(sonpur, [x], sent_at).status() == 400
+    }
+
+    expect is_not_held(note(sonpur, [x], "13:00", "bag"), x)
+    for count in [0, 201] {
+      expect note(sonpur, List.filled(count, x), "13:00").status() == 400
+    }
+
+    expect note(sonpur, [x, "?"], "13:00").status() == 400
+    expect shown_returns(sonpur)[0].status == "held"
+
+    written: List<Text> = List.filled(200, "ee 200-000-010 in")
+    expect note(sonpur, written, each("12:00", "20:04")).status() == 204
+    expect shown_returns(sonpur)[0].status == "sent"
+  })
+}
+
 // A supervisor belongs to no office, so all of them share one.
 fn with_supervisor(scenario: fn()) {
   with_server(() => {
@@ -886,7 +986,10 @@ fn set_up_office(name: Str) -> Customer {
   mail = "{mark}OUTER( {mark}33 {mark}INNER# )"
   expect decide(overseer, upload(owner, record("{name}-2", mail, mail)), "rejected").status() == 200
   _ = upload(owner, record("{name}-3", "{mark}BAG# {mark}55", "{mark}BAG# {mark}56"))
-  _ = postmaster("{name}-relief")
+  relief = postmaster("{name}-relief")
+  _ = accept(overseer, upload(relief, record("{name}-4", "{mark}77", "")))
+  _ = upload(owner, record("{name}-5", "", "{mark}77"))
+  expect note(owner, ["{mark}77"], "06:00").status() == 204
   expect log_in("head").delete("/staff/{name}-relief").status() == 204
   for path in ["/articles/{mark}11", "/bags/{mark}BAG"] { expect owner.get(path).status() == 200 }
 
@@ -926,6 +1029,7 @@ test "an office can't tell that another has a report or a shortage" with scenari
       },
     )
 
+    expect is_not_held(note(sonpur, ["A22"], "07:00"), "A22")
     worlds.also_get([
       "/shortages/{secret.text_at("id")}",
       "/reports/{secret.text_at("report")}",

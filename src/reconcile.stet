@@ -5,12 +5,14 @@ import server/saved_state { Tx }
 import ./access { Supervisor }
 import ./findings { Missing }
 import ./item { Item, Kind, Number, is_slip_on_list }
+import ./mail_return { Note }
 import ./near_matches { is_near_match }
-import ./report { Comparison, Decision, Report, Verdict }
+import ./office { Office }
+import ./report { Comparison, Decision, Report, Verdict, clock_tolerance }
 import ./returns
 import ./shortage { Shortage, Sought }
 import ./sighting { Confirmation, Sighting, sightings_in }
-import ./state { SightingKey, State, sighting_key }
+import ./state { SightingKey, State, note_key, sighting_key }
 
 pub fn add_report(edit state: State, id: Str, report: Report, take comparison: Comparison) {
   require report.decision is none
@@ -268,6 +270,31 @@ spec fn keeps_what_turned_up(before: State, after: State) -> Bool {
         }
     }
   }
+}
+
+// Notes that the office has sent all of these items on, or refuses and notes none of them.
+pub fn note_sent(edit state: State, office: Office, items: Set<Item>, note: Note, now: Moment) {
+  held = items.map(item => match returns.return_of(state, item) {
+    some(due) if due.is_held_at(office) => due
+    else => fail not_held_here(item)
+  })
+
+  error.check(note.sent_at <= now + clock_tolerance, "sent_at is in the future")
+  error.check(
+    held.all(due => due.last_seen.heading.observed_at <= note.sent_at),
+    "sent_at is before an item was last seen",
+  )
+  for due in held {
+    if due.progress is :sent(_) { continue }
+    state.notes.insert(note_key(due.loss.item, office, note.sent_at), note)
+    returns.file(edit state, due.loss, due.turned_up_at)
+  }
+}
+
+// It's the same whether or not the item has a return, since that may be another office's business.
+fn not_held_here(item: Item) -> error.Error {
+  refusal = error.conflict("isn't waiting at your office to go back", code: "not_held_here")
+  error.with_field(refusal, "items.{item.number}")
 }
 
 // Call this after adding or removing a report's sightings of these items.

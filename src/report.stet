@@ -15,6 +15,10 @@ pub data Heading is Json {
   observed_at: Moment,
 } where dispatched_at < observed_at
 
+// A time in the future would outrank every true sighting, but a phone's clock may run a little
+// fast.
+pub const clock_tolerance = 5m
+
 // Records of the same time go by office and reference, so the order of uploads never matters.
 pub fn Heading.rank(self) -> (Moment, Text, Text) { (@observed_at, @office, @reference) }
 

@@ -10,7 +10,9 @@ import ./item { longest_number }
 import ./listing { Entry, Listing, max_items, max_nesting }
 import ./office { Office }
 import ./reconcile
-import ./report { Comparison, Heading, Reference, Report, ReportStatus, Signature, Verdict }
+import ./report {
+  Comparison, Heading, Reference, Report, ReportStatus, Signature, Verdict, clock_tolerance,
+}
 import ./state { database, State }
 
 pub fn add_routes(edit router: http.Router<Text>) {
@@ -51,10 +53,6 @@ data OpeningRecord is Json {
   manifest: List<Entry>,
   found: List<Entry>,
 }
-
-// A time in the future would outrank every true sighting, but a phone's clock may run a little
-// fast.
-const clock_tolerance = 5m
 
 fn upload(caller: SignedIn<Text>, request: Request, record: OpeningRecord) -> Response {
   OpeningRecord { reference, dispatched_at, observed_at, .. } = record
@@ -104,7 +102,7 @@ fn read_listing(field: Str, entries: [Entry]) -> Listing {
   }
 }
 
-fn invalid(field: Str, reason: error.Sentence) -> error.Error {
+pub fn invalid(field: Str, reason: error.Sentence) -> error.Error {
   error.with_field(error.bad_request(reason), field)
 }
 

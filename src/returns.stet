@@ -1,8 +1,9 @@
 // Works out the returns from the records. Uploads call this, so it never reads an item's history.
 import ./item { Item }
-import ./mail_return { Loss, Return, ReturnStatus }
+import ./mail_return { Loss, Note, Progress, Return }
+import ./report { Heading }
 import ./sighting { last_known, location }
-import ./state { State, item_key }
+import ./state { State, item_key, note_key }
 
 pub fn return_of(state: State, item: Item) -> Return? {
   filed = try state.returns.get(item_key(item))
@@ -12,8 +13,15 @@ pub fn return_of(state: State, item: Item) -> Return? {
 pub fn return_for(state: State, loss: Loss, turned_up_at: Moment) -> Return {
   last_seen = location(loss.item, item => last_known(state.last_at_each_office(item)))
     else panic("what has turned up has been seen")
-  status: ReturnStatus = if is_home(state, loss, turned_up_at) { :home } else { :held }
-  Return { loss, turned_up_at, last_seen, status }
+  progress: Progress = if is_home(state, loss, turned_up_at) {
+    :home
+  } else if first_note_since(state, loss.item, last_seen.heading) is some(note) {
+    :sent(note)
+  } else {
+    :held
+  }
+
+  Return { loss, turned_up_at, last_seen, progress }
 }
 
 fn is_home(state: State, loss: Loss, turned_up_at: Moment) -> Bool {
@@ -31,6 +39,15 @@ fn true_numbers(state: State, loss: Loss) -> List<Item> {
       slip => slip.item == loss.item and slip.heading.observed_at > loss.heading.dispatched_at
     )
     .map(slip => slip.found_as())
+}
+
+fn first_note_since(state: State, item: Item, seen: Heading) -> Note? {
+  state.notes.all()
+    .under((item.kind.name, item.number, seen.office))
+    .from(note_key(item, seen.office, seen.observed_at))
+    .limit(1)
+    .values()
+    .first()
 }
 
 // Call this once for each shortage, in any order. It takes over the items that it missed last.
@@ -83,7 +100,8 @@ fn refile(edit state: State, shortage_id: Str, changed: Set<Item>) {
   }
 }
 
-fn file(edit state: State, loss: Loss, turned_up_at: Moment) {
+// Call this when only the status or the location of a return can have changed.
+pub fn file(edit state: State, loss: Loss, turned_up_at: Moment) {
   (key, filed) = (item_key(loss.item), return_for(state, loss, turned_up_at).filed())
   if state.returns.get(key) != filed { state.returns.put(key, filed) }
 }

@@ -56,7 +56,7 @@ fn line_view(state: State, id: Str, shortage: Shortage, line: Sought) -> LineVie
     turned_up: line.turned_up.map(place_of),
     near_matches,
     may_have_more_near_matches: near.may_be_more,
-    return_status: if due?.loss.shortage_id == id { due?.status } else { none },
+    return_status: if due?.loss.shortage_id == id { due?.status() } else { none },
   }
 }
 

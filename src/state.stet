@@ -4,7 +4,7 @@ part validity
 import server/saved_state { Tx }
 import server/store
 import ./item { Item, is_slip_on_list }
-import ./mail_return { FiledReturn, Loss }
+import ./mail_return { FiledReturn, Loss, Note }
 import ./office { Office }
 import ./report { Comparison, Report }
 import ./shortage { Shortage, Sought }
@@ -22,6 +22,7 @@ pub type State {
   pub sightings: store.Table<SightingKey, Sighting, store.InMemory, SightingIndexes> =
     store.Table(),
   pub shortages: store.Table<Text, Shortage, store.InMemory, ShortageIndexes> = store.Table(),
+  pub notes: store.Table<NoteKey, Note> = store.Table(),
 
   // src/returns.stet works these out from the other tables.
   pub last_losses: store.Table<ItemKey, Loss> = store.Table(),
@@ -86,6 +87,13 @@ pub fn State.shortages_of(self, items: [Item]) -> List<Text> {
 pub type ItemKey = (Text, Text)
 
 pub fn item_key(item: Item) -> ItemKey { (item.kind.name, item.number) }
+
+// By item, office and `sent_at`.
+pub type NoteKey = (Text, Text, Text, Moment)
+
+pub fn note_key(item: Item, office: Office, sent_at: Moment) -> NoteKey {
+  (item.kind.name, item.number, office, sent_at)
+}
 
 // An item's sightings are next to each other. Its location isn't stored, so it can't go stale.
 pub type SightingKey = (Text, Text, Text)
@@ -272,6 +280,7 @@ pub State is saved_state.Stored {
       comparisons,
       sightings,
       shortages,
+      notes,
       last_losses: _,
       returns: _,
       unfollowed_from: _,
@@ -358,6 +367,16 @@ pub State is saved_state.Stored {
       "a sighting stands until it's rejected, or confirmed as another number",
       still_stands,
     )
+
+    noted_by_postmaster = notes.all_changes(before.notes, (key, was, _) => {
+      was is none and before.posts.get(tx.user_id) is some(:postmaster(own)) and own == key.2
+    })
+
+    kept_noted_by_postmaster = tx.keeps_rule(
+      "only an office's postmaster notes what it sent, and a note is final",
+      noted_by_postmaster,
+    )
+    proved require kept_noted_by_postmaster
 
     // The rules that use `guard_rule` are proved here, since their proofs need valid tables.
     if not tx.skips_proof {

@@ -219,3 +219,17 @@ test "a sighting stands until it's rejected, or confirmed as another number" {
   set_verdict(edit before, :rejected)
   expect broken_rule(before, "suresh", state => state.withdraw(bag)) is none
 }
+
+test "only an office's postmaster notes what it sent, and a note is final" {
+  rule = "only an office's postmaster notes what it sent, and a note is final"
+  var before = staffed()
+  (key, note) = (note_key(article("A11"), "rampur", hour(4)), Note { sent_at: hour(4), by: "asha" })
+  expect broken_rule(before, "asha", state => state.notes.insert(key, note)) is none
+  for other in ["bina", "suresh"] {
+    expect broken_rule(before, other, state => state.notes.insert(key, note)) == rule
+  }
+
+  before.notes.insert(key, note)
+  expect broken_rule(before, "asha", state => state.notes.put(key, Note { ..note, by: "" })) == rule
+  expect broken_rule(before, "asha", state => state.notes.remove(key)) == rule
+}
