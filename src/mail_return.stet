@@ -2,7 +2,7 @@
 import json { Json }
 import ./item { Item }
 import ./office { Office }
-import ./report { Heading }
+import ./report { Heading, Signature }
 import ./sighting { Sighting }
 
 // A line of a shortage. The heading is that of the record that missed the item.
@@ -11,14 +11,20 @@ pub data Loss { item: Item, shortage_id: Text, heading: Heading }
 // An office's word that it sent an item on.
 pub data Note is Json { sent_at: Moment, by: Text }
 
-pub type Progress = home | sent(Note) | held
-pub type ReturnStatus = home | sent | held
+pub type Reason = Text where 1 <= it.size <= 1_000
+
+// A supervisor's word that an item needn't go back, from where it was last seen at the time.
+pub data Waiver { item: Item, reason: Reason, signature: Signature, last_seen: Sighting }
+
+pub type Progress = home | waived(Waiver) | sent(Note) | held
+pub type ReturnStatus = home | waived | sent | held
 
 pub data Return { loss: Loss, turned_up_at: Moment, last_seen: Sighting, progress: Progress }
 
 pub fn Return.status(self) -> ReturnStatus {
   match @progress {
     :home => :home
+    :waived(_) => :waived
     :sent(_) => :sent
     :held => :held
   }

@@ -698,6 +698,7 @@ test "returns can be read after a restart, even if the disk is full" with scenar
 }
 
 data ShownNote { sent_at: Moment, by: Text }
+data ShownWaiver { reason: Text, by: Text, at: Moment }
 
 data ShownReturn is json.Json {
   kind: Text,
@@ -705,6 +706,7 @@ data ShownReturn is json.Json {
   to: Text,
   last_seen: ShownPlace,
   status: Text,
+  waived: ShownWaiver?,
   sent: ShownNote?,
 }
 
@@ -964,6 +966,136 @@ test "a note's time is checked after its items, and its numbers are read as else
   })
 }
 
+data NewWaiver is json.Json { kind: Text, number: Text, reason: Text }
+
+fn waive(
+  client: TestClient,
+  number: Str,
+  reason: Str = "Delivered",
+  kind: Str = "article",
+) -> Reply {
+  client.post("/returns/waivers", json.encode(NewWaiver { kind, number, reason }))
+}
+
+fn has_nothing_to_waive(reply: Reply) -> Bool {
+  reply.status() == 409 and reply.text_at("error") == "nothing_to_waive"
+}
+
+test "a supervisor's waiver stands until its sighting is rejected" with scenarios {
+  with_server(() => {
+    (District { sonpur, tikri, suresh, .. }, report) = District.with_x_at_sonpur()
+    expect waive(sonpur, x).status() == 403
+    for reason in ["Sonpur can deliver it", "Second thoughts"] {
+      expect waive(suresh, x, reason).status() == 204
+    }
+
+    waived = shown_returns(sonpur, "status=waived")[0].waived else panic("it has no waiver")
+    expect waived.reason == "Sonpur can deliver it" and waived.by == "suresh"
+    expect moment("20:00") < waived.at < moment("20:05")
+    expect is_not_held(note(sonpur, [x], "13:00"), x)
+
+    _ = finds(tikri, x, "15:00")
+    expect returns_of(suresh) == ["{x} to rampur: waived, seen at tikri"]
+    _ = decide(suresh, report, "rejected")
+    expect returns_of(suresh, "status=held") == ["{x} to rampur: held, seen at tikri"]
+    expect has_nothing_to_waive(waive(suresh, y))
+
+    reason = "é".repeat(500)
+    for unfit in ["", "{reason}."] { expect waive(suresh, x, unfit).status() == 400 }
+    expect waive(suresh, "ee 200-000-010 in", reason).status() == 204
+    expect shown_returns(tikri)[0].waived?.reason == reason
+  })
+}
+
+test "a waiver outranks a note, and gives way to coming home" with scenarios {
+  with_server(() => {
+    (District { rampur, sonpur, suresh, .. }, _) = District.with_x_at_sonpur()
+    expect note(sonpur, [x], "13:00").status() == 204 and waive(suresh, x).status() == 204
+    expect shown_returns(rampur)[0].status == "waived" and shown_returns(rampur)[0].sent is none
+
+    _ = finds(rampur, x, "17:00")
+    expect shown_returns(rampur)[0].status == "home" and shown_returns(rampur)[0].waived is none
+    expect has_nothing_to_waive(waive(suresh, x))
+  })
+}
+
+test "a waiver doesn't cover a later shortage, though a note does" with scenarios {
+  with_server(() => {
+    (District { sonpur, tikri, suresh, .. }, _) = District.with_x_at_sonpur()
+    expect note(sonpur, [x], "13:00").status() == 204 and waive(suresh, x).status() == 204
+    _ = misses(tikri, x, suresh, "11:00")
+    expect returns_of(suresh) == ["{x} to tikri: sent, seen at sonpur"]
+  })
+}
+
+test "a waiver falls when its sighting is confirmed as another, even if a third takes its place"
+    with scenarios {
+  with_server(() => {
+    District { rampur, sonpur, tikri, suresh } = District.new()
+    (exact, near) = (misses(rampur, "A11", suresh), misses(tikri, "A12", suresh))
+    extras = finds(sonpur, "A11 B11", "12:00")
+    expect waive(suresh, "A11").status() == 204
+    expect confirm(suresh, near, "A12", "A11", extras, reopen: true) == 204
+    expect confirm(suresh, exact, "A11", "B11", extras) == 204
+    expect returns_of(rampur) == ["A11 to rampur: held, seen at sonpur"]
+  })
+}
+
+test "a waiver stands if a confirmation leaves its sighting under the number" with scenarios {
+  with_server(() => {
+    District { rampur, sonpur, tikri, suresh } = District.new()
+    (_, slip) = (misses(rampur, true_number, suresh), misses(tikri, miscopy, suresh))
+    extra = finds(sonpur, true_number, "12:00")
+    expect waive(suresh, true_number).status() == 204
+    expect confirm(suresh, slip, miscopy, true_number, extra) == 204
+    expect returns_of(rampur) == ["{true_number} to rampur: waived, seen at sonpur"]
+  })
+}
+
+test "a slip's waiver falls with a sighting of the true number, even once they're parted"
+    with scenarios {
+  with_server(() => {
+    District { rampur, sonpur, tikri, suresh } = District.new()
+    shortage = misses(rampur, miscopy, suresh)
+    extra = finds(sonpur, true_number, "12:00")
+    expect confirm(suresh, shortage, miscopy, true_number, extra) == 204
+    _ = finds(sonpur, miscopy, "11:00")
+    latest = finds(tikri, true_number, "13:00")
+    expect waive(suresh, miscopy).status() == 204
+
+    _ = decide(suresh, extra, "rejected")
+    expect returns_of(suresh, "status=waived") == ["{miscopy} to rampur: waived, seen at sonpur"]
+    _ = decide(suresh, latest, "rejected")
+    expect returns_of(suresh, "status=held") == ["{miscopy} to rampur: held, seen at sonpur"]
+  })
+}
+
+test "of notes and waivers that race, only those that were acknowledged count" with scenarios {
+  with_server(() => {
+    (District { sonpur, suresh, .. }, report) = District.with_x_at_sonpur()
+    _ = finds(sonpur, x, "11:00")
+    (supervisors, times) = ([suresh, supervisor("tara")], ["13:00", "14:00"])
+    statuses = simulate(only: [], () => tasks.map_index(4, i => {
+      if i < 2 {
+        note(sonpur, [x], times[i]).status()
+      } else {
+        waive(supervisors[i - 2], x).status()
+      }
+    }))
+
+    expect statuses[2..] == [204, 204] and statuses.all(status => status is 204 | 409)
+    expect returns_of(suresh, "status=waived") == ["{x} to rampur: waived, seen at sonpur"]
+
+    // Without the waiver, it's sent just if a note was acknowledged, and by such a note.
+    _ = decide(suresh, report, "rejected")
+    acknowledged = [0, 1].filter(i => statuses[i] == 204).map(i => moment(times[i]))
+    match shown_returns(suresh)[0].sent {
+      some(sent) => expect acknowledged.has(sent.sent_at)
+      none => expect acknowledged.is_empty()
+    }
+  })
+}
+
 // A supervisor belongs to no office, so all of them share one.
 fn with_supervisor(scenario: fn()) {
   with_server(() => {
@@ -987,16 +1119,20 @@ fn set_up_office(name: Str) -> Customer {
   expect decide(overseer, upload(owner, record("{name}-2", mail, mail)), "rejected").status() == 200
   _ = upload(owner, record("{name}-3", "{mark}BAG# {mark}55", "{mark}BAG# {mark}56"))
   relief = postmaster("{name}-relief")
-  _ = accept(overseer, upload(relief, record("{name}-4", "{mark}77", "")))
-  _ = upload(owner, record("{name}-5", "", "{mark}77"))
+  strays = "{mark}77 {mark}88 {mark}99"
+  _ = accept(overseer, upload(relief, record("{name}-4", strays, "")))
+  _ = upload(owner, record("{name}-5", "", strays))
   expect note(owner, ["{mark}77"], "06:00").status() == 204
+  expect waive(overseer, "{mark}88").status() == 204
   expect log_in("head").delete("/staff/{name}-relief").status() == 204
   for path in ["/articles/{mark}11", "/bags/{mark}BAG"] { expect owner.get(path).status() == 200 }
 
   Customer {
     people: [owner],
     staff: [overseer, log_in("head")],
-    staff_only: ["/staff/*", "/reports/:id/decision", "/shortages/:id/confirmations"],
+    staff_only: [
+      "/staff/*", "/reports/:id/decision", "/shortages/:id/confirmations", "/returns/waivers",
+    ],
     leavers: [(spare, spare.new_request("POST", "/logout", ""))],
   }
 }
@@ -1029,6 +1165,7 @@ test "an office can't tell that another has a report or a shortage" with scenari
       },
     )
 
+    expect note(sonpur, ["A33"], "07:00").status() == 204
     expect is_not_held(note(sonpur, ["A22"], "07:00"), "A22")
     worlds.also_get([
       "/shortages/{secret.text_at("id")}",

@@ -5,14 +5,14 @@ import server/saved_state { Tx }
 import ./access { Supervisor }
 import ./findings { Missing }
 import ./item { Item, Kind, Number, is_slip_on_list }
-import ./mail_return { Note }
+import ./mail_return { Note, Reason, Waiver }
 import ./near_matches { is_near_match }
 import ./office { Office }
 import ./report { Comparison, Decision, Report, Verdict, clock_tolerance }
 import ./returns
 import ./shortage { Shortage, Sought }
 import ./sighting { Confirmation, Sighting, sightings_in }
-import ./state { SightingKey, State, note_key, sighting_key }
+import ./state { SightingKey, State, note_key, sighting_key, waiver_key }
 
 pub fn add_report(edit state: State, id: Str, report: Report, take comparison: Comparison) {
   require report.decision is none
@@ -295,6 +295,19 @@ pub fn note_sent(edit state: State, office: Office, items: Set<Item>, note: Note
 fn not_held_here(item: Item) -> error.Error {
   refusal = error.conflict("isn't waiting at your office to go back", code: "not_held_here")
   error.with_field(refusal, "items.{item.number}")
+}
+
+// Says that the item needn't go back. If it's already waived, the first waiver stays.
+pub fn waive(edit state: State, item: Item, reason: Reason, supervisor: Supervisor) {
+  due = match returns.return_of(state, item) {
+    some(found) if found.progress is not :home => found
+    else => fail error.conflict(code: "nothing_to_waive")
+  }
+
+  if due.progress is :waived(_) { return }
+  waiver = Waiver { item, reason, signature: supervisor.signature, last_seen: due.last_seen }
+  state.waivers.put(waiver_key(due.loss), waiver)
+  returns.file(edit state, due.loss, due.turned_up_at)
 }
 
 // Call this after adding or removing a report's sightings of these items.

@@ -5,7 +5,7 @@ import server/verbs { Verbs }
 import ./access
 import ./item { Item, Kind, Number, longest_number, read_number }
 import ./location_routes { Place, place_of }
-import ./mail_return { Note, Return, ReturnStatus }
+import ./mail_return { Note, Reason, Return, ReturnStatus }
 import ./office { Office }
 import ./reconcile
 import ./report_routes { PageSize, invalid }
@@ -14,6 +14,7 @@ import ./state { database }
 pub fn add_routes(edit router: http.Router<Text>) {
   router.read("GET /returns", list)
   router.write("POST /returns/sent", note_sent)
+  router.write("POST /returns/waivers", waive)
 }
 
 // Another office may see this, so it has nothing of the shortage but the item and where it goes.
@@ -23,16 +24,26 @@ data ReturnView {
   to: Office,
   last_seen: Place,
   status: ReturnStatus,
+  waived: WaiverView?,
   sent: Note?,
 }
 
+data WaiverView { reason: Text, by: Text, at: Moment }
+
 fn view(due: Return) -> ReturnView {
+  waived: WaiverView? = if due.progress is :waived(waiver) {
+    WaiverView { reason: waiver.reason, by: waiver.signature.by, at: waiver.signature.at }
+  } else {
+    none
+  }
+
   ReturnView {
     kind: due.loss.item.kind,
     number: due.loss.item.number,
     to: due.loss.heading.office,
     last_seen: place_of(due.last_seen),
     status: due.status(),
+    waived,
     sent: if due.progress is :sent(note) { some(note) } else { none },
   }
 }
@@ -70,6 +81,16 @@ fn note_sent(caller: SignedIn<Text>, request: Request, new: NewNote) -> Response
     items = Set.of(new.items.map(item => read_item(item.kind, item.number)))
     note = Note { sent_at: new.sent_at, by: access.signature(tx).by }
     reconcile.note_sent(edit state, office, items, note, tx.now)
+    http.empty(204)
+  })
+}
+
+data NewWaiver is Json { kind: Kind, number: Text, reason: Reason }
+
+fn waive(caller: SignedIn<Text>, request: Request, new: NewWaiver) -> Response {
+  database.write(request, caller, (state, tx) => {
+    supervisor = access.supervisor(state, tx)
+    reconcile.waive(edit state, read_item(new.kind, new.number), new.reason, supervisor)
     http.empty(204)
   })
 }

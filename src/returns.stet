@@ -1,9 +1,9 @@
 // Works out the returns from the records. Uploads call this, so it never reads an item's history.
 import ./item { Item }
-import ./mail_return { Loss, Note, Progress, Return }
+import ./mail_return { Loss, Note, Progress, Return, Waiver }
 import ./report { Heading }
 import ./sighting { last_known, location }
-import ./state { State, item_key, note_key }
+import ./state { State, item_key, note_key, sighting_key, waiver_key }
 
 pub fn return_of(state: State, item: Item) -> Return? {
   filed = try state.returns.get(item_key(item))
@@ -15,6 +15,8 @@ pub fn return_for(state: State, loss: Loss, turned_up_at: Moment) -> Return {
     else panic("what has turned up has been seen")
   progress: Progress = if is_home(state, loss, turned_up_at) {
     :home
+  } else if standing_waiver(state, loss) is some(waiver) {
+    :waived(waiver)
   } else if first_note_since(state, loss.item, last_seen.heading) is some(note) {
     :sent(note)
   } else {
@@ -39,6 +41,13 @@ fn true_numbers(state: State, loss: Loss) -> List<Item> {
       slip => slip.item == loss.item and slip.heading.observed_at > loss.heading.dispatched_at
     )
     .map(slip => slip.found_as())
+}
+
+// Once a sighting is confirmed as another number, another of its record's may take its key.
+fn standing_waiver(state: State, loss: Loss) -> Waiver? {
+  waiver = try state.waivers.get(waiver_key(loss))
+  seen = try state.sightings.get(sighting_key(waiver.last_seen.item, waiver.last_seen.report_id))
+  if seen.found_as() == waiver.last_seen.found_as() { waiver } else { none }
 }
 
 fn first_note_since(state: State, item: Item, seen: Heading) -> Note? {
@@ -82,7 +91,10 @@ pub fn catch_up(edit state: State, max_lines: Int) {
 pub fn follow_items(edit state: State, items: [Item]) {
   var changed = Set.of(items)
   for item in items {
+    // A return under a manifest's slip also depends on the true number's sightings.
     changed.extend(state.slips_with(item).map(slip => slip.item))
+    waivers = state.waivers.all_with_key(it => it.seen_as, item_key(item)).values()
+    changed.extend(waivers.map(waiver => waiver.item))
   }
 
   for id in state.shortages_of(changed.keys()) { refile(edit state, id, changed) }

@@ -4,7 +4,7 @@ part validity
 import server/saved_state { Tx }
 import server/store
 import ./item { Item, is_slip_on_list }
-import ./mail_return { FiledReturn, Loss, Note }
+import ./mail_return { FiledReturn, Loss, Note, Waiver }
 import ./office { Office }
 import ./report { Comparison, Report }
 import ./shortage { Shortage, Sought }
@@ -23,6 +23,7 @@ pub type State {
     store.Table(),
   pub shortages: store.Table<Text, Shortage, store.InMemory, ShortageIndexes> = store.Table(),
   pub notes: store.Table<NoteKey, Note> = store.Table(),
+  pub waivers: store.Table<WaiverKey, Waiver, store.InMemory, WaiverIndexes> = store.Table(),
 
   // src/returns.stet works these out from the other tables.
   pub last_losses: store.Table<ItemKey, Loss> = store.Table(),
@@ -93,6 +94,13 @@ pub type NoteKey = (Text, Text, Text, Moment)
 
 pub fn note_key(item: Item, office: Office, sent_at: Moment) -> NoteKey {
   (item.kind.name, item.number, office, sent_at)
+}
+
+// By shortage id and item.
+pub type WaiverKey = (Text, Text, Text)
+
+pub fn waiver_key(loss: Loss) -> WaiverKey {
+  (loss.shortage_id, loss.item.kind.name, loss.item.number)
 }
 
 // An item's sightings are next to each other. Its location isn't stored, so it can't go stale.
@@ -233,6 +241,15 @@ pub ShortageIndexes is store.Indexes<Text, Shortage> {
   }
 }
 
+// By the item of its sighting, which may be the true number of the one that's waived.
+pub data WaiverIndexes { seen_as: store.Index<ItemKey> }
+
+pub WaiverIndexes is store.Indexes<WaiverKey, Waiver> {
+  fn add_keys(edit self, _key: WaiverKey, waiver: Waiver) {
+    @seen_as.add(item_key(waiver.last_seen.item))
+  }
+}
+
 // By an office and a status, as in a Filter, and then by when the item turned up.
 pub data ReturnIndexes { filter: store.Index<(Text, Text, Moment)> }
 
@@ -281,6 +298,7 @@ pub State is saved_state.Stored {
       sightings,
       shortages,
       notes,
+      waivers,
       last_losses: _,
       returns: _,
       unfollowed_from: _,
@@ -377,6 +395,11 @@ pub State is saved_state.Stored {
       noted_by_postmaster,
     )
     proved require kept_noted_by_postmaster
+
+    waived_by_supervisor = is_supervisor or waivers.all_changes(before.waivers, (_, _, _) => false)
+    kept_waived_by_supervisor =
+      tx.keeps_rule("only a supervisor waives a return", waived_by_supervisor)
+    proved require kept_waived_by_supervisor
 
     // The rules that use `guard_rule` are proved here, since their proofs need valid tables.
     if not tx.skips_proof {

@@ -233,3 +233,17 @@ test "only an office's postmaster notes what it sent, and a note is final" {
   expect broken_rule(before, "asha", state => state.notes.put(key, Note { ..note, by: "" })) == rule
   expect broken_rule(before, "asha", state => state.notes.remove(key)) == rule
 }
+
+test "only a supervisor waives a return" {
+  rule = "only a supervisor waives a return"
+  var before = reported()
+  extra = before.extra()
+  key: WaiverKey = ("s1", "article", "A12")
+  signature = Signature { by: "someone", at: hour(4) }
+  waiver = Waiver { item: extra.item, reason: "Delivered", signature, last_seen: extra }
+  expect broken_rule(before, "suresh", state => state.waivers.insert(key, waiver)) is none
+  expect broken_rule(before, "asha", state => state.waivers.insert(key, waiver)) == rule
+
+  before.waivers.insert(key, waiver)
+  expect broken_rule(before, "asha", state => state.waivers.remove(key)) == rule
+}
