@@ -73,3 +73,15 @@ pub fn DrawnFind.mail(self) -> Mail {
   manifest: Text = if @listed is some(pick) { model.articles[pick] } else { "" }
   Mail { branch: @branch, sent: 0, seen: 4 - @hours_before_four, manifest, found: model.letter }
 }
+
+// A record that lists nothing, and finds some of a bag and the articles.
+pub data DrawnStray { branch: Branch, hours_after_two: Pick, has_bag: Bool, articles: [Bool; 4] }
+
+pub fn DrawnStray.mail(self) -> Mail {
+  var found: Text = if @has_bag { "BB1#" } else { "" }
+  for at, is_found in @articles {
+    if is_found { found.add(" {model.articles[at]}") }
+  }
+
+  Mail { branch: @branch, sent: 0, seen: 2 + @hours_after_two, manifest: "", found }
+}

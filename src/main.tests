@@ -8,8 +8,8 @@ import server/scenarios {
   Reply, TestClient, anonymous, as_user, kill, power_loss, set_disk_fault, start, wait,
 }
 import server/two_worlds
-import ./drawn_mail { DrawnFind, DrawnMail, Pick }
-import ./model { Loss, Mail, Pairing, Seen, Upload }
+import ./drawn_mail { DrawnFind, DrawnMail, DrawnStray, Pick }
+import ./model { Branch, Loss, Mail, Pairing, Paperwork, Seen, Upload }
 import ./sketch
 
 fn with_server(scenario: fn()) {
@@ -1212,7 +1212,7 @@ data ShownShortage is json.Json {
 fn shown_place(seen: Seen) -> ShownPlace {
   ShownPlace {
     office: seen.by.mail.branch.name,
-    observed_at: time.parse(today(on_the_hour(seen.by.mail.seen))) else panic("it isn't a time"),
+    observed_at: moment(on_the_hour(seen.by.mail.seen)),
     inside: seen.spot.inside,
     report: seen.by.id,
   }
@@ -1246,7 +1246,7 @@ fn expect_locations(suresh: TestClient, uploads: [Upload]) {
   }
 }
 
-fn expect_shortages(suresh: TestClient, uploads: [Upload]) {
+fn expect_shortages(suresh: TestClient, uploads: [Upload], returns: [model.Return]) {
   rows = shown_shortages(suresh)
   expect rows.size == model.losses(uploads).size
   expect shown_shortages(suresh, "&status=open") == rows.filter(row => row.status == "open")
@@ -1259,6 +1259,8 @@ fn expect_shortages(suresh: TestClient, uploads: [Upload]) {
     expect (row.status == "closed") == loss.is_closed(uploads)
     for line in lines {
       expect line.turned_up == model.turned_up(uploads, loss.short, line.number).map(shown_place)
+      due = returns.first_where(each => each.short == loss.short and each.number == line.number)
+      expect line.return_status == due?.status
       expect not line.may_have_more_near_matches
       expected = near_matches.filter(near => near.loss == loss and near.listed_as == line.number)
       expect line.near_matches.map(near => (near.report, near.found_as)).sorted()
@@ -1267,7 +1269,27 @@ fn expect_shortages(suresh: TestClient, uploads: [Upload]) {
   }
 }
 
+fn expect_returns(client: TestClient, expected: [model.Return]) {
+  rows = shown_returns(client)
+  expect rows.map(row => row.number).sorted() == expected.map(due => due.number).sorted()
+
+  var turned_up_at = List<Int>()
+  for row in rows {
+    due = expected.first_where(each => each.number == row.number) else panic("it was expected")
+    expect row.to == due.short.mail.branch.name and row.last_seen == shown_place(due.last_seen)
+    expect row.status == due.status and row.waived?.reason == due.reason
+    expect row.sent?.sent_at == due.sent_at.map(hour => moment(on_the_hour(hour)))
+    turned_up_at.push(due.turned_up.by.mail.seen)
+  }
+
+  expect turned_up_at.reversed().is_sorted()
+  for status in Set.of(rows.map(row => row.status)) {
+    expect shown_returns(client, "status={status}") == rows.filter(row => row.status == status)
+  }
+}
+
 // A Pick counts back from the newest upload. `confirm` picks a near match, and `guess` any pairing.
+// `note` and `waive` pick a return.
 type Step =
   | send(DrawnMail)
   | send_again(Pick)
@@ -1275,15 +1297,22 @@ type Step =
   | reject(Pick)
   | confirm(Pick)
   | guess(Pick)
+  | note(Pick, Pick)
+  | waive(Pick)
   | crash
   | lose_power
 
 type Steps = List<Step> where it.size <= 12
 
-data Trial { branches: List<TestClient>, suresh: TestClient, uploads: List<Upload> = [] }
+data Trial {
+  branches: List<TestClient>,
+  suresh: TestClient,
+  uploads: List<Upload> = [],
+  paperwork: Paperwork = Paperwork {},
+}
 
 fn Trial.new() -> Trial {
-  Trial { branches: [postmaster("rampur"), postmaster("sonpur")], suresh: supervisor() }
+  Trial { branches: Branch.all.map(branch => postmaster(branch.name)), suresh: supervisor() }
 }
 
 fn Trial.post(self, reference: Str, mail: Mail) -> Reply {
@@ -1317,7 +1346,47 @@ fn Trial.path_of(self, loss: Loss) -> Text {
 
 fn Trial.expect_agreement(self) {
   expect_locations(@suresh, @uploads)
-  expect_shortages(@suresh, @uploads)
+  returns = model.returns(@uploads, @paperwork)
+  expect_shortages(@suresh, @uploads, returns)
+  expect_returns(@suresh, returns)
+  for branch in Branch.all {
+    expect_returns(@branches[Int(branch)], returns.filter(due => due.is_shown_to(branch)))
+  }
+}
+
+fn Trial.pick_return(self, pick: Pick) -> model.Return? {
+  returns = model.returns(@uploads, @paperwork)
+  if returns.is_empty() { none } else { returns[pick % returns.size] }
+}
+
+// Each office tries to note it, from an hour before it was last seen to two hours after.
+fn Trial.note(edit self, pick: Pick, delay: Pick) {
+  due = @pick_return(pick) else return
+  (number, sent_at) = (due.number, due.last_seen.by.mail.seen - 1 + delay)
+  for branch in Branch.all {
+    reply = note(@branches[Int(branch)], [number], on_the_hour(sent_at), model.kind_of(number))
+    if branch != due.last_seen.by.mail.branch or due.status is "home" | "waived" {
+      expect is_not_held(reply, number)
+    } else if delay == 0 {
+      expect reply.status() == 400
+    } else {
+      expect reply.status() == 204
+      if due.status == "held" {
+        @paperwork.notes.push(model.Note { number, branch, sent_at })
+      }
+    }
+  }
+}
+
+fn Trial.waive(edit self, pick: Pick) {
+  due = @pick_return(pick) else return
+  (number, reason) = (due.number, "Reason {@paperwork.waivers.size}")
+  reply = waive(@suresh, number, reason, model.kind_of(number))
+  expect reply.status() == if due.status == "home" { 409 } else { 204 }
+  if due.status is "held" | "sent" {
+    waiver = model.Waiver { report: due.short.id, number, reason, seen: due.last_seen }
+    @paperwork.waivers.push(waiver)
+  }
 }
 
 fn Trial.confirm(edit self, pairings: [Pairing], pick: Pick) {
@@ -1357,6 +1426,8 @@ fn Trial.play(edit self, steps: [Step]) {
       :confirm(pick) =>
         @confirm(model.pairings(@uploads).filter(near => near.is_near_match(@uploads)), pick)
       :guess(pick) => @confirm(model.pairings(@uploads), pick)
+      :note(pick, delay) => @note(pick, delay)
+      :waive(pick) => @waive(pick)
       :crash | :lose_power => {
         if step is :crash { kill() } else { power_loss() }
         start([])
@@ -1403,5 +1474,33 @@ test "the service agrees with the model when shortages compete for an extra" (
     trial.send(Mail { branch: :rampur, sent: 1, seen: 3, manifest, found: "" })
     for drawn in found { trial.send(drawn.mail()) }
     trial.play([Step.accept(3), :accept(0)] + picks.map(pick => Step.confirm(pick)))
+  })
+}
+
+// A find is followed by a note, a waiver or a confirmation, and then by another find.
+data Leg { find: DrawnStray, then: Errand, pick: Pick, delay: Pick }
+type Errand = note | waive | confirm
+
+// Drawn mail seldom goes astray often enough to be noted, waived and found again.
+test "the service agrees with the model as mail goes home" (legs: [Leg; 5], rejected: [Pick; 3])
+    with scenarios {
+  set_time_limit(120s)
+  with_server(() => {
+    var trial = Trial.new()
+    manifest = "BB1( {model.letter} ) {model.parcel_miscopy}"
+    trial.send(Mail { branch: :rampur, sent: 0, seen: 2, manifest, found: "" })
+    trial.play([:accept(0)])
+    for Leg { find, then, pick, delay } in legs {
+      trial.send(find.mail())
+      trial.play([
+        match then {
+          :note => :note(pick, delay)
+          :waive => :waive(pick)
+          :confirm => :confirm(pick)
+        },
+      ])
+    }
+
+    trial.play(rejected.map(pick => Step.reject(pick)))
   })
 }

@@ -1,5 +1,6 @@
-// A plain model of the whole service, written from NOTES.md. It keeps only the uploads and what the
-// supervisor said of them, and works out everything else afresh. It calls none of the rules' code.
+// A plain model of the whole service, written from NOTES.md. It keeps only the uploads, the notes
+// and what the supervisor said, and works out everything else afresh. It calls none of the rules'
+// code.
 import ./listing { Entry }
 import ./sketch
 
@@ -32,7 +33,7 @@ pub fn kind_of(number: Str) -> Text {
   if bags.has(number) { "bag" } else { "article" }
 }
 
-pub type Branch = rampur | sonpur
+pub type Branch = rampur | sonpur | tikri
 
 // The times are hours, and the two sides are sketches.
 pub data Mail { branch: Branch, sent: Int, seen: Int, manifest: Text, found: Text }
@@ -181,4 +182,70 @@ pub fn reopened(before: [Upload], after: [Upload]) -> List<Loss> {
     turned_up(before, loss.short, number) is not none
       and turned_up(after, loss.short, number) is none
   }))
+}
+
+pub data Note { number: Text, branch: Branch, sent_at: Int }
+
+// `seen` is where the item was last seen, with its upload as that stood at the time.
+pub data Waiver { report: Text, number: Text, reason: Text, seen: Seen }
+
+pub data Paperwork { notes: List<Note> = [], waivers: List<Waiver> = [] }
+
+fn Waiver.stands(self, uploads: [Upload]) -> Bool {
+  now = uploads.first_where(upload => upload.id == @seen.by.id) else panic("an upload is kept")
+  written = @seen.spot.number
+  @seen.by.counts_as(written).all(number => now.counts_as(written).has(number))
+}
+
+pub data Return {
+  number: Text,
+  short: Upload,
+  turned_up: Seen,
+  last_seen: Seen,
+  status: Text,
+  reason: Text? = none,
+  sent_at: Int? = none,
+}
+
+pub fn return_of(uploads: [Upload], paperwork: Paperwork, number: Text) -> Return? {
+  loss = try losses(uploads)
+    .filter(each => each.numbers.has(number))
+    .max_by(each => (each.short.mail.seen, "{each.short.mail.branch}", each.short.reference))
+  short = loss.short
+  first = try turned_up(uploads, short, number)
+  if not short.still_inside(number).is_empty() and loss.is_closed(uploads) { return none }
+
+  last_seen = location(uploads, number) else panic("it has turned up")
+  held = Return { number, short, turned_up: first, last_seen, status: "held" }
+  true_numbers = sightings(uploads, number)
+    .filter(seen => fails_check(number) and not fails_check(seen.spot.number))
+    .filter(seen => seen.by.mail.seen > short.mail.sent)
+    .map(seen => seen.spot.number)
+  is_home = (true_numbers + [number])
+    .flat_map(each => sightings(uploads, each))
+    .any(
+      seen => seen.by.mail.branch == short.mail.branch and seen.by.mail.seen >= first.by.mail.seen
+    )
+  if is_home { return Return { ..held, status: "home" } }
+
+  for waiver in paperwork.waivers {
+    if waiver.report == short.id and waiver.number == number and waiver.stands(uploads) {
+      return Return { ..held, status: "waived", reason: waiver.reason }
+    }
+  }
+
+  sent_at = paperwork.notes
+    .filter(note => note.number == number and note.branch == last_seen.by.mail.branch)
+    .map(note => note.sent_at)
+    .filter(hour => hour >= last_seen.by.mail.seen)
+    .min()
+  if sent_at is none { held } else { Return { ..held, status: "sent", sent_at } }
+}
+
+pub fn returns(uploads: [Upload], paperwork: Paperwork) -> List<Return> {
+  (articles + bags).filter_map(number => return_of(uploads, paperwork, number))
+}
+
+pub fn Return.is_shown_to(self, branch: Branch) -> Bool {
+  @short.mail.branch == branch or (@last_seen.by.mail.branch == branch and @status != "home")
 }
