@@ -77,6 +77,14 @@ pub fn Viewer.returns(
   from: Str,
   limit: Int,
 ) -> store.Page<Return> {
+  // Of another office's returns, a postmaster only gets those that were last seen at her own.
+  claim if succeeds and @post is :postmaster(own) {
+    every due in result.items {
+      due.loss.heading.office == own
+        or (due.last_seen.heading.office == own and due.progress is not :home)
+    }
+  }
+
   scope = @scope(office)
   rows =
     state.returns.all_by(it => it.filter).under((scope else "", status?.name else "")).reversed()

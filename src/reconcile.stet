@@ -12,7 +12,7 @@ import ./report { Comparison, Decision, Report, Verdict, clock_tolerance }
 import ./returns
 import ./shortage { Shortage, Sought }
 import ./sighting { Confirmation, Sighting, sightings_in }
-import ./state { SightingKey, State, note_key, sighting_key, waiver_key }
+import ./state { NoteKey, SightingKey, State, note_key, sighting_key, waiver_key }
 
 pub fn add_report(edit state: State, id: Str, report: Report, take comparison: Comparison) {
   require report.decision is none
@@ -274,6 +274,13 @@ spec fn keeps_what_turned_up(before: State, after: State) -> Bool {
 
 // Notes that the office has sent all of these items on, or refuses and notes none of them.
 pub fn note_sent(edit state: State, office: Office, items: Set<Item>, note: Note, now: Moment) {
+  claim has_same_records(old state, state)
+  claim if fails { identical(state, old state) }
+  claim every key: NoteKey {
+    was = (old state).notes.row(key)
+    state.notes.row(key) == was or (was is none and key.2 == office)
+  }
+
   held = items.map(item => match returns.return_of(state, item) {
     some(due) if due.is_held_at(office) => due
     else => fail not_held_here(item)
@@ -299,6 +306,9 @@ fn not_held_here(item: Item) -> error.Error {
 
 // Says that the item needn't go back. If it's already waived, the first waiver stays.
 pub fn waive(edit state: State, item: Item, reason: Reason, supervisor: Supervisor) {
+  claim has_same_records(old state, state)
+  claim if fails { identical(state, old state) }
+
   due = match returns.return_of(state, item) {
     some(found) if found.progress is not :home => found
     else => fail error.conflict(code: "nothing_to_waive")
@@ -308,6 +318,11 @@ pub fn waive(edit state: State, item: Item, reason: Reason, supervisor: Supervis
   waiver = Waiver { item, reason, signature: supervisor.signature, last_seen: due.last_seen }
   state.waivers.put(waiver_key(due.loss), waiver)
   returns.file(edit state, due.loss, due.turned_up_at)
+}
+
+// No location has changed, nor what has turned up, nor whether a shortage is open.
+spec fn has_same_records(before: State, after: State) -> Bool {
+  identical(after.sightings, before.sightings) and identical(after.shortages, before.shortages)
 }
 
 // Call this after adding or removing a report's sightings of these items.

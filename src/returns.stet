@@ -2,7 +2,7 @@
 import ./item { Item }
 import ./mail_return { Loss, Note, Progress, Return, Waiver }
 import ./report { Heading }
-import ./sighting { last_known, location }
+import ./sighting { Sighting, last_known, location }
 import ./state { State, item_key, note_key, sighting_key, waiver_key }
 
 pub fn return_of(state: State, item: Item) -> Return? {
@@ -11,6 +11,19 @@ pub fn return_of(state: State, item: Item) -> Return? {
 }
 
 pub fn return_for(state: State, loss: Loss, turned_up_at: Moment) -> Return {
+  claim result.loss == loss and result.turned_up_at == turned_up_at
+
+  // Nothing is home until the office that missed it has found it.
+  claim if state.is_valid() and result.progress is :home {
+    any seen: Sighting {
+      state.holds(seen)
+        and state.vouches_for(seen)
+        and seen.heading.office == loss.heading.office
+        and seen.heading.observed_at >= turned_up_at
+        and (seen.item == loss.item or is_confirmed_slip(state, loss.item, seen.item))
+    }
+  }
+
   last_seen = location(loss.item, item => last_known(state.last_at_each_office(item)))
     else panic("what has turned up has been seen")
   progress: Progress = if is_home(state, loss, turned_up_at) {
@@ -24,6 +37,12 @@ pub fn return_for(state: State, loss: Loss, turned_up_at: Moment) -> Return {
   }
 
   Return { loss, turned_up_at, last_seen, progress }
+}
+
+spec fn is_confirmed_slip(state: State, listed: Item, found: Item) -> Bool {
+  listed.fails_check() and not found.fails_check() and any slip: Sighting {
+    state.holds(slip) and slip.item == listed and slip.found_as() == found
+  }
 }
 
 fn is_home(state: State, loss: Loss, turned_up_at: Moment) -> Bool {

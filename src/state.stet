@@ -124,6 +124,11 @@ pub fn State.sightings_of(self, item: Item) -> List<Sighting> {
 
 // Each office's last sighting of the item. It takes no longer if they've seen it many times.
 pub fn State.last_at_each_office(self, item: Item) -> List<Sighting> {
+  claim every sighting in result { sighting.item == item }
+  claim if @has_true_keys() {
+    every sighting in result { @holds(sighting) }
+  }
+
   (kind, number) = item_key(item)
   var found = List<Sighting>()
   loop {
@@ -174,6 +179,11 @@ pub fn State.last_seen(self, item: Item) -> Sighting? {
 
 // The confirmations of a manifest's slip in which the item's number is the slip or the true one.
 pub fn State.slips_with(self, item: Item) -> List<Sighting> {
+  claim every slip in result { is_slip_on_list(slip.item, slip.found_as()) }
+  claim if @has_true_keys() {
+    every slip in result { @holds(slip) }
+  }
+
   @sightings.all_with_key(it => it.slip, item_key(item)).values()
 }
 
@@ -191,6 +201,7 @@ pub SightingIndexes is store.Indexes<SightingKey, Sighting> {
     }
 
     claim sighting.basis is :extra or identical(@extra_near, old @extra_near)
+    claim is_slip_on_list(sighting.item, sighting.found_as()) or identical(@slip, old @slip)
 
     Sighting { item, heading, .. } = sighting
     @report.add(sighting.report_id)
