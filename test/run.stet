@@ -1,27 +1,11 @@
 // Runs the built server, for what a simulation can't show: real sockets, files and CPU limits.
-// It starts in an empty folder, with the program's path in PROGRAM and its address in URL.
 import exec
 import json { Json }
-import settings
 import unix
 import web
+import ./calls { Row, add_staff, articles, bagged, decide, loose, most_items, post, start, upload }
 
-data Login is Json { name: Text, password: Text }
-data Session is Json { token: Text }
-data NewStaff is Json { name: Text, password: Text, role: Text, office: Text? = none }
-data Added is Json { name: Text }
-data Article { kind: Text = "article", number: Text }
-data Entry { kind: Text, number: Text, contents: List<Article>? = none }
-data Row is Json { id: Text }
 data Page is Json { shortages: List<Row>, next: Text? }
-
-data Record is Json {
-  reference: Text,
-  dispatched_at: Text = "2020-01-06T06:00:00+05:30",
-  observed_at: Text = "2020-01-06T10:00:00+05:30",
-  manifest: List<Entry>,
-  found: List<Entry>,
-}
 
 data NearMatch is Json {
   kind: Text = "article",
@@ -31,76 +15,9 @@ data NearMatch is Json {
   reopen: Bool = false,
 }
 
-const most_items = 2_000
-const password = "a long password"
-
-// Starts the server, and waits until it says that it's ready.
-fn start() -> exec.Child {
-  program = settings.program("PROGRAM") else panic("PROGRAM isn't set")
-  options = exec.Start {
-    settings: [
-      exec.EnvVar { name: "ADMIN_NAME", value: "head" },
-      exec.EnvVar { name: "ADMIN_PASSWORD", value: "a long password" },
-    ],
-    output: :pipe,
-    error: :inherit,
-    overrides: exec.any_environment(),
-  }
-
-  :started(server) = exec.start(program, options) else panic("the server didn't start")
-  if Exec.stream(server, :output)?.next() is none { panic("the server didn't start") }
-  server
-}
-
-fn log_in(name: Str) -> web.Client {
-  url = settings.url("URL") else panic("URL isn't set")
-  var client = web.Client { site: web.site(url) }
-  token = client.post_json<Session>("/login", json.encode(Login { name, password })).token
-  client.auth = web.bearer_from_secret(copy token, url)
-  client
-}
-
-fn add_staff(name: Str, role: Str, office: Str? = none) -> web.Client {
-  _ = log_in("head").post_json<Added>("/staff", json.encode(NewStaff {
-    name,
-    password,
-    role,
-    office,
-  }))
-
-  log_in(name)
-}
-
-// As many articles as a listing may have, with the longest numbers.
-fn articles(letter: Str) -> List<Entry> {
-  loose(List.filled_by(most_items, i => "{letter}{i.zero_pad(31)}"))
-}
-
-fn loose(numbers: [Text]) -> List<Entry> {
-  numbers.map(number => Entry { kind: "article", number })
-}
-
-fn bagged(numbers: [Text]) -> List<Entry> {
-  [Entry { kind: "bag", number: "BB", contents: numbers.map(number => Article { number }) }]
-}
-
-fn upload(client: web.Client, reference: Str, manifest: [Entry], found: [Entry]) -> Text {
-  client.post_json<Row>("/reports", json.encode(Record { reference, manifest, found })).id
-}
-
-fn decide(client: web.Client, id: Str, verdict: Str) {
-  _ = client.post_json<Row>(
-    "/reports/{id}/decision",
-    json.object().put("verdict", verdict).finish(),
-  )
-}
-
 // Returns the reply's status.
 fn confirm(client: web.Client, shortage: Str, near: NearMatch) -> Int {
-  request = web.Request { method: "POST", body: :json(json.encode(near)) }
-  :response(response) = client.send("/shortages/{shortage}/confirmations", request)
-    else panic("a confirmation got no reply")
-  response.status
+  post(client, "/shortages/{shortage}/confirmations", json.encode(near))
 }
 
 fn shortages(client: web.Client, status: Str) -> List<Row> {
