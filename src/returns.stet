@@ -2,7 +2,7 @@
 import ./item { Item }
 import ./mail_return { Loss, Note, Progress, Return, Waiver }
 import ./report { Heading }
-import ./sighting { Sighting, last_known, location }
+import ./sighting { Sighting, location }
 import ./state { State, item_key, note_key, sighting_key, waiver_key }
 
 pub fn return_of(state: State, item: Item) -> Return? {
@@ -24,7 +24,7 @@ pub fn return_for(state: State, loss: Loss, turned_up_at: Moment) -> Return {
     }
   }
 
-  last_seen = location(loss.item, item => last_known(state.last_at_each_office(item)))
+  last_seen = location(loss.item, item => state.last_by_index(item))
     else panic("what has turned up has been seen")
   progress: Progress = if is_home(state, loss, turned_up_at) {
     :home
@@ -47,9 +47,8 @@ spec fn is_confirmed_slip(state: State, listed: Item, found: Item) -> Bool {
 
 fn is_home(state: State, loss: Loss, turned_up_at: Moment) -> Bool {
   ([loss.item] + true_numbers(state, loss)).any(item => {
-    state.last_at_each_office(item).any(seen => {
-      seen.heading.office == loss.heading.office and seen.heading.observed_at >= turned_up_at
-    })
+    state.last_seen_at(item, loss.heading.office) is some(seen)
+      and seen.heading.observed_at >= turned_up_at
   })
 }
 

@@ -122,23 +122,22 @@ pub fn State.sightings_of(self, item: Item) -> List<Sighting> {
   @sightings.all().under((item.kind.name, item.number)).values()
 }
 
-// Each office's last sighting of the item. It takes no longer if they've seen it many times.
-pub fn State.last_at_each_office(self, item: Item) -> List<Sighting> {
-  claim every sighting in result { sighting.item == item }
-  claim if @has_true_keys() {
-    every sighting in result { @holds(sighting) }
-  }
+// The same sighting as `last_filed_under` gives, found without reading the item's history.
+pub fn State.last_by_index(self, item: Item) -> Sighting? {
+  @sightings.all_by(it => it.rank).under(item_key(item)).reversed().limit(1).values().first()
+}
 
-  (kind, number) = item_key(item)
-  var found = List<Sighting>()
-  loop {
-    var walk = @sightings.all_by(it => it.at_office).through((kind, number))
-    if found.last() is some(done) { walk = walk.before((kind, number, done.heading.office)) }
-    match walk.reversed().limit(1).values() {
-      [last] if last.item == item => found.push(last)
-      else => return found
-    }
-  }
+pub fn State.last_seen_at(self, item: Item, office: Office) -> Sighting? {
+  claim if result is some(last) { last.item == item and last.heading.office == office }
+  claim if @has_true_keys() and result is some(last) { @holds(last) }
+
+  @sightings
+    .all_by(it => it.at_office)
+    .through((item.kind.name, item.number, office))
+    .reversed()
+    .limit(1)
+    .values()
+    .first_where(last => last.item == item and last.heading.office == office)
 }
 
 fn State.last_filed_under(self, item: Item) -> Sighting? {
@@ -190,7 +189,8 @@ pub fn State.slips_with(self, item: Item) -> List<Sighting> {
 pub data SightingIndexes {
   report: store.Index<Text>,
   extra_near: store.Index<(Text, Text, Moment)>,  // by kind, near key and observation time
-  at_office: store.Index<(Text, Text, Text, Moment, Text)>,  // by item, office, time and reference
+  rank: store.Index<(Text, Text, Moment, Text, Text)>,  // by item, and then `Sighting.rank`
+  at_office: store.Index<(Text, Text, Text, Moment)>,  // by item, office and observation time
   slip: store.Index<ItemKey>,  // by both numbers, if it's confirmed as a manifest's slip
 }
 
@@ -203,11 +203,11 @@ pub SightingIndexes is store.Indexes<SightingKey, Sighting> {
     claim sighting.basis is :extra or identical(@extra_near, old @extra_near)
     claim is_slip_on_list(sighting.item, sighting.found_as()) or identical(@slip, old @slip)
 
-    Sighting { item, heading, .. } = sighting
+    item = sighting.item
+    (observed_at, office, reference) = sighting.rank()
     @report.add(sighting.report_id)
-    @at_office.add(
-      (item.kind.name, item.number, heading.office, heading.observed_at, heading.reference)
-    )
+    @rank.add((item.kind.name, item.number, observed_at, office, reference))
+    @at_office.add((item.kind.name, item.number, office, observed_at))
 
     if is_slip_on_list(item, sighting.found_as()) {
       @slip.add(item_key(item))
