@@ -1,7 +1,7 @@
 # Village Mailbag Reconciliation
 
 An HTTP service that compares nested mailbag manifests with what branch offices received, and pairs
-one office's shortages with another's extras.
+one office's shortages with another's extras. It then follows what was found until it's home.
 
 ## Running it
 
@@ -9,7 +9,8 @@ one office's shortages with another's extras.
     ADMIN_NAME=head ADMIN_PASSWORD='a long password' tmp/main
 
 It listens on `HOST` and `PORT` (127.0.0.1:8080), and saves its data in the folder `DATA` (data).
-Records are never removed, and all of them are also held in memory.
+Records are never removed, and all of them are also held in memory. The first start on data from
+before there were returns gives its shortages theirs, which takes about 3 s for 100,000 lines.
 
 There's no quota, since every account is a member of staff whom the admin added. A contrived record
 takes about 10 MB of memory, and a few thousand sightings of each article in a very large bag can
@@ -65,6 +66,30 @@ call $asha /shortages/$shortage
 call $asha /articles/EE123456785IN
 ```
 
+## The article goes home
+
+Sonpur now sees that the article is `held` for Rampur. She sends it on, and notes that it's `sent`.
+
+```sh
+call $bina /returns
+call $bina /returns/sent \
+  '{"sent_at":"2027-01-06T14:00:00+05:30","items":[{"kind":"article","number":"EE123456785IN"}]}'
+call $asha '/returns?status=sent'
+```
+
+Rampur records it like any other mail, and it's `home`.
+
+```sh
+call $asha /reports '{
+  "reference": "7 Jan",
+  "dispatched_at": "2027-01-06T14:00:00+05:30",
+  "observed_at": "2027-01-07T10:00:00+05:30",
+  "manifest": [{"kind": "article", "number": "EE123456785IN"}],
+  "found": [{"kind": "article", "number": "EE123456785IN"}]
+}'
+call $asha '/returns?status=home'
+```
+
 ## Routes
 
 | Route | Who | What it does |
@@ -74,6 +99,9 @@ call $asha /articles/EE123456785IN
 | `POST /shortages/:id/confirmations` | supervisor | Confirms one of the shortage's `near_matches`. It may need `reopen` (below). |
 | `GET /reports/:id`, `GET /shortages/:id` | its office, supervisor | Shows one. |
 | `GET /reports`, `GET /shortages` | the same | Lists them, newest first. A page of large rows ends early. Takes `office`, `limit` (up to 200), `from` (the last page's `next`) and `status`: `pending`, `accepted` or `rejected` for reports, `open` or `closed` for shortages. |
+| `GET /returns` | postmaster, supervisor | Lists returns (below), with the latest to turn up first. Takes `office`, `status`, `limit` and `from`. |
+| `POST /returns/sent` | postmaster | Notes that 1 to 200 `items` were sent on at `sent_at`. Each has to be `held` or `sent`, and last seen at her office, or all get 409 `not_held_here`. A time before any was last seen, or over five minutes ahead, gets 400. |
+| `POST /returns/waivers` | supervisor | Says that an item needn't go back. Takes `kind`, `number` and a `reason` of 1 to 1,000 bytes. With no return, or one that's `home`, it gets 409 `nothing_to_waive`. |
 | `GET /articles/:number`, `GET /bags/:number` | any postmaster, supervisor | Gives the last known location, or 404 `never_seen`. |
 | `POST /staff`, `DELETE /staff/:name` | admin | Adds or removes an account. |
 | `POST /login`, `/logout`, `/password` | any account | The last takes `old_password` and `new_password`. |
@@ -108,12 +136,27 @@ would leave a line that has turned up, in any shortage, open or closed, without 
 message has the id of one such shortage. A supervisor who knows better can send the same request
 with `"reopen": true`. A pending report has no shortages yet, so its missing items give no warning.
 
+An item that has turned up has a *return* to the office that missed it last. A bag with missing
+contents has one only while its shortage is open. A return shows `kind`, `number`, `to`, `last_seen`
+and `status`, and its shortage's line shows the status as `return`. It's the first of these that fits:
+
+| Status | When |
+|-|-|
+| `home` | The `to` office has found it, at or after the time that it turned up |
+| `waived` | A supervisor has waived it, and the sighting that was its `last_seen` then hasn't been taken back. `waived` has the `reason`, `by` and `at` |
+| `sent` | The office in `last_seen` has noted sending it since. `sent` has the `sent_at` and `by` |
+| `held` | Otherwise |
+
+A postmaster sees the returns to her office, and those last seen at it that aren't `home`. A late
+upload, a decision or a confirmation can change or remove a return. If the manifest's number was a
+slip, note or waive the return under that number, as it's listed.
+
 ## What's proved and what's tested
 
 The proofs cover every input, and trust the server library and its store. Those about what may
 be stored cover every route, starting from an empty store. Nothing checks them of data that an
-earlier build saved. Those about what an upload, an acceptance, a confirmation or a lookup has to do
-are proved of its function, and it's only tested that the route calls that.
+earlier build saved. Those about what an upload, an acceptance, a confirmation, a note, a waiver or
+a lookup has to do are proved of its function, and it's only tested that the route calls that.
 
 | About | Proved | Only tested |
 |-|-|-|
@@ -126,9 +169,11 @@ are proved of its function, and it's only tested that the route calls that.
 | Closing shortages | A shortage is closed just when each of its articles has turned up, and so has each bag with nothing missing inside it. After every change, a line has turned up only if there's a stored sighting under exactly its number, from after the dispatch. One from after it was missed is always enough. | Which sightings count between those two times, and that the earliest is the one shown. |
 | Near matches | Only a supervisor's request files a sighting under another number than its finder wrote, and that uses up the extra. It confirms just the match that it names. A line offers at most 50. | Which numbers are one slip apart, which extras are offered, and that a line which hides one says that it may have more. |
 | Reopening | Without `reopen`, a confirmation leaves every line that had turned up with a `turned_up`. A refused confirmation changes nothing. | That `would_reopen` is only given when it's needed, and names the right shortage, and that `reopen` gets past it. |
+| Returns | A return is only shown as `home` if a record that isn't rejected found the item at its `to` office, no earlier than the time stored for its turning up. That's under its number, or under a valid one that its invalid number was confirmed as. | Which items have a return, and that its stored office and time are its shortage's. Its `last_seen`, its other statuses, and that what has come back is `home`. |
+| Notes and waivers | Neither changes a sighting or a shortage, and so no location, `turned_up` or shortage's status. A refused one changes nothing. Only an office's postmaster adds its notes, and they're never changed or removed. Only a supervisor waives. | Which are refused, and how long a waiver stands. |
 | Long histories | An upload never asks for all of an item's sightings. | That requests finish in time. |
 | Writing | Only an office's postmaster adds its records, and they're never changed or removed. Only a supervisor decides a report, and only once. Only the admin gives out posts. | That a valid request is accepted, and that uploads survive crashes, repeats and races. |
-| Reading | The functions that look up a report or a shortage give it just to its office and to supervisors. Another postmaster gets the same refusal as if it didn't exist. | That the routes use them, what replies and lists show, and that no count gives away another office's records. |
+| Reading | The functions that look up a report or a shortage give it just to its office and to supervisors. Another postmaster gets the same refusal as if it didn't exist. The one that lists returns gives a postmaster only those to her office, and those last seen at it that aren't `home`, since it checks each on every call. | That the routes use them, what replies and lists show, that no return is left out, and that no count gives away another office's records. |
 
 Checked at run time, and not proved: only an opened bag has contents, and a reference names one
 record.
@@ -136,9 +181,10 @@ record.
 Offices aren't wholly hidden from each other. Any postmaster can see where an item was found, and
 whether it was confirmed as some office's missing one. Ids show when they were made. If her own
 shortage is still open after an item was seen elsewhere, she can also work out that it was on that
-office's list.
+office's list. A return that she holds tells her which office missed the item, and its place in the
+list, or a page's `next`, gives away when it turned up.
 
 The whole service is compared with a plain model (src/model.tests) after each step of generated
-runs. Those have nested and unopened bags, slips on either side, decisions, confirmations, repeats
-and power cuts. test/run.stet sends the largest records through the built server, and floods it with
-near matches and sightings.
+runs. Those have nested and unopened bags, slips on either side, decisions, confirmations, notes,
+waivers, repeats and power cuts. test/run.stet sends the largest records through the built server,
+and floods it with near matches and sightings. test/returns.stet sends one astray and home again.
