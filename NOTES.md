@@ -1,9 +1,9 @@
 # Notes
 
 ## Open questions
-- Should a manifest's confirmed slip and its true number share one return? For now an item is a kind
-  and a number. So if one shortage missed the article under the slip, and another under its true
-  number, each has a return, which is noted or waived under its own number.
+- Should a short record be refused if an item in its `not_found` is listed in a bag that she left
+  unopened? For now it's accepted, and the item is `unchecked`, as it is in the full record. So it
+  opens no shortage.
 
 ## Rules that must always hold
 1. A missing bag is reported once, with its contents beneath it.
@@ -26,6 +26,8 @@
     open.
 13. Of another office's shortages, returns show a postmaster only the items last seen at her own
     office, and where they go.
+14. A short record has the same report and effects as that record written out in full.
+15. No upload counts an item in its `not_found` as found.
 
 ## Other rules
 Numbers
@@ -53,6 +55,16 @@ Reports
   accepting both opens its shortages twice.
 - A rejected record keeps its reference, so its correction needs a new one.
 
+Short records
+- With `rest_as_listed`, a manifest item that's in neither `found` nor `not_found` counts as found
+  where it's listed, if it's loose or its bag was found and opened. Otherwise it wasn't found.
+- So what's listed in a bag that she wrote as an `unopened_bag` stays `unchecked`, by rule 3.
+- A bag that she doesn't mention counts as opened, unless the manifest has it as an `unopened_bag`.
+- In each bag, and among the loose items, her own entries come first, and then the rest in the
+  manifest's order. The limits apply to that full `found`, and a repeat has to match it, in order.
+- `not_found` may only have items if `rest_as_listed` is true. Each has to be on the manifest with
+  that kind, not in `found`, and there just once.
+
 Shortages
 - An extra accounts for a missing item if it was seen after the manifest's dispatch, even if it was
   uploaded first. An item that was on its finder's own list does so only if it was seen after it
@@ -78,6 +90,8 @@ Shortages
 Returns
 - An item has one return at most. It belongs to the shortage that missed the item last, by
   `observed_at` with ties broken as for locations, and exists while that line has a `turned_up`.
+- A manifest's confirmed slip and its true number keep separate returns, if a shortage missed each.
+  A supervisor can waive the wrong one.
 - A bag with missing contents has a return only while its shortage is open.
 - Returns follow the records as they now stand, including those that were stored before there were
   returns.
