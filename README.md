@@ -149,7 +149,9 @@ and `status`, and its shortage's line shows the status as `return`. It's the fir
 
 A postmaster sees the returns to her office, and those last seen at it that aren't `home`. A late
 upload, a decision or a confirmation can change or remove a return. If the manifest's number was a
-slip, note or waive the return under that number, as it's listed.
+slip, note or waive the return under that number, as it's listed. If another shortage missed the
+article under its true number, the two keep separate returns, even once the slip is confirmed. A
+supervisor can waive the wrong one.
 
 ## What's proved and what's tested
 

@@ -1052,6 +1052,20 @@ test "a waiver stands if a confirmation leaves its sighting under the number" wi
   })
 }
 
+test "a slip and its true number keep separate returns, and either can be waived" with scenarios {
+  with_server(() => {
+    District { rampur, sonpur, tikri, suresh } = District.new()
+    (_, slip) = (misses(rampur, true_number, suresh), misses(tikri, miscopy, suresh))
+    expect confirm(suresh, slip, miscopy, true_number, finds(sonpur, true_number, "12:00")) == 204
+    expect returns_of(sonpur, "status=held").size == 2
+
+    (wrong, right) = each((miscopy, true_number), (true_number, miscopy))
+    expect waive(suresh, wrong).status() == 204
+    expect shown_returns(sonpur, "status=waived").map(row => row.number) == [wrong]
+    expect shown_returns(sonpur, "status=held").map(row => row.number) == [right]
+  })
+}
+
 test "a slip's waiver falls with a sighting of the true number, even once they're parted"
     with scenarios {
   with_server(() => {
