@@ -39,7 +39,10 @@ pub fn Listing.from_entries(entries: [Entry]) -> Listing {
 
   var lines = List<Line>()
   add_lines(edit lines, entries, none, 0)
+  Listing.from_lines(lines)
+}
 
+fn Listing.from_lines(take lines: List<Line>) -> Listing {
   var items = Set<Item>()
   for line in lines {
     if items.has(line.item) { fail ListingError.repeated(line.item.number) }
@@ -53,13 +56,16 @@ fn add_lines(edit lines: List<Line>, entries: [Entry], parent: Size?, depth: Int
   claim if only_bags_are_opened(old lines) { only_bags_are_opened(lines) }
 
   for entry in entries {
-    if depth > max_nesting { fail ListingError.too_deep }
-    if lines.size == max_items { fail ListingError.too_many }
-
+    check_room(lines, depth)
     at = lines.size
     lines.push(Line { item: entry.item(), parent, is_opened: entry is :bag(_) })
     if entry is :bag(bag) { add_lines(edit lines, bag.contents, at, depth + 1) }
   }
+}
+
+fn check_room(lines: [Line], depth: Int) {
+  if depth > max_nesting { fail ListingError.too_deep }
+  if lines.size == max_items { fail ListingError.too_many }
 }
 
 fn Entry.item(self) -> Item {
@@ -94,3 +100,28 @@ pub fn Listing.placed(self, line: Line) -> Placed {
 }
 
 pub fn Listing.items(self) -> List<Item> { @lines.map(line => line.item) }
+
+// A line that names its bag, so that it can be moved to another listing.
+pub data Spot { item: Item, bag: Item?, is_opened: Bool }
+
+pub fn Listing.spots(self) -> List<Spot> {
+  @lines.map(line => Spot { item: line.item, bag: @bag_of(line), is_opened: line.is_opened })
+}
+
+// Gives the listing that `from_entries` would, if each item were written inside its bag, in this
+// order. An item is left out if its bag is left out or unopened.
+pub fn Listing.from_spots(spots: [Spot]) -> Listing {
+  var lines = List<Line>()
+  add_contents(edit lines, spots.group_by(spot => spot.bag), none, 0)
+  Listing.from_lines(lines)
+}
+
+fn add_contents(edit lines: List<Line>, by_bag: Map<Item?, List<Spot>>, parent: Size?, depth: Int) {
+  contents = by_bag.get(parent.map(at => lines[at].item)) else return
+  for spot in contents {
+    check_room(lines, depth)
+    at = lines.size
+    lines.push(Line { item: spot.item, parent, is_opened: spot.is_opened })
+    if spot.is_opened { add_contents(edit lines, by_bag, at, depth + 1) }
+  }
+}

@@ -1110,6 +1110,76 @@ test "of notes and waivers that race, only those that were acknowledged count" w
   })
 }
 
+const z = "EE473100558IN"
+const listed_mail = "BO1( {x} RB20( {y} {z} ) )"
+
+// Adds a field to a record's JSON.
+fn with_field(body: Str, name: Str, value: Str) -> Text {
+  body.trim_suffix("}") + ",{json.quote(name)}:{value}}"
+}
+
+fn short(found: Str = "", manifest: Str = listed_mail, seen: Str = "10:00") -> Text {
+  with_field(full(found, manifest, seen), "rest_as_listed", "true")
+}
+
+fn full(found: Str, manifest: Str = listed_mail, seen: Str = "10:00") -> Text {
+  record("1", manifest, found, "06:00", seen)
+}
+
+// The sections of a report's findings that aren't empty.
+fn sections(report: Reply) -> List<Text> {
+  all: List<Text> = [
+    "missing", "misplaced", "extras", "likely_copying_errors", "failed_check_digits", "unchecked",
+  ]
+
+  all.filter(name => report.int_at("findings.{name}.size") > 0)
+}
+
+// The bags that X, Y and Z were last seen inside.
+fn bags_of_xyz(client: TestClient) -> List<Text> {
+  [x, y, z].map(number => {
+    reply = client.get("/articles/{number}")
+    reply.text_at(if reply.status() == 200 { "last_seen.inside" } else { "error" })
+  })
+}
+
+test "a short record with nothing in it is the same record as a copy of its manifest"
+    with scenarios {
+  with_server(() => {
+    rampur = District.new().rampur
+    report = rampur.post("/reports", short())
+    expect report.status() == 201 and sections(report).is_empty()
+    expect office_of(rampur, x) == "rampur" and bags_of_xyz(rampur) == ["BO1", "RB20", "RB20"]
+
+    if each(false, true) {
+      kill()
+      start([])
+    }
+
+    for body in [short(), full(listed_mail)] {
+      again = rampur.post("/reports", body)
+      expect again.status() == 200 and again.body == report.body
+    }
+  })
+}
+
+test "a record is read in full if `rest_as_listed` is false" with scenarios {
+  with_server(() => {
+    rampur = District.new().rampur
+    report = rampur.post("/reports", with_field(full(""), "rest_as_listed", "false"))
+    expect sections(report) == ["missing"] and rampur.post("/reports", full("")).body == report.body
+  })
+}
+
+test "a short record doesn't mark an unopened bag's contents as seen" with scenarios {
+  with_server(() => {
+    rampur = District.new().rampur
+    report = rampur.post("/reports", short("BO1( RB20# )"))
+    expect sections(report) == ["unchecked"] and report.int_at("findings.unchecked.size") == 2
+    expect bags_of_xyz(rampur) == ["BO1", "never_seen", "never_seen"]
+  })
+}
+
 // A supervisor belongs to no office, so all of them share one.
 fn with_supervisor(scenario: fn()) {
   with_server(() => {

@@ -7,12 +7,13 @@ import server/verbs { Verbs }
 import ./access
 import ./findings { Findings, compare }
 import ./item { longest_number }
-import ./listing { Entry, Listing, max_items, max_nesting }
+import ./listing { Entry, Listing, ListingError, max_items, max_nesting }
 import ./office { Office }
 import ./reconcile
 import ./report {
   Comparison, Heading, Reference, Report, ReportStatus, Signature, Verdict, clock_tolerance,
 }
+import ./short_record
 import ./state { database, State }
 
 pub fn add_routes(edit router: http.Router<Text>) {
@@ -52,6 +53,7 @@ data OpeningRecord is Json {
   observed_at: Moment,
   manifest: List<Entry>,
   found: List<Entry>,
+  rest_as_listed: Bool = false,
 }
 
 fn upload(caller: SignedIn<Text>, request: Request, record: OpeningRecord) -> Response {
@@ -59,7 +61,7 @@ fn upload(caller: SignedIn<Text>, request: Request, record: OpeningRecord) -> Re
   error.check(dispatched_at < observed_at, "observed_at must be after dispatched_at")
   error.check(observed_at <= Clock.now() + clock_tolerance, "observed_at is in the future")
   manifest = read_listing("manifest", record.manifest)
-  found = read_listing("found", record.found)
+  found = read_found(record, manifest)
 
   // Other writers wait for a change, so the comparison comes before it.
   findings = request.compute(() => compare(manifest, found))
@@ -88,17 +90,25 @@ fn upload(caller: SignedIn<Text>, request: Request, record: OpeningRecord) -> Re
   })
 }
 
+fn read_found(record: OpeningRecord, manifest: Listing) -> Listing {
+  written = read_listing("found", record.found)
+  if not record.rest_as_listed { return written }
+  short_record.write_out(manifest, written) catch problem { fail refusal("found", problem) }
+}
+
 fn read_listing(field: Str, entries: [Entry]) -> Listing {
-  Listing.from_entries(entries) catch problem {
-    fail match problem {
-      :unreadable(written) => invalid(
-        "{field}.{written.first_bytes(longest_number)}",
-        "must be 1 to {longest_number} letters or digits",
-      )
-      :repeated(number) => invalid("{field}.{number}", "is there twice")
-      :too_many => invalid(field, "has over {max_items} items")
-      :too_deep => invalid(field, "is over {max_nesting} bags deep")
-    }
+  Listing.from_entries(entries) catch problem { fail refusal(field, problem) }
+}
+
+fn refusal(field: Str, problem: ListingError) -> error.Error {
+  match problem {
+    :unreadable(written) => invalid(
+      "{field}.{written.first_bytes(longest_number)}",
+      "must be 1 to {longest_number} letters or digits",
+    )
+    :repeated(number) => invalid("{field}.{number}", "is there twice")
+    :too_many => invalid(field, "has over {max_items} items")
+    :too_deep => invalid(field, "is over {max_nesting} bags deep")
   }
 }
 
