@@ -8,6 +8,9 @@ pub data Label { number: Text }
 pub data OpenedBag { number: Text, contents: List<Entry> }
 pub Entry is Json { tag = :member("kind") }
 
+// What a client sends to name an item, without saying where it is.
+pub data WrittenItem { kind: Kind, number: Text }
+
 // `parent` is the position of the bag that the item is directly inside.
 pub data Line { item: Item, parent: Size?, is_opened: Bool }
 
@@ -75,6 +78,8 @@ fn Entry.item(self) -> Item {
     :unopened_bag(label) => read_item(:bag, label.number)
   }
 }
+
+pub fn WrittenItem.item(self) -> Item { read_item(@kind, @number) }
 
 fn read_item(kind: Kind, written: Str) -> Item {
   number = read_number(written) else fail ListingError.unreadable(written)

@@ -869,7 +869,7 @@ test "an article isn't home because another was once miscopied as its number" wi
   })
 }
 
-data NamedItem { kind: Text, number: Text }
+data NamedItem is json.Json { kind: Text, number: Text }
 data NewNote is json.Json { sent_at: Text, items: List<NamedItem> }
 
 fn note(client: TestClient, numbers: [Text], sent_at: Str, kind: Str = "article") -> Reply {
@@ -1118,6 +1118,16 @@ fn with_field(body: Str, name: Str, value: Str) -> Text {
   body.trim_suffix("}") + ",{json.quote(name)}:{value}}"
 }
 
+// As in a sketch, "RB20#" is a bag.
+fn with_not_found(body: Str, numbers: [Text]) -> Text {
+  items = numbers.map(number => match number.strip_suffix("#") {
+    some(label) => NamedItem { kind: "bag", number: label }
+    none => NamedItem { kind: "article", number }
+  })
+
+  with_field(body, "not_found", json.encode(items))
+}
+
 fn short(found: Str = "", manifest: Str = listed_mail, seen: Str = "10:00") -> Text {
   with_field(full(found, manifest, seen), "rest_as_listed", "true")
 }
@@ -1177,6 +1187,120 @@ test "a short record doesn't mark an unopened bag's contents as seen" with scena
     report = rampur.post("/reports", short("BO1( RB20# )"))
     expect sections(report) == ["unchecked"] and report.int_at("findings.unchecked.size") == 2
     expect bags_of_xyz(rampur) == ["BO1", "never_seen", "never_seen"]
+    expect rampur.post("/reports", with_not_found(short("BO1( RB20# )"), [y])).body == report.body
+  })
+}
+
+// Each missing item, followed by its contents.
+fn missing_in(report: Reply) -> List<List<Text>> {
+  missing = json.decode<ShownFindings>(report.json_at("findings")).missing
+  missing.map(entry => ([entry.item] + entry.contents).map(item => item.number))
+}
+
+test "an article in `not_found` is missing, until another short record finds it" with scenarios {
+  with_server(() => {
+    District { rampur, sonpur, suresh, .. } = District.new()
+    report = rampur.post("/reports", with_not_found(short(), ["ee 300000026 in"]))
+    expect sections(report) == ["missing"] and missing_in(report) == [[y]]
+    expect report.text_at("findings.missing.0.item.inside") == "RB20"
+    expect bags_of_xyz(rampur) == ["BO1", "never_seen", "RB20"]
+
+    shortage = accept(suresh, report.text_at("id"))
+    expect shown_shortages(suresh).map(row => row.status) == ["open"]
+    _ = upload(sonpur, short(manifest: y, seen: "12:00"))
+    expect rampur.get(shortage).text_at("status") == "closed"
+    expect returns_of(suresh) == ["{y} to rampur: held, seen at sonpur"]
+  })
+}
+
+test "a bag in `not_found` takes its contents with it" with scenarios {
+  with_server(() => {
+    rampur = District.new().rampur
+    report = rampur.post("/reports", with_not_found(short(), ["RB20#"]))
+    expect sections(report) == ["missing"] and missing_in(report) == [["RB20", y, z]]
+    expect bags_of_xyz(rampur) == ["BO1", "never_seen", "never_seen"]
+
+    again = rampur.post("/reports", with_not_found(short(), ["RB20#", y]))
+    expect again.status() == 200 and again.body == report.body
+    other = rampur.post("/reports", with_not_found(short(), [y]))
+    expect other.status() == 409 and other.text_at("error") == "reference_taken"
+  })
+}
+
+test "an article that she found isn't missing with its bag" with scenarios {
+  with_server(() => {
+    rampur = District.new().rampur
+    report = rampur.post("/reports", with_not_found(short("BO1( {y} )"), ["RB20#"]))
+    expect sections(report) == ["missing", "misplaced"] and missing_in(report) == [["RB20", z]]
+    expect report.json_at("findings.misplaced")
+      == `[{"kind":"article","number":"EE300000026IN","listed_in":"RB20","found_in":"BO1"}]`
+    expect bags_of_xyz(rampur) == ["BO1", "BO1", "never_seen"]
+  })
+}
+
+test "an inner bag that she found has its contents, though the outer bag is missing"
+    with scenarios {
+  with_server(() => {
+    rampur = District.new().rampur
+    report = rampur.post("/reports", with_not_found(short("RB20( )"), ["BO1#"]))
+    expect sections(report) == ["missing", "misplaced"] and missing_in(report) == [["BO1", x]]
+    expect report.json_at("findings.misplaced")
+      == `[{"kind":"bag","number":"RB20","listed_in":"BO1"}]`
+    expect bags_of_xyz(rampur) == ["never_seen", "RB20", "RB20"]
+  })
+}
+
+test "a short record can have a likely copying error" with scenarios {
+  with_server(() => {
+    rampur = District.new().rampur
+    report = rampur.post("/reports", with_not_found(short("BO1( EE200000100IN )"), [x]))
+    expect sections(report) == ["missing", "extras", "likely_copying_errors", "failed_check_digits"]
+    expect missing_in(report) == [[x]]
+    expect report.json_at("findings.extras")
+      == `[{"kind":"article","number":"EE200000100IN","inside":"BO1"}]`
+    expect report.json_at("findings.failed_check_digits") == `["EE200000100IN"]`
+    expect report.json_at("findings.likely_copying_errors")
+      == `[{"kind":"article","listed_as":"EE200000010IN","found_as":"EE200000100IN"}]`
+    expect bags_of_xyz(rampur) == ["never_seen", "RB20", "RB20"]
+  })
+}
+
+test "a `not_found` that can't be right is refused, and nothing is stored" with scenarios {
+  with_server(() => {
+    rampur = District.new().rampur
+    says_false = with_field(full(""), "rest_as_listed", "false")
+    cases: List<(Text, Text)> = [
+      (with_not_found(full(""), [x]), "not_found: needs rest_as_listed"),
+      (with_not_found(says_false, [x]), "not_found: needs rest_as_listed"),
+      (with_not_found(short(), ["KL500#"]), "not_found.KL500: isn't on the manifest"),
+      (with_not_found(short(), [x, x]), "not_found.{x}: is there twice"),
+      (with_not_found(short(), [x, y, x.lower_ascii()]), "not_found.{x}: is there twice"),
+      (with_not_found(short("BO1( {x} )"), [x]), "not_found.{x}: is also in found"),
+      (with_not_found(short("BO1#"), ["BO1#"]), "not_found.BO1: is also in found"),
+      (with_not_found(short(), ["A/1"]), "not_found.A/1: must be 1 to 32 letters or digits"),
+    ]
+
+    for (body, message) in cases {
+      refusal = rampur.post("/reports", body)
+      expect refusal.status() == 400 and refusal.text_at("message") == message
+    }
+
+    expect rampur.get("/reports").int_at("reports.size") == 0
+    expect bags_of_xyz(rampur).all(answer => answer == "never_seen")
+    _ = upload(rampur, with_not_found(full(""), []))
+  })
+}
+
+test "the limit on what's found counts the rest too" with scenarios {
+  with_server(() => {
+    rampur = District.new().rampur
+    body = short(x, List.filled_by(2_000, i => "A{i}").join(" "))
+    refusal = rampur.post("/reports", body)
+    expect refusal.status() == 400 and refusal.text_at("message") == "found: has over 2000 items"
+
+    report = rampur.post("/reports", with_not_found(body, ["A7"]))
+    expect report.status() == 201 and missing_in(report) == [["A7"]]
+    expect report.int_at("findings.extras.size") == 1
   })
 }
 
@@ -1202,6 +1326,8 @@ fn set_up_office(name: Str) -> Customer {
   mail = "{mark}OUTER( {mark}33 {mark}INNER# )"
   expect decide(overseer, upload(owner, record("{name}-2", mail, mail)), "rejected").status() == 200
   _ = upload(owner, record("{name}-3", "{mark}BAG# {mark}55", "{mark}BAG# {mark}56"))
+  as_listed = with_field(record("{name}-6", "{mark}44 {mark}SACK#", ""), "rest_as_listed", "true")
+  _ = upload(owner, with_not_found(as_listed, ["{mark}44", "{mark}SACK#"]))
   relief = postmaster("{name}-relief")
   strays = "{mark}77 {mark}88 {mark}99"
   _ = accept(overseer, upload(relief, record("{name}-4", strays, "")))
@@ -1314,9 +1440,8 @@ fn row_for(rows: [ShownShortage], loss: Loss) -> ShownShortage {
 }
 
 fn expect_findings(reply: Reply, sent: Upload) {
-  ShownFindings { missing, unchecked } = json.decode<ShownFindings>(reply.json_at("findings"))
-  expect missing.map(entry => ([entry.item] + entry.contents).map(item => item.number))
-    == sent.missing()
+  expect missing_in(reply) == sent.missing()
+  unchecked = json.decode<ShownFindings>(reply.json_at("findings")).unchecked
   expect unchecked.map(item => item.number).sorted() == sent.unchecked().sorted()
 }
 

@@ -7,13 +7,13 @@ import server/verbs { Verbs }
 import ./access
 import ./findings { Findings, compare }
 import ./item { longest_number }
-import ./listing { Entry, Listing, ListingError, max_items, max_nesting }
+import ./listing { Entry, Listing, ListingError, WrittenItem, max_items, max_nesting }
 import ./office { Office }
 import ./reconcile
 import ./report {
   Comparison, Heading, Reference, Report, ReportStatus, Signature, Verdict, clock_tolerance,
 }
-import ./short_record
+import ./short_record { NotFoundError, write_out }
 import ./state { database, State }
 
 pub fn add_routes(edit router: http.Router<Text>) {
@@ -54,6 +54,7 @@ data OpeningRecord is Json {
   manifest: List<Entry>,
   found: List<Entry>,
   rest_as_listed: Bool = false,
+  not_found: List<WrittenItem> = [],
 }
 
 fn upload(caller: SignedIn<Text>, request: Request, record: OpeningRecord) -> Response {
@@ -92,8 +93,23 @@ fn upload(caller: SignedIn<Text>, request: Request, record: OpeningRecord) -> Re
 
 fn read_found(record: OpeningRecord, manifest: Listing) -> Listing {
   written = read_listing("found", record.found)
-  if not record.rest_as_listed { return written }
-  short_record.write_out(manifest, written) catch problem { fail refusal("found", problem) }
+  if not record.rest_as_listed {
+    if not record.not_found.is_empty() { fail invalid("not_found", "needs rest_as_listed") }
+    return written
+  }
+
+  not_found = record.not_found.map(named => named.item()) catch problem {
+    fail refusal("not_found", problem)
+  }
+
+  write_out(manifest, written, not_found) catch problem {
+    fail match problem {
+      NotFoundError(:unlisted(number)) => invalid("not_found.{number}", "isn't on the manifest")
+      NotFoundError(:also_found(number)) => invalid("not_found.{number}", "is also in found")
+      NotFoundError(:repeated(number)) => invalid("not_found.{number}", "is there twice")
+      ListingError(over_limit) => refusal("found", over_limit)
+    }
+  }
 }
 
 fn read_listing(field: Str, entries: [Entry]) -> Listing {

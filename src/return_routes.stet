@@ -4,6 +4,7 @@ import server/http { Request, Response, SignedIn }
 import server/verbs { Verbs }
 import ./access
 import ./item { Item, Kind, Number, longest_number, read_number }
+import ./listing { WrittenItem }
 import ./location_routes { Place, place_of }
 import ./mail_return { Note, Reason, Return, ReturnStatus }
 import ./office { Office }
@@ -71,7 +72,6 @@ fn read_item(kind: Kind, written: Str) -> Item {
   Item { kind, number }
 }
 
-data WrittenItem { kind: Kind, number: Text }
 type SentItems = List<WrittenItem> where 1 <= it.size <= 200
 data NewNote is Json { sent_at: Moment, items: SentItems }
 

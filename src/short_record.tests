@@ -1,7 +1,7 @@
 import ./sketch { sketched }
 
-fn in_full(manifest: Str, written: Str) -> Listing {
-  write_out(sketched(manifest), sketched(written))
+fn in_full(manifest: Str, written: Str, not_found: Str = "") -> Listing {
+  write_out(sketched(manifest), sketched(written), sketched(not_found).items())
 }
 
 test "with nothing written, what was found is a copy of the manifest" {
@@ -23,8 +23,15 @@ test "nothing is found in an unopened bag, at any depth" {
   expect in_full("B1( A1 B2( A2 ) )", "B1# B2( )") == sketched("B1# B2( A2 )")
 }
 
+test "what's in a bag that wasn't found wasn't found either, unless she wrote it down" {
+  expect in_full("B1( A1 B2( A2 ) ) A3", "", "B1#") == sketched("A3")
+  expect in_full("B1( A1 B2( A2 A3 ) )", "B2( )", "B1# A2") == sketched("B2( A3 )")
+}
+
 test "an article isn't taken for a bag with the same number" {
   expect in_full("N1( A1 )", "N1") == sketched("N1 N1( A1 )")
+  expect in_full("N1 N1( A1 )", "", "N1") == sketched("N1( A1 )")
+  expect in_full("N1( A1 )", "", "N1") fails NotFoundError.unlisted("N1")
 }
 
 test "the limit on nesting counts the rest too" {
