@@ -1,6 +1,6 @@
 // Generated mail for the model. It draws what happens to each item, since a manifest and a record
 // that were drawn apart would seldom have a bag in common.
-import ./model { Branch, Mail, Spot }
+import ./model { Branch, Mail, Spot, sketch_of }
 
 pub type Pick = Int where 0 <= it <= 3
 
@@ -15,6 +15,7 @@ pub data DrawnMail {
   delay: Pick,
   bags: [DrawnItem?; 3],
   articles: [DrawnItem?; 3],
+  is_short: Bool,
 }
 
 pub fn DrawnMail.mail(self) -> Mail {
@@ -39,31 +40,38 @@ pub fn DrawnMail.mail(self) -> Mail {
     if not drawn.is_unopened { opened_as[number] = written }
   }
 
-  Mail {
+  full = Mail {
     branch: @branch,
     sent: @sent,
     seen: @sent + 1 + @delay,
     manifest: sketch_of(listed),
     found: sketch_of(found),
   }
+
+  if not @is_short { return full }
+  own = found.filter(spot => has_to_be_written(spot, listed, found))
+  Mail { ..full, found: sketch_of(own), not_found: not_found(listed, found) }
+}
+
+// It differs from the manifest, or holds something that does.
+fn has_to_be_written(spot: Spot, listed: [Spot], found: [Spot]) -> Bool {
+  not listed.has(spot)
+    or found.any(inner => inner.inside == spot.number and has_to_be_written(inner, listed, found))
+}
+
+// She needn't name what's in a bag that's lost or unopened.
+fn not_found(listed: [Spot], found: [Spot]) -> List<Text> {
+  listed
+    .filter(spot => found.all(other => other.number != spot.number))
+    .filter(
+      spot => spot.inside is none
+        or found.any(bag => spot.inside == bag.number and not bag.is_unopened)
+    )
+    .map(spot => spot.number)
 }
 
 fn numbered(items: [DrawnItem?], numbers: [Text]) -> List<(Text, DrawnItem)> {
   items.filter_map(item => item.map(drawn => (numbers[drawn.number], drawn)))
-}
-
-fn sketch_of(spots: [Spot], inside: Text? = none) -> Text {
-  spots
-    .filter(spot => spot.inside == inside)
-    .map(spot => {
-      if not model.bags.has(spot.number) { return spot.number }
-      if spot.is_unopened {
-        "{spot.number}#"
-      } else {
-        "{spot.number}( {sketch_of(spots, spot.number)} )"
-      }
-    })
-    .join(" ")
 }
 
 // A record that finds just the letter. It lists nothing, the letter or another article.

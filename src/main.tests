@@ -1325,7 +1325,8 @@ fn set_up_office(name: Str) -> Customer {
 
   mail = "{mark}OUTER( {mark}33 {mark}INNER# )"
   expect decide(overseer, upload(owner, record("{name}-2", mail, mail)), "rejected").status() == 200
-  _ = upload(owner, record("{name}-3", "{mark}BAG# {mark}55", "{mark}BAG# {mark}56"))
+  in_full = record("{name}-3", "{mark}BAG# {mark}55", "{mark}BAG# {mark}56")
+  _ = upload(owner, with_field(in_full, "rest_as_listed", "false"))
   as_listed = with_field(record("{name}-6", "{mark}44 {mark}SACK#", ""), "rest_as_listed", "true")
   _ = upload(owner, with_not_found(as_listed, ["{mark}44", "{mark}SACK#"]))
   relief = postmaster("{name}-relief")
@@ -1525,8 +1526,13 @@ fn Trial.new() -> Trial {
 }
 
 fn Trial.post(self, reference: Str, mail: Mail) -> Reply {
-  body =
+  var body =
     record(reference, mail.manifest, mail.found, on_the_hour(mail.sent), on_the_hour(mail.seen))
+  if mail.not_found is some(numbers) {
+    marked = numbers.map(number => if model.bags.has(number) { "{number}#" } else { number })
+    body = with_not_found(with_field(body, "rest_as_listed", "true"), marked)
+  }
+
   @branches[Int(mail.branch)].post("/reports", body)
 }
 
@@ -1536,6 +1542,11 @@ fn Trial.send(edit self, mail: Mail) {
   expect reply.status() == 201
   sent = Upload.new(reply.text_at("id"), reference, mail)
   expect_findings(reply, sent)
+  if mail.not_found is not none {
+    again = @post(reference, mail.in_full())
+    expect again.status() == 200 and again.body == reply.body
+  }
+
   @uploads.push(sent)
 }
 

@@ -35,8 +35,15 @@ pub fn kind_of(number: Str) -> Text {
 
 pub type Branch = rampur | sonpur | tikri
 
-// The times are hours, and the two sides are sketches.
-pub data Mail { branch: Branch, sent: Int, seen: Int, manifest: Text, found: Text }
+// The times are hours, and the two sides are sketches. Only a short record has a `not_found`.
+pub data Mail {
+  branch: Branch,
+  sent: Int,
+  seen: Int,
+  manifest: Text,
+  found: Text,
+  not_found: List<Text>? = none,
+}
 
 pub data Spot { number: Text, inside: Text?, is_unopened: Bool = false }
 
@@ -46,6 +53,29 @@ fn spots(entries: [Entry], inside: Text? = none) -> List<Spot> {
     :unopened_bag(label) => [Spot { number: label.number, inside, is_unopened: true }]
     :article(label) => [Spot { number: label.number, inside }]
   })
+}
+
+// The record as she would have written it without `rest_as_listed`.
+pub fn Mail.in_full(self) -> Mail {
+  not_found = @not_found else return self
+  own = sketch.entries(@found)
+  mentioned = not_found + spots(own).map(spot => spot.number)
+  rest = spots(sketch.entries(@manifest)).filter(spot => not mentioned.has(spot.number))
+  Mail { ..self, found: sketch_of(spots(own) + rest), not_found: none }
+}
+
+pub fn sketch_of(all: [Spot], inside: Text? = none) -> Text {
+  all
+    .filter(spot => spot.inside == inside)
+    .map(spot => {
+      if not bags.has(spot.number) { return spot.number }
+      if spot.is_unopened {
+        "{spot.number}#"
+      } else {
+        "{spot.number}( {sketch_of(all, spot.number)} )"
+      }
+    })
+    .join(" ")
 }
 
 pub data Upload {
@@ -59,7 +89,8 @@ pub data Upload {
 }
 
 pub fn Upload.new(id: Str, reference: Str, mail: Mail) -> Upload {
-  (listed, found) = (spots(sketch.entries(mail.manifest)), spots(sketch.entries(mail.found)))
+  (listed, found) =
+    (spots(sketch.entries(mail.manifest)), spots(sketch.entries(mail.in_full().found)))
   Upload { id, reference, mail, listed, found }
 }
 

@@ -1,3 +1,4 @@
+import ./drawn_mail { DrawnMail }
 import ./sketch { sketched }
 
 fn in_full(manifest: Str, written: Str, not_found: Str = "") -> Listing {
@@ -38,4 +39,14 @@ test "the limit on nesting counts the rest too" {
   around = List.filled_by(15, i => "C{i}( ").join("")
   expect in_full("B1( A1 )", "{around} B1( )") == sketched("{around} B1( A1 )")
   expect in_full("B1( B2( A1 ) )", "{around} B1( )") fails :too_deep
+}
+
+// This starts from what really arrived, so it doesn't rely on the model's way of writing it out.
+test "leaving out what was as listed loses nothing" (drawn: DrawnMail) {
+  full = DrawnMail { ..drawn, is_short: false }.mail()
+  short = DrawnMail { ..drawn, is_short: true }.mail()
+  manifest = sketched(short.manifest)
+  not_found = manifest.items().filter(item => short.not_found?.has(item.number) == true)
+  found = write_out(manifest, sketched(short.found), not_found)
+  expect Set.of(found.spots()) == Set.of(sketched(full.found).spots())
 }
