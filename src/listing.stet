@@ -46,6 +46,8 @@ pub fn Listing.from_entries(entries: [Entry]) -> Listing {
 }
 
 fn Listing.from_lines(take lines: List<Line>) -> Listing {
+  claim if succeeds { result.lines == old lines and result.has_no_repeats() }
+
   var items = Set<Item>()
   for line in lines {
     if items.has(line.item) { fail ListingError.repeated(line.item.number) }
@@ -109,24 +111,94 @@ pub fn Listing.items(self) -> List<Item> { @lines.map(line => line.item) }
 // A line that names its bag, so that it can be moved to another listing.
 pub data Spot { item: Item, bag: Item?, is_opened: Bool }
 
+fn Spot.line_in(self, parent: Size?) -> Line { Line { item: @item, parent, is_opened: @is_opened } }
+
 pub fn Listing.spots(self) -> List<Spot> {
+  claim result.size == @lines.size
+  claim every at, line in @lines {
+    result[at] == Spot { item: line.item, bag: @bag_of(line), is_opened: line.is_opened }
+  }
+
   @lines.map(line => Spot { item: line.item, bag: @bag_of(line), is_opened: line.is_opened })
+}
+
+// The spot is loose, or its bag is here and opened.
+pub spec fn Listing.can_hold(self, spot: Spot) -> Bool {
+  spot.bag is none or @lines.any(line => line.is_opened and spot.bag == line.item)
 }
 
 // Gives the listing that `from_entries` would, if each item were written inside its bag, in this
 // order. An item is left out if its bag is left out or unopened.
 pub fn Listing.from_spots(spots: [Spot]) -> Listing {
+  claim if succeeds { result.has_no_repeats() }
+  claim if succeeds {
+    every spot in result.spots() { spots.has(spot) and result.can_hold(spot) }
+  }
+
+  claim if succeeds {
+    every spot in spots {
+      if result.can_hold(spot) { result.spots().has(spot) }
+    }
+  }
+
   var lines = List<Line>()
-  add_contents(edit lines, spots.group_by(spot => spot.bag), none, 0)
-  Listing.from_lines(lines)
+  by_bag = spots.group_by(spot => spot.bag)
+  prove every spot in spots { by_bag.get(spot.bag) is some(group) and group.has(spot) }
+
+  add_contents(edit lines, by_bag, none, 0)
+  listing = Listing.from_lines(lines)
+  prove every at in 0..listing.lines.size { spots.has(listing.spots()[at]) }
+  prove every spot in spots {
+    if spot.bag is none { listing.lines.has(spot.line_in(none)) }
+  }
+
+  prove every spot in spots {
+    every at, line in listing.lines {
+      if line.is_opened and spot.bag == line.item { listing.lines.has(spot.line_in(Size.of(at))) }
+    }
+  }
+
+  listing
 }
 
-fn add_contents(edit lines: List<Line>, by_bag: Map<Item?, List<Spot>>, parent: Size?, depth: Int) {
+type SpotsByBag = Map<Item?, List<Spot>>
+
+fn add_contents(edit lines: List<Line>, by_bag: SpotsByBag, parent: Size?, depth: Int) {
+  require if parent is some(at) { at < lines.size }
+  claim if succeeds { only_adds_from(by_bag, old lines, lines) }
+  claim if succeeds { has_contents(lines, by_bag, parent) }
+
   contents = by_bag.get(parent.map(at => lines[at].item)) else return
-  for spot in contents {
+  for done, spot in contents {
+    invariant only_adds_from(by_bag, old lines, lines)
+    invariant every earlier in contents[..done] { lines.has(earlier.line_in(parent)) }
+
     check_room(lines, depth)
     at = lines.size
-    lines.push(Line { item: spot.item, parent, is_opened: spot.is_opened })
+    lines.push(spot.line_in(parent))
+
+    // allow(may-not-terminate): `check_room` limits the depth.
     if spot.is_opened { add_contents(edit lines, by_bag, at, depth + 1) }
   }
+}
+
+// Each new line is from its bag's spots, and has all its own contents if it's opened.
+spec fn only_adds_from(by_bag: SpotsByBag, before: [Line], after: [Line]) -> Bool {
+  before.size <= after.size
+    and (every at in 0..before.size { after[at] == before[at] })
+    and every at in before.size..after.size {
+      line = after[at]
+      (if line.parent is some(parent) { parent < at } else { true })
+        and spots_in(after, by_bag, line.parent).any(spot => spot.line_in(line.parent) == line)
+        and (not line.is_opened or has_contents(after, by_bag, Size.of(at)))
+    }
+}
+
+spec fn has_contents(lines: [Line], by_bag: SpotsByBag, parent: Size?) -> Bool {
+  every spot in spots_in(lines, by_bag, parent) { lines.has(spot.line_in(parent)) }
+}
+
+spec fn spots_in(lines: [Line], by_bag: SpotsByBag, parent: Size?) -> [Spot] {
+  bag = if parent is some(at) { lines.get(at)?.item } else { none }
+  by_bag.get(bag) else []
 }

@@ -6,7 +6,7 @@ import server/http { Request, Response, SignedIn }
 import server/verbs { Verbs }
 import ./access
 import ./findings { Findings, compare }
-import ./item { longest_number }
+import ./item { longest_number, read_number }
 import ./listing { Entry, Listing, ListingError, WrittenItem, max_items, max_nesting }
 import ./office { Office }
 import ./reconcile
@@ -92,6 +92,15 @@ fn upload(caller: SignedIn<Text>, request: Request, record: OpeningRecord) -> Re
 }
 
 fn read_found(record: OpeningRecord, manifest: Listing) -> Listing {
+  // Nothing in `not_found` counts as found, whether or not the record is short.
+  claim if succeeds {
+    every named in record.not_found {
+      every line in result.lines {
+        line.item.kind != named.kind or read_number(named.number) != line.item.number
+      }
+    }
+  }
+
   written = read_listing("found", record.found)
   if not record.rest_as_listed {
     if not record.not_found.is_empty() { fail invalid("not_found", "needs rest_as_listed") }
