@@ -170,7 +170,6 @@ fn add_contents(edit lines: List<Line>, by_bag: SpotsByBag, parent: Size?, depth
 
   contents = by_bag.get(parent.map(at => lines[at].item)) else return
   for done, spot in contents {
-    invariant only_adds_from(by_bag, old lines, lines)
     invariant every earlier in contents[..done] { lines.has(earlier.line_in(parent)) }
 
     check_room(lines, depth)

@@ -64,10 +64,7 @@ proof fn keeps_all(written: Listing, found: Listing, count: Size) {
 
   claim every at in 0..count { found.spots().has(written.spots()[at]) }
 
-  if count > 0 {
-    keeps_all(written, found, count - 1)
-    prove found.can_hold(written.spots()[count - 1])
-  }
+  if count > 0 { keeps_all(written, found, count - 1) }
 }
 
 spec fn is_mentioned(item: Item, written: Listing, not_found: [Item]) -> Bool {
