@@ -90,6 +90,41 @@ call $asha /reports '{
 call $asha '/returns?status=home'
 ```
 
+## A short record
+
+Most mail arrives as listed, so a postmaster can write down only what differs. Here all was as
+listed, but for one article that wasn't there.
+
+```sh
+call $asha /reports '{
+  "reference": "7 Jan, afternoon",
+  "dispatched_at": "2027-01-07T11:00:00+05:30",
+  "observed_at": "2027-01-07T15:00:00+05:30",
+  "manifest": [{"kind": "bag", "number": "BO1", "contents": [
+    {"kind": "article", "number": "EE200000010IN"},
+    {"kind": "bag", "number": "RB20", "contents": [
+      {"kind": "article", "number": "EE300000026IN"},
+      {"kind": "article", "number": "EE473100558IN"}]}]}],
+  "rest_as_listed": true,
+  "found": [],
+  "not_found": [{"kind": "article", "number": "EE300000026IN"}]
+}'
+call $asha /articles/EE473100558IN
+```
+
+With `rest_as_listed`, `found` needs only what's extra, misplaced or left unopened, nested as usual.
+Each listed item that's in neither `found` nor `not_found` goes with the bag that it's directly listed
+in, wherever that was found. If the bag wasn't found, neither was the item, and if it's an
+`unopened_bag`, the item is `unchecked`. So write down each bag that you didn't open, or its contents
+count as seen. What's listed loose counts as found loose.
+
+The record is then the same as if `found` were written out in full, also for the limits and for
+repeats. In each bag, and among the loose items, your own entries come first, and then the rest in the
+manifest's order.
+
+A `kind` in `not_found` is `article` or `bag`. The record gets 400 if `not_found` has items without
+`rest_as_listed`, or has one that isn't on the manifest, is also in `found`, or is there twice.
+
 ## Routes
 
 | Route | Who | What it does |
@@ -163,6 +198,7 @@ a lookup has to do are proved of its function, and it's only tested that the rou
 | About | Proved | Only tested |
 |-|-|-|
 | Reports | A manifest is only read if it has no item twice, and then each listed item was found, or is in `missing` or `unchecked`, and only one of those. It's unchecked just when it wasn't found, and its bag was left unopened or is itself unchecked. `extras` is just what was found and isn't listed. | Reading the nested JSON, and storing the findings with their record. `likely_copying_errors` and `failed_check_digits`. |
+| Short records | Nothing in a record's `not_found` is read as found. A short record that's read has found just what she wrote, and each listed item that she didn't mention and that's loose or in a bag that was found and opened, in its listed place. Nothing is found in a bag that she left unopened. | That the route stores what was read. Its order, the limits and the refusals, and so that it has the same report and effects as the full record, and counts as its repeat. |
 | Missing bags | A missing bag makes one entry in `missing`. All that went missing inside it is beneath it, and nothing else is. No item is in two entries. | The order of entries and contents. |
 | Misplaced items | Of the listed items that were found and aren't in `misplaced`, two were found in one bag just when they're listed in one. So no bag is taken for two. | Which labels are taken as one bag's, and that nothing is called misplaced without cause. |
 | Sightings | All that an upload found is stored as seen. Each stored sighting is of something that a record found, at that record's office and time, and the record isn't rejected. So being listed in an unopened bag can't make one. A sighting only changes when its report is rejected, or it's an extra that's confirmed. | Whether a confirmed extra also stays under the number that it was found as. |
@@ -187,6 +223,7 @@ office's list. A return that she holds tells her which office missed the item, a
 list, or a page's `next`, gives away when it turned up.
 
 The whole service is compared with a plain model (src/model.tests) after each step of generated
-runs. Those have nested and unopened bags, slips on either side, decisions, confirmations, notes,
-waivers, repeats and power cuts. test/run.stet sends the largest records through the built server,
-and floods it with near matches and sightings. test/returns.stet sends one astray and home again.
+runs. Those have short records, nested and unopened bags, slips on either side, decisions,
+confirmations, notes, waivers, repeats and power cuts. test/run.stet sends the largest records through
+the built server, and floods it with near matches and sightings. test/returns.stet sends one astray
+and home again, and test/short_records.stet sends the largest short ones.

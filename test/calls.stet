@@ -13,12 +13,14 @@ pub data Article { kind: Text = "article", number: Text }
 pub data Entry { kind: Text, number: Text, contents: List<Article>? = none }
 pub data Row is Json { id: Text }
 
-data Record is Json {
+pub data Record is Json {
   reference: Text,
   dispatched_at: Text = "2020-01-06T06:00:00+05:30",
   observed_at: Text = "2020-01-06T10:00:00+05:30",
   manifest: List<Entry>,
   found: List<Entry>,
+  rest_as_listed: Bool? = none,
+  not_found: List<Entry>? = none,
 }
 
 pub const most_items = 2_000
