@@ -194,22 +194,23 @@ The proofs cover every input, and trust the server library and its store. Those 
 be stored cover every route, starting from an empty store. Nothing checks them of data that an
 earlier build saved. Those about what an upload, an acceptance, a confirmation, a note, a waiver or
 a lookup has to do are proved of its function, and it's only tested that the route calls that.
+How a number is read, and whether it passes its check digit, are only tested too.
 
 | About | Proved | Only tested |
 |-|-|-|
 | Reports | A manifest is only read if it has no item twice, and then each listed item was found, or is in `missing` or `unchecked`, and only one of those. It's unchecked just when it wasn't found, and its bag was left unopened or is itself unchecked. `extras` is just what was found and isn't listed. | Reading the nested JSON, and storing the findings with their record. `likely_copying_errors` and `failed_check_digits`. |
-| Short records | Nothing in a record's `not_found` is read as found. A short record that's read has found just what she wrote, and each listed item that she didn't mention and that's loose or in a bag that was found and opened, in its listed place. Nothing is found in a bag that she left unopened. | That the route stores what was read. Its order, the limits and the refusals, and so that it has the same report and effects as the full record, and counts as its repeat. |
+| Short records | Nothing in a record's `not_found` is read as found. Writing a short record out in full keeps all that the postmaster wrote. It adds just the listed items that she didn't mention, each in its listed place, if that's loose or in a bag that counts as found and opened. It adds nothing to a bag that she wrote as an `unopened_bag`. | That a record is written out in this way just when it has `rest_as_listed`, and that the result is stored. Its order, the limits and the refusals, and so that it has the same report and effects as the full record, and counts as its repeat. |
 | Missing bags | A missing bag makes one entry in `missing`. All that went missing inside it is beneath it, and nothing else is. No item is in two entries. | The order of entries and contents. |
-| Misplaced items | Of the listed items that were found and aren't in `misplaced`, two were found in one bag just when they're listed in one. So no bag is taken for two. | Which labels are taken as one bag's, and that nothing is called misplaced without cause. |
-| Sightings | All that an upload found is stored as seen. Each stored sighting is of something that a record found, at that record's office and time, and the record isn't rejected. So being listed in an unopened bag can't make one. A sighting only changes when its report is rejected, or it's an extra that's confirmed. | Whether a confirmed extra also stays under the number that it was found as. |
-| Locations | An item's last known location is its stored sighting with the latest observation time. If that sighting was confirmed under a number that fails its check digit, a later one under the valid number that was found takes its place. Which office is latest doesn't depend on the sightings' order. | Which one wins a tie. |
+| Misplaced items | Of the listed items that were found and aren't in `misplaced`, two were found in one bag just when they're listed in one. So no bag is taken for two. | That items are called misplaced when they all moved together to another bag. Which labels are taken as one bag's, and that nothing is called misplaced without cause. |
+| Sightings | All that an upload found is stored as seen. Each stored sighting is of something that a record found, at that record's office and time, and the record isn't rejected. So being listed in a bag that the record has as unopened can't make one. But a short record finds the contents of a sealed bag that isn't written down, or whose label is miscopied. A sighting only changes when its report is rejected, or it's an extra that's confirmed. | Whether a confirmed extra also stays under the number that it was found as. |
+| Locations | A number's last known location is its stored sighting with the latest observation time. Which office that is doesn't depend on the sightings' order. If that very sighting was confirmed as a manifest's slip, a later one under the true number takes its place. | Which one wins a tie. That a slip and its true number give the same location, which fails once a later record finds the article under the slip (bug 1 in REVIEWS.md). |
 | Opening shortages | Accepting a report opens a shortage for each entry in `missing`. Every shortage is such an entry, keeps all its lines and is never removed. | That no entry gets a second shortage later. |
 | Closing shortages | A shortage is closed just when each of its articles has turned up, and so has each bag with nothing missing inside it. After every change, a line has turned up only if there's a stored sighting under exactly its number, from after the dispatch. One from after it was missed is always enough. | Which sightings count between those two times, and that the earliest is the one shown. |
 | Near matches | Only a supervisor's request files a sighting under another number than its finder wrote, and that uses up the extra. It confirms just the match that it names. A line offers at most 50. | Which numbers are one slip apart, which extras are offered, and that a line which hides one says that it may have more. |
 | Reopening | Without `reopen`, a confirmation leaves every line that had turned up with a `turned_up`. A refused confirmation changes nothing. | That `would_reopen` is only given when it's needed, and names the right shortage, and that `reopen` gets past it. |
-| Returns | A return is only shown as `home` if a record that isn't rejected found the item at its `to` office, no earlier than the time stored for its turning up. That's under its number, or under a valid one that its invalid number was confirmed as. | Which items have a return, and that its stored office and time are its shortage's. Its `last_seen`, its other statuses, and that what has come back is `home`. |
+| Returns | A return only counts as `home` if a record that isn't rejected found the item at its `to` office, no earlier than the time stored for its turning up. If its number is a manifest's confirmed slip, finding the true number counts too. | Which items have a return, and that its stored office and time are its shortage's. Its `last_seen`, its other statuses, and that what has come back is `home`. That replies, and lists by `status`, give the status that it has now. |
 | Notes and waivers | Neither changes a sighting or a shortage, and so no location, `turned_up` or shortage's status. A refused one changes nothing. Only an office's postmaster adds its notes, and they're never changed or removed. Only a supervisor waives. | Which are refused, and how long a waiver stands. |
-| Long histories | An upload never asks for all of an item's sightings. | That requests finish in time. |
+| Long histories | An upload never calls the function that reads all of an item's sightings. | That requests finish in time. An upload does read every shortage, open or closed, of the items that it found. |
 | Writing | Only an office's postmaster adds its records, and they're never changed or removed. Only a supervisor decides a report, and only once. Only the admin gives out posts. | That a valid request is accepted, and that uploads survive crashes, repeats and races. |
 | Reading | The functions that look up a report or a shortage give it just to its office and to supervisors. Another postmaster gets the same refusal as if it didn't exist. The one that lists returns gives a postmaster only those to her office, and those last seen at it that aren't `home`, since it checks each on every call. | That the routes use them, what replies and lists show, that no return is left out, and that no count gives away another office's records. |
 
