@@ -82,3 +82,61 @@ two offices.
   Accepting the loss of a bag whose 1,999 articles were each seen 1,000 times. No request that was timed
   took a second.
 - README.md's examples.
+
+## 2027-01-08, a second review, of 4343372
+
+No new bug. The code is as it was in the review above, so its two bugs are still open. Times are as
+there.
+
+### For the owner to decide
+
+Each of these was seen in the built server, and follows the rules as they're written, but could hurt a
+user. The weightiest is first.
+
+1. **Should an office on the way take over another's return?** X is EE123456785IN.
+   1. Rampur misses X, and the supervisor accepts that. Sonpur finds it at 12:00, and notes it as sent.
+   2. Tilpur gets it on the way, dispatched at 13:00 and observed at 14:00. Her list has X, but she
+      miscopies it in `found` as EE124356785IN.
+   3. The supervisor accepts her report, and confirms the slip in her shortage.
+
+   The only return is now to Tilpur, and is `home`, since she missed X last. Rampur never got X, but
+   her shortage is closed and her `GET /returns` is empty. Tilpur isn't told whose it is, and gets 409
+   `not_held_here` if she notes sending it on. Without the slip, it's `held` at Tilpur for Rampur. The
+   same happens if Tilpur overlooks X, that's accepted, and she finds it an hour later.
+2. **Should a supervisor be able to say which number is the true one?** The check digit doesn't cover
+   an article's letters. Rampur's list has EF473100558IN, a slip for EE473100558IN, and she misses it.
+   Sonpur finds the true number at 12:00, and the supervisor confirms it. The slip is taken as true, so
+   the number on the article is now `never_seen`. Rampur lists and finds it under that number at 15:00.
+   The slip's location is still Sonpur, and its return is still `held` there.
+3. **Should more slips be open to confirmation?** Each of these gets 409 `no_such_near_match`.
+   - EE200000010IN has turned up at Sonpur, who sends it back. Rampur records it, with no list, as
+     EE200000100IN. Its line has already turned up, so the return stays `sent`, last seen at Sonpur.
+   - Rampur's list has a slip that fails its check digit, and she misses it. At 12:00 Sonpur finds the
+     true number, which is on her own list too. It isn't an extra, so the shortage stays open, with no
+     near match.
+4. **Are these two limits far enough off?** README.md names both gaps, and neither is likely in a
+   village. Each request gets 422 `over_cpu`, and saves nothing.
+   - Accepting the loss of a bag of 1,999 articles works when each has been seen 2,000 times, and fails
+     at 3,000. The report then stays pending.
+   - An upload that finds 2,000 articles works when each has 20 shortages, and fails at 40.
+
+### What else was tried, with no bug found
+
+- 420 random runs of 45 steps, against a new model of what the first review's left out. It checked all
+  six sections of the findings and their order, near matches, `would_reopen`, which notes and waivers
+  are refused, returns' statuses, and each office's pages of returns. It follows a slip as the program
+  does, so it can't see bug 1.
+- 901 more such runs that began on an earlier build, f0e711f or 41ae7b1, and went on with its data. Old
+  records that were sent again got 200 and their first findings. Kills during the first starts on
+  99,950 old lines lost none of their returns.
+- A year of ten offices, with 3,650 records of 300 articles and reused bag labels. No upload or decision
+  took 0.1 s. The lists had no row twice, and were the same after a kill. It took 650 MB of memory, and
+  5.5 s to start.
+- Two confirmations racing for one extra, and notes racing a waiver and a rejection. 24 of the largest
+  uploads at once, and then their decisions.
+- Full memory, a limit on the files' size, and a second server on the same folder. Each was refused, and
+  no acknowledged record was lost.
+- Shortages with dense near matches from records that have full manifests. No page took a second.
+- Changing a password, logging out, removing staff with odd names, and the admin removing herself.
+- Times before 1970 or with nanoseconds, sent again after a restart. An idempotency key. Sorted JSON
+  keys 16 bags deep, and `contents` on an article or an unopened bag.
