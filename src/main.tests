@@ -1304,6 +1304,135 @@ test "the limit on what's found counts the rest too" with scenarios {
   })
 }
 
+// The office and the time of an article's last known location.
+fn place_of(client: TestClient, article: Str) -> (Text, Moment) {
+  place = json.decode<ShownPlace>(client.get("/articles/{article}").json_at("last_seen"))
+  (place.office, place.observed_at)
+}
+
+// Sonpur has found the article that Rampur's list miscopied, in the report whose id is returned.
+// She has sent it on, and Tikri has recorded it under the slip at 14:00.
+fn District.with_slip_at_tikri() -> (District, Text) {
+  district = District.new()
+  District { rampur, sonpur, tikri, suresh } = district
+  shortage = misses(rampur, miscopy, suresh)
+  report = finds(sonpur, true_number, "12:00")
+  expect confirm(suresh, shortage, miscopy, true_number, report) == 204
+  expect note(sonpur, [miscopy], "13:00").status() == 204
+  on_the_way = record("1", miscopy, "", sent: "13:00", seen: "14:00")
+  _ = upload(tikri, with_field(on_the_way, "rest_as_listed", "true"))
+  (district, report)
+}
+
+test "an article has one location, whichever of its numbers it's recorded under" with scenarios {
+  with_server(() => {
+    (District { rampur, tikri, suresh, .. }, _) = District.with_slip_at_tikri()
+    (udaipur, numbers) = (postmaster("udaipur"), [miscopy, true_number])
+    for number in numbers {
+      expect place_of(suresh, number) == ("tikri", moment("14:00"))
+    }
+
+    _ = finds(udaipur, true_number, "16:00")
+    if each(false, true) {
+      kill()
+      start([])
+    }
+
+    for number in numbers {
+      expect place_of(suresh, number) == ("udaipur", moment("16:00"))
+    }
+
+    for client in [suresh, udaipur] {
+      expect returns_of(client) == ["{miscopy} to rampur: held, seen at udaipur"]
+    }
+
+    expect returns_of(tikri).is_empty()
+    expect note(udaipur, [miscopy], "17:00").status() == 204
+
+    _ = finds(rampur, true_number, "18:00")
+    expect returns_of(suresh) == ["{miscopy} to rampur: home, seen at rampur"]
+    expect shown_returns(suresh)[0].last_seen.observed_at == moment("18:00")
+    for number in numbers {
+      expect place_of(suresh, number) == ("rampur", moment("18:00"))
+    }
+  })
+}
+
+test "a slip and its true number part again when the confirmation is undone" with scenarios {
+  with_server(() => {
+    (District { tikri, suresh, .. }, report) = District.with_slip_at_tikri()
+    udaipur = postmaster("udaipur")
+    _ = finds(udaipur, true_number, "16:00")
+    expect decide(suresh, report, "rejected").status() == 200
+    expect place_of(suresh, miscopy) == ("tikri", moment("14:00"))
+    expect place_of(suresh, true_number) == ("udaipur", moment("16:00"))
+    expect returns_of(tikri) == ["{miscopy} to rampur: held, seen at tikri"]
+    expect returns_of(udaipur).is_empty()
+  })
+}
+
+test "an article's returns follow it under any of its slips" with scenarios {
+  with_server(() => {
+    District { rampur, sonpur, tikri, suresh } = District.new()
+    slips: List<Text> = [miscopy, "EE123456758IN"]
+    shortages = slips.map(slip => misses(rampur, slip, suresh))
+    _ = misses(rampur, true_number, suresh)
+    for at, seen in ["11:00", "12:00"] {
+      extra = finds(sonpur, true_number, seen)
+      expect confirm(suresh, shortages[at], slips[at], true_number, extra) == 204
+    }
+
+    latest = finds(tikri, slips[each(0, 1)], "14:00")
+    for number in slips + [true_number] { expect office_of(suresh, number) == "tikri" }
+    expect returns_of(tikri).size == 3 and returns_of(sonpur).is_empty()
+
+    _ = decide(suresh, latest, "rejected")
+    expect returns_of(sonpur).size == 3 and returns_of(tikri).is_empty()
+  })
+}
+
+test "a slip of two true numbers goes with that of its latest confirmed sighting" with scenarios {
+  with_server(() => {
+    District { rampur, sonpur, tikri, suresh } = District.new()
+    (udaipur, slip) = (postmaster("udaipur"), "1E123456785IN")
+    _ = misses(rampur, lookalike, suresh)
+    earlier = misses(rampur, slip, suresh)
+    expect confirm(suresh, earlier, slip, lookalike, finds(sonpur, lookalike, "12:00")) == 204
+    _ = finds(udaipur, slip, "13:00")
+    expect returns_of(udaipur).has("{lookalike} to rampur: held, seen at udaipur")
+
+    later = accept(suresh, upload(rampur, record("later", slip, "", sent: "13:00", seen: "14:00")))
+    latest = finds(tikri, true_number, "15:00")
+    expect confirm(suresh, later, slip, true_number, latest) == 204
+    expect returns_of(sonpur) == ["{lookalike} to rampur: held, seen at sonpur"]
+
+    _ = finds(udaipur, slip, "16:00")
+    numbers = [slip, true_number, lookalike]
+    expect numbers.map(number => office_of(suresh, number)) == ["udaipur", "udaipur", "sonpur"]
+
+    _ = decide(suresh, latest, "rejected")
+    expect office_of(suresh, lookalike) == "udaipur" and returns_of(sonpur).is_empty()
+    expect returns_of(udaipur).has("{lookalike} to rampur: held, seen at udaipur")
+  })
+}
+
+test "a record that has both of an article's numbers gives them one location" with scenarios {
+  with_server(() => {
+    District { rampur, sonpur, tikri, suresh } = District.new()
+    shortage = misses(rampur, miscopy, suresh)
+    expect confirm(suresh, shortage, miscopy, true_number, finds(sonpur, true_number, "12:00"))
+      == 204
+    for number in [miscopy, true_number] {
+      expect suresh.get("/articles/{number}").text_at("last_seen.confirmed.found_as") == true_number
+    }
+
+    _ = finds(tikri, "BB( {miscopy} ) CC( {true_number} )", "14:00")
+    for number in [miscopy, true_number] {
+      expect suresh.get("/articles/{number}").text_at("last_seen.inside") == "CC"
+    }
+  })
+}
+
 // A supervisor belongs to no office, so all of them share one.
 fn with_supervisor(scenario: fn()) {
   with_server(() => {
