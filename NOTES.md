@@ -28,6 +28,8 @@
     office, and where they go.
 14. A short record has the same report and effects as that record written out in full.
 15. No upload counts an item in its `not_found` as found.
+16. An article has one last known location, whether I ask by a manifest's confirmed slip that fails
+    its check digit, or by its true number.
 
 ## Other rules
 Numbers
@@ -50,6 +52,8 @@ Reports
 - What a record found counts as seen from its upload, without waiting for the supervisor.
 - Of two sightings at the same time, the one whose office, and then reference, sorts last is the
   last known location.
+- If one record has an article under several of its numbers, the one that was written with a right
+  check digit gives the location, or else the slip that sorts first. So both numbers show `confirmed`.
 - A location's `inside` is the bag's label as its finder wrote it, even if that's confirmed as a slip.
 - A reference is compared exactly. The same mail under a second reference is a second record, and
   accepting both opens its shortages twice.
@@ -84,7 +88,7 @@ Shortages
   on its finder's list.
 - A confirmation takes the manifest's number as the true one, and the miscopied number loses that
   sighting. But if only the manifest's number fails its check digit, both numbers keep it, and
-  asking by the manifest's number then gives wherever the true one has been seen since.
+  share a location: the latest sighting under the true number or any of its slips.
 - A confirmation is undone only by rejecting the extra's report, while that's still pending.
 
 Returns

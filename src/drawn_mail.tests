@@ -83,7 +83,7 @@ pub fn DrawnFind.mail(self) -> Mail {
 }
 
 // A record that lists nothing, and finds some of a bag and the articles.
-pub data DrawnStray { branch: Branch, hours_after_two: Pick, has_bag: Bool, articles: [Bool; 4] }
+pub data DrawnStray { branch: Branch, hours_after_two: Pick, has_bag: Bool, articles: [Bool; 5] }
 
 pub fn DrawnStray.mail(self) -> Mail {
   var found: Text = if @has_bag { "BB1#" } else { "" }

@@ -1853,3 +1853,34 @@ test "the service agrees with the model as mail goes home" (legs: [Leg; 5], reje
     trial.play(rejected.map(pick => Step.reject(pick)))
   })
 }
+
+// A true number is found, and the supervisor then confirms one of the near matches.
+data TrueFind { branch: Branch, hours_after_two: Pick, is_parcel: Bool, pick: Pick }
+
+// Drawn mail seldom has a confirmed slip that's then found again, or that's confirmed twice.
+test "the service agrees with the model as mail moves under its slips" (
+  found: [TrueFind; 3],
+  strays: [DrawnStray; 2],
+  rejected: [Pick; 2],
+) with scenarios {
+  set_time_limit(120s)
+  with_server(() => {
+    var trial = Trial.new()
+    manifest = "{model.letter} {model.letter_miscopy} {model.smudge}"
+    trial.send(Mail { branch: :rampur, sent: 0, seen: 1, manifest, found: "" })
+    trial.send(Mail { branch: :tikri, sent: 3, seen: 4, manifest: model.smudge, found: "" })
+    trial.play([:accept(0), :accept(1)])
+    for TrueFind { branch, hours_after_two, is_parcel, pick } in found {
+      number = if is_parcel { model.parcel } else { model.letter }
+      trial.send(Mail { branch, sent: 0, seen: 2 + hours_after_two, manifest: "", found: number })
+      trial.play([:confirm(pick)])
+    }
+
+    for stray in strays {
+      trial.send(stray.mail())
+      trial.expect_agreement()
+    }
+
+    trial.play(rejected.map(pick => Step.reject(pick)))
+  })
+}

@@ -9,7 +9,8 @@ pub const letter = "EE123456785IN"
 pub const parcel = "CE123456785IN"
 pub const letter_miscopy = "EE124356785IN"
 pub const parcel_miscopy = "CE124356785IN"
-pub const articles: List<Text> = [letter, letter_miscopy, parcel, parcel_miscopy]
+pub const smudge = "1E123456785IN"  // It may be a slip for the letter or for the parcel.
+pub const articles: List<Text> = [letter, letter_miscopy, parcel, parcel_miscopy, smudge]
 pub const bags: List<Text> = ["BB1", "BB7", "CC22", "CC23"]
 
 // There's a pair for each way in which two numbers can pass or fail their check digits.
@@ -19,6 +20,8 @@ pub fn one_slip_from(number: Str) -> List<Text> {
     (parcel, parcel_miscopy),
     (letter, parcel),
     (letter_miscopy, parcel_miscopy),
+    (letter, smudge),
+    (parcel, smudge),
     ("BB1", "BB7"),
     ("CC22", "CC23"),
   ]
@@ -27,7 +30,7 @@ pub fn one_slip_from(number: Str) -> List<Text> {
     + pairs.filter(pair => pair.1 == number).map(pair => pair.0)
 }
 
-fn fails_check(number: Str) -> Bool { number == letter_miscopy or number == parcel_miscopy }
+fn fails_check(number: Str) -> Bool { [letter_miscopy, parcel_miscopy, smudge].has(number) }
 
 pub fn kind_of(number: Str) -> Text {
   if bags.has(number) { "bag" } else { "article" }
@@ -140,11 +143,22 @@ pub fn sightings(uploads: [Upload], number: Str) -> List<Seen> {
     .sorted_by(seen => (seen.by.mail.seen, "{seen.by.mail.branch}", seen.by.reference))
 }
 
-// An article that counts under two numbers is wherever its true number was last seen.
-pub fn location(uploads: [Upload], number: Str) -> Seen? {
-  last = try sightings(uploads, number).last()
-  written = last.spot.number
-  if last.by.counts_as(written).has(written) { sightings(uploads, written).last() } else { last }
+// A manifest's slip goes with the true number of its latest confirmed sighting.
+fn true_number(uploads: [Upload], number: Text) -> Text {
+  written = sightings(uploads, number).map(seen => seen.spot.number)
+  written.last_where(each => fails_check(number) and not fails_check(each)) else number
+}
+
+// The latest sighting under the true number or any of its slips.
+pub fn location(uploads: [Upload], number: Text) -> Seen? {
+  wanted = true_number(uploads, number)
+  all = (articles + bags)
+    .sorted_by(each => (each == wanted, each))
+    .filter(each => true_number(uploads, each) == wanted)
+    .flat_map(each => sightings(uploads, each))
+  latest = try all.max_by(seen => (seen.by.mail.seen, "{seen.by.mail.branch}", seen.by.reference))
+  in_that_record = all.filter(seen => seen.by.id == latest.by.id)
+  in_that_record.first_where(seen => not fails_check(seen.spot.number)) else in_that_record[0]
 }
 
 // Whether this upload is late enough to explain a loss, by something that's taken to be `number`.

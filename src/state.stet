@@ -176,6 +176,23 @@ pub fn State.last_seen(self, item: Item) -> Sighting? {
   location(item, number => @last_filed_under(number))
 }
 
+// The sighting is confirmed as a manifest's slip, and any that gives it another true number is
+// older.
+spec fn State.decides_slip(self, made: Sighting) -> Bool {
+  @holds(made) and is_slip_on_list(made.item, made.found_as()) and every report_id: Text {
+    if @sightings.row(sighting_key(made.item, report_id)) is some(other) {
+      other.found_as().fails_check()
+        or other.found_as() == made.found_as()
+        or other.rank() < made.rank()
+    }
+  }
+}
+
+pub proof fn a_slip_and_its_true_number_have_one_location(state: State, made: Sighting) {
+  require state.is_valid() and state.decides_slip(made)
+  claim state.last_seen(made.item) == state.last_seen(made.found_as())
+}
+
 // The confirmations of a manifest's slip in which the item's number is the slip or the true one.
 pub fn State.slips_with(self, item: Item) -> List<Sighting> {
   claim every slip in result { is_slip_on_list(slip.item, slip.found_as()) }
