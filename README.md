@@ -171,6 +171,11 @@ would leave a line that has turned up, in any shortage, open or closed, without 
 message has the id of one such shortage. A supervisor who knows better can send the same request
 with `"reopen": true`. A pending report has no shortages yet, so its missing items give no warning.
 
+If only the manifest's number fails its check digit, a confirmed slip and its true number give one
+location, also in a return's `last_seen`. It's the latest sighting under the true number or any of its
+slips. A slip that was confirmed as several true numbers goes with that of its latest confirmed
+sighting, by when that was seen.
+
 An item that has turned up has a *return* to the office that missed it last. A bag with missing
 contents has one only while its shortage is open. A return shows `kind`, `number`, `to`, `last_seen`
 and `status`, and its shortage's line shows the status as `return`. It's the first of these that fits:
@@ -203,7 +208,7 @@ How a number is read, and whether it passes its check digit, are only tested too
 | Missing bags | A missing bag makes one entry in `missing`. All that went missing inside it is beneath it, and nothing else is. No item is in two entries. | The order of entries and contents. |
 | Misplaced items | Of the listed items that were found and aren't in `misplaced`, two were found in one bag just when they're listed in one. So no bag is taken for two. | That items are called misplaced when they all moved together to another bag. Which labels are taken as one bag's, and that nothing is called misplaced without cause. |
 | Sightings | All that an upload found is stored as seen. Each stored sighting is of something that a record found, at that record's office and time, and the record isn't rejected. So being listed in a bag that the record has as unopened can't make one. But a short record finds the contents of a sealed bag that isn't written down, or whose label is miscopied. A sighting only changes when its report is rejected, or it's an extra that's confirmed. | Whether a confirmed extra also stays under the number that it was found as. |
-| Locations | A number's last known location is its stored sighting with the latest observation time. Which office that is doesn't depend on the sightings' order. If that very sighting was confirmed as a manifest's slip, a later one under the true number takes its place. | Which one wins a tie. That a slip and its true number give the same location, which fails once a later record finds the article under the slip (bug 1 in REVIEWS.md). |
+| Locations | A manifest's confirmed slip that fails its check digit has the same last known location as its true number, which is that of its latest confirmed sighting. The location is a stored sighting under that number or one of its slips, and none of theirs has a later observation time. Which office saw a number last doesn't depend on the sightings' order. | Which one wins a tie, and that a return's `last_seen` is that location. |
 | Opening shortages | Accepting a report opens a shortage for each entry in `missing`. Every shortage is such an entry, keeps all its lines and is never removed. | That no entry gets a second shortage later. |
 | Closing shortages | A shortage is closed just when each of its articles has turned up, and so has each bag with nothing missing inside it. After every change, a line has turned up only if there's a stored sighting under exactly its number, from after the dispatch. One from after it was missed is always enough. | Which sightings count between those two times, and that the earliest is the one shown. |
 | Near matches | Only a supervisor's request files a sighting under another number than its finder wrote, and that uses up the extra. It confirms just the match that it names. A line offers at most 50. | Which numbers are one slip apart, which extras are offered, and that a line which hides one says that it may have more. |

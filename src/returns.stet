@@ -24,7 +24,7 @@ pub fn return_for(state: State, loss: Loss, turned_up_at: Moment) -> Return {
     }
   }
 
-  last_seen = location(loss.item, item => state.last_by_index(item))
+  last_seen = location(state.numbers_of(loss.item), item => state.last_by_index(item))
     else panic("what has turned up has been seen")
   progress: Progress = if is_home(state, loss, turned_up_at) {
     :home
@@ -109,8 +109,12 @@ pub fn catch_up(edit state: State, max_lines: Int) {
 pub fn follow_items(edit state: State, items: [Item]) {
   var changed = Set.of(items)
   for item in items {
-    // A return under a manifest's slip also depends on the true number's sightings.
-    changed.extend(state.slips_with(item).map(slip => slip.item))
+    // An article's numbers share a location, and a slip may just have left one article for another.
+    for true_item in Set.of(state.slips_with(item).map(slip => slip.found_as())) {
+      changed.add(true_item)
+      changed.extend(state.slips_with(true_item).map(slip => slip.item))
+    }
+
     waivers = state.waivers.all_with_key(it => it.seen_as, item_key(item)).values()
     changed.extend(waivers.map(waiver => waiver.item))
   }

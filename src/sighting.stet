@@ -1,5 +1,5 @@
 // Where and when an item was seen.
-import ./item { Item, Number, is_slip_on_list }
+import ./item { Item, Number }
 import ./listing { Listing }
 import ./report { Heading, Signature }
 
@@ -78,15 +78,16 @@ pub fn last_known(sightings: [Sighting]) -> Sighting? {
   sightings.max_by(sighting => sighting.rank())
 }
 
-// A number that's confirmed as a manifest's slip leads to the article's true number.
-pub fn location(item: Item, last_filed_under: fn(Item) -> Sighting?) -> Sighting? {
-  filed = try last_filed_under(item)
-  if not is_slip_on_list(item, filed.found_as()) { return filed }
-  if last_filed_under(filed.found_as()) is some(later) and later.rank() > filed.rank() {
-    return later
+// The latest sighting under any of an article's numbers. One record may have several of them.
+pub fn location(numbers: [Item], last_filed_under: fn(Item) -> Sighting?) -> Sighting? {
+  claim every number in numbers {
+    if last_filed_under(number) is some(other) {
+      result is some(last) and other.heading.observed_at <= last.heading.observed_at
+    }
   }
 
-  filed
+  numbers.filter_map(last_filed_under)
+    .max_by(last => (last.rank(), not last.found_as().fails_check()))
 }
 
 pub proof fn upload_order_never_moves_an_item(a: [Sighting], b: [Sighting]) {

@@ -156,41 +156,79 @@ fn State.last_filed_under(self, item: Item) -> Sighting? {
 }
 
 pub fn State.last_seen(self, item: Item) -> Sighting? {
-  claim if @is_valid() and result is some(last) { @holds(last) and @vouches_for(last) }
-  claim match @last_filed_under(item) {
-    none => result is none
-    some(filed) => result is some(last)
-      and last.heading.observed_at >= filed.heading.observed_at
-      and (last == filed or (item.fails_check() and @last_filed_under(filed.found_as()) == last))
+  claim if @is_valid() and result is some(last) {
+    @holds(last) and @vouches_for(last) and @true_item(last.item) == @true_item(item)
   }
 
-  // Nobody is sent to where an article has since left, because a manifest miscopied its number.
-  claim if result is some(last) and last.item.fails_check() and not last.found_as().fails_check() {
-    every report_id: Text {
-      if @is_valid() and @sightings.row(sighting_key(last.found_as(), report_id)) is some(other) {
-        other.heading.observed_at <= last.heading.observed_at
+  // Nobody is sent to where an article has since left, whichever number it was then seen under.
+  claim every other: Sighting {
+    if @is_valid() and @holds(other) and (other.item == item or @is_slip_for(other.item, item)) {
+      result is some(last) and other.heading.observed_at <= last.heading.observed_at
+    }
+  }
+
+  location(@numbers_of(item), number => @last_filed_under(number))
+}
+
+pub proof fn a_slip_and_its_true_number_have_one_location(state: State, slip: Item, item: Item) {
+  require state.is_valid() and state.is_slip_for(slip, item)
+  claim state.last_seen(slip) == state.last_seen(item)
+}
+
+// It's confirmed as a manifest's slip for the item, more lately than for any other.
+spec fn State.is_slip_for(self, slip: Item, item: Item) -> Bool {
+  is_slip_on_list(slip, item) and any made: Sighting {
+    @holds(made) and made.item == slip and made.found_as() == item and every report_id: Text {
+      if @sightings.row(sighting_key(slip, report_id)) is some(other) {
+        other.found_as().fails_check() or other.found_as() == item or other.rank() < made.rank()
       }
     }
   }
-
-  location(item, number => @last_filed_under(number))
 }
 
-// The sighting is confirmed as a manifest's slip, and any that gives it another true number is
-// older.
-spec fn State.decides_slip(self, made: Sighting) -> Bool {
-  @holds(made) and is_slip_on_list(made.item, made.found_as()) and every report_id: Text {
-    if @sightings.row(sighting_key(made.item, report_id)) is some(other) {
-      other.found_as().fails_check()
-        or other.found_as() == made.found_as()
-        or other.rank() < made.rank()
+// The numbers that share the item's location: the slips in order, and then their true number.
+pub fn State.numbers_of(self, item: Item) -> List<Item> {
+  true_item = @true_item(item)
+  @slips_for(true_item) + [true_item]
+}
+
+fn State.slips_for(self, true_item: Item) -> List<Item> {
+  claim every slip in result { @true_item(slip) == true_item }
+  claim every slip: Item {
+    if @true_item(slip) returns meant {
+      if @has_true_keys() and meant == true_item and slip != true_item { result.has(slip) }
     }
   }
+
+  claim every slip: Item {
+    if @has_true_keys() and @is_slip_for(slip, true_item) { result.has(slip) }
+  }
+
+  slips = Set.of(@slips_with(true_item).map(slip => slip.item)).keys()
+  prove every made: Sighting {
+    if @holds(made) and is_slip_on_list(made.item, true_item) and made.found_as() == true_item {
+      slips.has(made.item)
+    }
+  }
+
+  slips.filter(slip => @true_item(slip) == true_item)
 }
 
-pub proof fn a_slip_and_its_true_number_have_one_location(state: State, made: Sighting) {
-  require state.is_valid() and state.decides_slip(made)
-  claim state.last_seen(made.item) == state.last_seen(made.found_as())
+// A manifest's slip goes with the true number of its latest confirmed sighting.
+fn State.true_item(self, item: Item) -> Item {
+  claim result == item or is_slip_on_list(item, result)
+  claim if @has_true_keys() and result != item {
+    any made: Sighting {
+      @holds(made) and made.item == item and made.found_as() == result
+    }
+  }
+
+  claim every other: Item {
+    if @has_true_keys() and @is_slip_for(item, other) { result == other }
+  }
+
+  confirmed = @slips_with(item).filter(slip => slip.item == item)
+  last_known(confirmed)?.found_as() else item
 }
 
 // The confirmations of a manifest's slip in which the item's number is the slip or the true one.
@@ -198,6 +236,12 @@ pub fn State.slips_with(self, item: Item) -> List<Sighting> {
   claim every slip in result { is_slip_on_list(slip.item, slip.found_as()) }
   claim if @has_true_keys() {
     every slip in result { @holds(slip) }
+  }
+
+  claim every slip: Sighting {
+    if @holds(slip) and is_slip_on_list(slip.item, slip.found_as()) {
+      if item == slip.item or item == slip.found_as() { result.has(slip) }
+    }
   }
 
   @sightings.all_with_key(it => it.slip, item_key(item)).values()
@@ -219,6 +263,9 @@ pub SightingIndexes is store.Indexes<SightingKey, Sighting> {
 
     claim sighting.basis is :extra or identical(@extra_near, old @extra_near)
     claim is_slip_on_list(sighting.item, sighting.found_as()) or identical(@slip, old @slip)
+    claim if is_slip_on_list(sighting.item, sighting.found_as()) {
+      @slip.has(item_key(sighting.item)) and @slip.has(item_key(sighting.found_as()))
+    }
 
     item = sighting.item
     (observed_at, office, reference) = sighting.rank()
