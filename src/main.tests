@@ -1433,6 +1433,78 @@ test "a record that has both of an article's numbers gives them one location" wi
   })
 }
 
+// Sonpur's short record of a bag that has Y listed in it.
+fn short_of_rb20(found: Str) -> Text { short(found, "RB20( {y} )", "12:00") }
+
+test "a short record is refused if a sealed bag's label seems to be miscopied" with scenarios {
+  with_server(() => {
+    District { rampur, sonpur, suresh, .. } = District.new()
+    shortage = misses(rampur, y, suresh)
+    refusal = sonpur.post("/reports", short_of_rb20("RB02#"))
+    expect refusal.status() == 400
+    for label in ["RB02", "RB20"] { expect refusal.text_at("message").contains(label) }
+    expect sonpur.get("/reports").int_at("reports.size") == 0
+    expect suresh.get("/articles/{y}").text_at("error") == "never_seen"
+    expect rampur.get(shortage).text_at("status") == "open"
+
+    report = sonpur.post("/reports", short_of_rb20("RB20#"))
+    expect report.status() == 201 and report.text_at("findings.unchecked.0.number") == y
+    expect suresh.get("/articles/{y}").text_at("error") == "never_seen"
+  })
+}
+
+test "a sealed bag's label isn't in doubt if the listed bag is in `not_found`" with scenarios {
+  with_server(() => {
+    report =
+      District.new().sonpur.post("/reports", with_not_found(short_of_rb20("RB02#"), ["RB20#"]))
+    expect report.status() == 201 and missing_in(report) == [["RB20", y]]
+    expect report.json_at("findings.likely_copying_errors")
+      == `[{"kind":"bag","listed_as":"RB20","found_as":"RB02"}]`
+  })
+}
+
+test "a sealed bag is an extra if she wrote the listed one too, or it isn't near" with scenarios {
+  with_server(() => {
+    sonpur = District.new().sonpur
+    (found, extra) = each(("RB02# RB20( )", "RB02"), ("KL500#", "KL500"))
+    report = sonpur.post("/reports", short_of_rb20(found))
+    expect report.status() == 201 and sections(report) == ["extras"]
+    expect report.text_at("findings.extras.0.number") == extra
+    expect sonpur.get("/articles/{y}").text_at("last_seen.inside") == "RB20"
+  })
+}
+
+test "only an unlisted sealed bag is in doubt, and only beside one that would count as opened"
+    with scenarios {
+  with_server(() => {
+    sonpur = District.new().sonpur
+    for at, (manifest, found, status) in [
+      ("BO1( RB20( A1 ) )", "BO1( RB2# )", 400),
+      ("BO1( RB20( A1 ) )", "KL500( RB200# )", 400),
+      ("RB20( ) RB02", "RB02#", 400),
+      ("RB20( A1 )", "RB02( ) RB2", 201),
+      ("RB20( A1 ) RB02( A2 )", "RB02#", 201),
+      ("RB20# RB2", "RB02#", 201),
+      ("BO1( RB20( A1 ) )", "BO1# RB02#", 201),
+    ] {
+      body = with_field(record("{at}", manifest, found), "rest_as_listed", "true")
+      expect sonpur.post("/reports", body).status() == status
+    }
+  })
+}
+
+// An earlier build may have stored it, and the reply may have been lost.
+test "a short record that's already stored is a repeat, though its label is in doubt"
+    with scenarios {
+  with_server(() => {
+    sonpur = District.new().sonpur
+    id = upload(sonpur, full("RB02# RB20( {y} )", "RB20( {y} )", "12:00"))
+    again = sonpur.post("/reports", short_of_rb20("RB02#"))
+    expect again.status() == 200 and again.text_at("id") == id
+    expect sonpur.post("/reports", short_of_rb20("RB2#")).status() == 400
+  })
+}
+
 // A supervisor belongs to no office, so all of them share one.
 fn with_supervisor(scenario: fn()) {
   with_server(() => {
