@@ -4,6 +4,9 @@
 - Should a short record be refused if an item in its `not_found` is listed in a bag that she left
   unopened? For now it's accepted, and the item is `unchecked`, as it is in the full record. So it
   opens no shortage.
+- Should a short record with a sealed bag's label in doubt get 400 even if it repeats a stored record,
+  such as one that an earlier build accepted? For now it gets 200 and that report, by rules 7 and 14.
+  A 400 would tell her that it wasn't stored, and she'd send the mail again under a new reference.
 
 ## Rules that must always hold
 1. A missing bag is reported once, with its contents beneath it.
@@ -26,7 +29,8 @@
     open.
 13. Of another office's shortages, returns show a postmaster only the items last seen at her own
     office, and where they go.
-14. A short record has the same report and effects as that record written out in full.
+14. A short record has the same report and effects as that record written out in full, unless it's
+    refused.
 15. No upload counts an item in its `not_found` as found.
 16. An article has one last known location, whether I ask by a manifest's confirmed slip that fails
     its check digit, or by its true number.
@@ -64,6 +68,8 @@ Short records
   where it's listed, if it's loose or its bag was found and opened. Otherwise it wasn't found.
 - So what's listed in a bag that she wrote as an `unopened_bag` stays `unchecked`, by rule 3.
 - A bag that she doesn't mention counts as opened, unless the manifest has it as an `unopened_bag`.
+- A short record is refused if its `found` has an `unopened_bag` that isn't on the manifest, and is one
+  slip from a listed bag that she doesn't mention and that would count as found and opened.
 - In each bag, and among the loose items, her own entries come first, and then the rest in the
   manifest's order. The limits apply to that full `found`, and a repeat has to match it, in order.
 - `not_found` may only have items if `rest_as_listed` is true. Each has to be on the manifest with

@@ -93,3 +93,27 @@ pub fn DrawnStray.mail(self) -> Mail {
 
   Mail { branch: @branch, sent: 0, seen: 2 + @hours_after_two, manifest: "", found }
 }
+
+// Mail in which one of the bags was left sealed, and its label miscopied.
+pub data DrawnSlip { rest: DrawnMail, at: Pick, number: Pick, inside: Pick }
+
+pub fn DrawnSlip.mail(self, is_short: Bool) -> Mail {
+  var drawn = DrawnMail { ..@rest, is_short }
+  drawn.bags[@at % 3] = DrawnItem {
+    number: @number,
+    inside: @inside,
+    outcome: :miscopied(0),
+    is_unopened: true,
+  }
+
+  drawn.mail()
+}
+
+// The short record of a postmaster who takes each unlisted sealed label for the listed one.
+pub fn DrawnSlip.unnoticed(self) -> Mail {
+  short = @mail(is_short: true)
+  meant = model.bags
+    .filter(label => short.found.contains("{label}#") and not short.manifest.contains(label))
+    .flat_map(label => model.one_slip_from(label))
+  Mail { ..short, not_found: short.not_found?.filter(number => not meant.has(number)) }
+}

@@ -8,7 +8,7 @@ import server/scenarios {
   Reply, TestClient, anonymous, as_user, kill, power_loss, set_disk_fault, start, wait,
 }
 import server/two_worlds
-import ./drawn_mail { DrawnFind, DrawnMail, DrawnStray, Pick }
+import ./drawn_mail { DrawnFind, DrawnMail, DrawnSlip, DrawnStray, Pick }
 import ./model { Branch, Loss, Mail, Pairing, Paperwork, Seen, Upload }
 import ./sketch
 
@@ -1739,6 +1739,11 @@ fn Trial.post(self, reference: Str, mail: Mail) -> Reply {
 
 fn Trial.send(edit self, mail: Mail) {
   reference = "{@uploads.size * 7 % 23}"  // These break ties, so they aren't in the uploads' order.
+  if mail.has_label_in_doubt() {
+    expect @post(reference, mail).status() == 400
+    return @send(mail.in_full())
+  }
+
   reply = @post(reference, mail)
   expect reply.status() == 201
   sent = Upload.new(reply.text_at("id"), reference, mail)
@@ -1954,5 +1959,27 @@ test "the service agrees with the model as mail moves under its slips" (
     }
 
     trial.play(rejected.map(pick => Step.reject(pick)))
+  })
+}
+
+// This goes by what really arrived, and not by the model's rule for short records.
+test "a slip in a sealed bag's label never makes anything count as seen" (mail: [DrawnSlip; 4])
+    with scenarios {
+  set_time_limit(120s)
+  with_server(() => {
+    trial = Trial.new()
+    for at, drawn in mail {
+      in_sight = sketch.sketched(drawn.mail(is_short: false).found).items()
+      short = drawn.unnoticed()
+      reply = trial.post("{at}", short)
+      for number in model.articles + model.bags {
+        if trial.suresh.get("/{model.kind_of(number)}s/{number}").status() != 404 {
+          expect reply.status() == 201 and in_sight.any(item => item.number == number)
+        }
+      }
+
+      expect reply.status() == if short.has_label_in_doubt() { 400 } else { 201 }
+      if reply.status() == 201 { _ = decide(trial.suresh, reply.text_at("id"), "rejected") }
+    }
   })
 }

@@ -67,6 +67,16 @@ pub fn Mail.in_full(self) -> Mail {
   Mail { ..self, found: sketch_of(spots(own) + rest), not_found: none }
 }
 
+// She wrote an unlisted sealed bag, and a bag that's a slip away would be taken as opened.
+pub fn Mail.has_label_in_doubt(self) -> Bool {
+  (own, listed) = (spots(sketch.entries(@found)), spots(sketch.entries(@manifest)))
+  rest = spots(sketch.entries(@in_full().found)).filter(spot => not own.has(spot))
+  own
+    .filter(spot => spot.is_unopened and listed.all(other => other.number != spot.number))
+    .flat_map(spot => one_slip_from(spot.number))
+    .any(label => rest.any(spot => spot.number == label and not spot.is_unopened))
+}
+
 pub fn sketch_of(all: [Spot], inside: Text? = none) -> Text {
   all
     .filter(spot => spot.inside == inside)
