@@ -125,6 +125,12 @@ manifest's order.
 A `kind` in `not_found` is `article` or `bag`. The record gets 400 if `not_found` has items without
 `rest_as_listed`, or has one that isn't on the manifest, is also in `found`, or is there twice.
 
+A short record also gets 400 if its `found` has an `unopened_bag` that isn't on the manifest, and is one
+slip from a listed bag that you don't mention and that would count as found and opened. The message
+names both labels. Correct the label, or put the listed bag in `found` or `not_found`. A sealed bag
+that's left out, or miscopied further, still counts as opened, and so does one that's miscopied as
+another listed bag.
+
 ## Routes
 
 | Route | Who | What it does |
@@ -204,10 +210,10 @@ How a number is read, and whether it passes its check digit, are only tested too
 | About | Proved | Only tested |
 |-|-|-|
 | Reports | A manifest is only read if it has no item twice, and then each listed item was found, or is in `missing` or `unchecked`, and only one of those. It's unchecked just when it wasn't found, and its bag was left unopened or is itself unchecked. `extras` is just what was found and isn't listed. | Reading the nested JSON, and storing the findings with their record. `likely_copying_errors` and `failed_check_digits`. |
-| Short records | Nothing in a record's `not_found` is read as found. Writing a short record out in full keeps all that the postmaster wrote. It adds just the listed items that she didn't mention, each in its listed place, if that's loose or in a bag that counts as found and opened. It adds nothing to a bag that she wrote as an `unopened_bag`. | That a record is written out in this way just when it has `rest_as_listed`, and that the result is stored. Its order, the limits and the refusals, and so that it has the same report and effects as the full record, and counts as its repeat. |
+| Short records | Nothing in a record's `not_found` is read as found. Writing a short record out in full keeps all that the postmaster wrote. It adds just the listed items that she didn't mention, each in its listed place, if that's loose or in a bag that counts as found and opened. It adds nothing to a bag that she wrote as an `unopened_bag`. | That a record is written out in this way just when it has `rest_as_listed`, and that the result is stored. Its order, the limits and the refusals, including that of a miscopied sealed bag, and so that it has the same report and effects as the full record, and counts as its repeat. |
 | Missing bags | A missing bag makes one entry in `missing`. All that went missing inside it is beneath it, and nothing else is. No item is in two entries. | The order of entries and contents. |
 | Misplaced items | Of the listed items that were found and aren't in `misplaced`, two were found in one bag just when they're listed in one. So no bag is taken for two. | That items are called misplaced when they all moved together to another bag. Which labels are taken as one bag's, and that nothing is called misplaced without cause. |
-| Sightings | All that an upload found is stored as seen. Each stored sighting is of something that a record found, at that record's office and time, and the record isn't rejected. So being listed in a bag that the record has as unopened can't make one. But a short record finds the contents of a sealed bag that isn't written down, or whose label is miscopied. A sighting only changes when its report is rejected, or it's an extra that's confirmed. | Whether a confirmed extra also stays under the number that it was found as. |
+| Sightings | All that an upload found is stored as seen. Each stored sighting is of something that a record found, at that record's office and time, and the record isn't rejected. So being listed in a bag that the record has as unopened can't make one. But a short record that isn't refused finds the contents of a sealed bag that isn't written down under its own label. A sighting only changes when its report is rejected, or it's an extra that's confirmed. | Whether a confirmed extra also stays under the number that it was found as. |
 | Locations | A manifest's confirmed slip that fails its check digit has the same last known location as its true number, which is that of its latest confirmed sighting. The location is a stored sighting under that number or one of its slips, and none of theirs has a later observation time. Which office saw a number last doesn't depend on the sightings' order. | Which one wins a tie, and that a return's `last_seen` is that location. |
 | Opening shortages | Accepting a report opens a shortage for each entry in `missing`. Every shortage is such an entry, keeps all its lines and is never removed. | That no entry gets a second shortage later. |
 | Closing shortages | A shortage is closed just when each of its articles has turned up, and so has each bag with nothing missing inside it. After every change, a line has turned up only if there's a stored sighting under exactly its number, from after the dispatch. One from after it was missed is always enough. | Which sightings count between those two times, and that the earliest is the one shown. |

@@ -13,7 +13,7 @@ import ./reconcile
 import ./report {
   Comparison, Heading, Reference, Report, ReportStatus, Signature, Verdict, clock_tolerance,
 }
-import ./short_record { NotFoundError, write_out }
+import ./short_record { LabelInDoubt, NotFoundError, label_in_doubt, write_out }
 import ./state { database, State }
 
 pub fn add_routes(edit router: http.Router<Text>) {
@@ -62,10 +62,12 @@ fn upload(caller: SignedIn<Text>, request: Request, record: OpeningRecord) -> Re
   error.check(dispatched_at < observed_at, "observed_at must be after dispatched_at")
   error.check(observed_at <= Clock.now() + clock_tolerance, "observed_at is in the future")
   manifest = read_listing("manifest", record.manifest)
-  found = read_found(record, manifest)
+  written = read_listing("found", record.found)
+  found = read_found(record, manifest, written)
 
   // Other writers wait for a change, so the comparison comes before it.
   findings = request.compute(() => compare(manifest, found))
+  doubt = request.compute(() => label_in_doubt(manifest, written, found))
 
   database.write(request, caller, (state, tx) => {
     heading = Heading {
@@ -75,13 +77,18 @@ fn upload(caller: SignedIn<Text>, request: Request, record: OpeningRecord) -> Re
       observed_at,
     }
 
-    if state.reports.find(it => it.reference, (heading.office, reference)) is some((id, earlier)) {
+    taken = state.reports.find(it => it.reference, (heading.office, reference))
+    if taken is some((id, earlier)) {
       saved = state.comparison(id)
-      if earlier.heading != heading or saved.manifest != manifest or saved.found != found {
-        fail error.conflict("A different record has this reference.", code: "reference_taken")
+      if earlier.heading == heading and saved.manifest == manifest and saved.found == found {
+        return http.json_of(200, in_full(state, id, earlier))
       }
+    }
 
-      return http.json_of(200, in_full(state, id, earlier))
+    // This comes after repeats, so that she's never told to correct a record that's stored.
+    if doubt is some(labels) { fail may_be_miscopied(labels) }
+    if taken is not none {
+      fail error.conflict("A different record has this reference.", code: "reference_taken")
     }
 
     id = tx.new_id()
@@ -91,7 +98,7 @@ fn upload(caller: SignedIn<Text>, request: Request, record: OpeningRecord) -> Re
   })
 }
 
-fn read_found(record: OpeningRecord, manifest: Listing) -> Listing {
+fn read_found(record: OpeningRecord, manifest: Listing, written: Listing) -> Listing {
   // Nothing in `not_found` counts as found, whether or not the record is short.
   claim if succeeds {
     every named in record.not_found {
@@ -101,7 +108,6 @@ fn read_found(record: OpeningRecord, manifest: Listing) -> Listing {
     }
   }
 
-  written = read_listing("found", record.found)
   if not record.rest_as_listed {
     if not record.not_found.is_empty() { fail invalid("not_found", "needs rest_as_listed") }
     return written
@@ -119,6 +125,14 @@ fn read_found(record: OpeningRecord, manifest: Listing) -> Listing {
       ListingError(over_limit) => refusal("found", over_limit)
     }
   }
+}
+
+fn may_be_miscopied(labels: LabelInDoubt) -> error.Error {
+  // A Number has only letters and digits, so it's safe in a message.
+  reason = error.any_text(
+    "may be a slip for {labels.listed}. Correct it, or put that bag in found or not_found"
+  )
+  invalid("found.{labels.sealed}", reason)
 }
 
 fn read_listing(field: Str, entries: [Entry]) -> Listing {
