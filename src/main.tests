@@ -1505,6 +1505,64 @@ test "a short record that's already stored is a repeat, though its label is in d
   })
 }
 
+test "an office on the way doesn't take over a return by miscopying the article" with scenarios {
+  with_server(() => {
+    District { rampur, sonpur, tikri, suresh } = District.new()
+    owed = misses(rampur, true_number, suresh)
+    _ = finds(sonpur, true_number, "12:00")
+    expect note(sonpur, [true_number], "13:00").status() == 204
+    report = upload(tikri, record("1", true_number, miscopy, sent: "13:00", seen: "14:00"))
+    slip = accept(suresh, report)
+    expect returns_of(suresh).is_empty()
+
+    expect confirm(suresh, slip, true_number, miscopy, report) == 204
+    for shortage in [owed, slip] { expect suresh.get(shortage).text_at("status") == "closed" }
+    expect returns_of(suresh) == ["{true_number} to rampur: held, seen at tikri"]
+    expect line_returns(rampur, owed) == ["held"] and line_returns(tikri, slip) == ["-"]
+    expect note(tikri, [true_number], "16:00").status() == 204
+
+    _ = finds(rampur, true_number, "18:00")
+    if each(false, true) {
+      kill()
+      start([])
+    }
+
+    expect returns_of(suresh) == ["{true_number} to rampur: home, seen at rampur"]
+  })
+}
+
+test "an article that's missed on its way back changes hands only if it turns up elsewhere"
+    with scenarios {
+  with_server(() => {
+    (District { tikri, suresh, .. }, _) = District.with_x_at_sonpur()
+    overlooked = upload(tikri, record("1", x, "", sent: "13:00", seen: "14:00"))
+    is_accepted_first = each(true, false)
+    if is_accepted_first { _ = accept(suresh, overlooked) }
+    found_again = finds(tikri, x, "15:00")
+    if not is_accepted_first { _ = accept(suresh, overlooked) }
+    expect returns_of(suresh) == ["{x} to rampur: held, seen at tikri"]
+
+    _ = decide(suresh, found_again, "rejected")
+    expect returns_of(suresh).is_empty()
+    _ = finds(postmaster("udaipur"), x, "16:00")
+    expect returns_of(suresh) == ["{x} to tikri: held, seen at udaipur"]
+  })
+}
+
+test "if each office that missed an article found it itself, the last one has the return"
+    with scenarios {
+  with_server(() => {
+    District { rampur, tikri, suresh, .. } = District.new()
+    _ = accept(suresh, upload(tikri, record("1", x, "", sent: "13:00", seen: "14:00")))
+    _ = finds(tikri, x, "15:00")
+    _ = misses(rampur, x, suresh)
+    expect returns_of(suresh) == ["{x} to rampur: held, seen at tikri"]
+
+    _ = finds(rampur, x, "11:00")
+    expect returns_of(suresh) == ["{x} to tikri: home, seen at tikri"]
+  })
+}
+
 // A supervisor belongs to no office, so all of them share one.
 fn with_supervisor(scenario: fn()) {
   with_server(() => {
