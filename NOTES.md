@@ -34,6 +34,8 @@
 15. No upload counts an item in its `not_found` as found.
 16. An article has one last known location, whether I ask by a manifest's confirmed slip that fails
     its check digit, or by its true number.
+17. An office that misses an item, and then is the first to find it, never gets a return that's owed
+    to another office.
 
 ## Other rules
 Numbers
@@ -100,6 +102,7 @@ Shortages
 Returns
 - An item has one return at most. It belongs to the shortage that missed the item last, by
   `observed_at` with ties broken as for locations, and exists while that line has a `turned_up`.
+  Lines whose `turned_up` is at their own office are passed over, unless all the item's lines are so.
 - A manifest's confirmed slip and its true number keep separate returns, if a shortage missed each.
   A supervisor can waive the wrong one.
 - A bag with missing contents has a return only while its shortage is open.

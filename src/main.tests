@@ -1674,6 +1674,7 @@ ShownLine is json.Json { return_status as "return" }
 data ShownShortage is json.Json {
   id: Text,
   report: Text,
+  office: Text,
   status: Text,
   item: ShownLine,
   contents: List<ShownLine>,
@@ -2038,6 +2039,47 @@ test "a slip in a sealed bag's label never makes anything count as seen" (mail: 
 
       expect reply.status() == if short.has_label_in_doubt() { 400 } else { 201 }
       if reply.status() == 201 { _ = decide(trial.suresh, reply.text_at("id"), "rejected") }
+    }
+  })
+}
+
+// At each stop, an office lists the letter or not, and finds it, misses it or miscopies it.
+data Stop { branch: Branch, is_listed: Bool, found: Pick, is_late: Bool }
+
+// This goes by what the shortages show, and not by the model's rule for returns.
+fn Trial.expect_no_takeover(self) {
+  rows = shown_shortages(@suresh)
+  for row in rows.filter(row => row.item.return_status is not none) {
+    if row.item.turned_up?.office == row.office {
+      expect rows.all(other => other.item.turned_up?.office == other.office)
+    }
+  }
+}
+
+// Drawn mail seldom has one article missed by several offices in turn.
+test "the service agrees with the model as an article is missed again and again" (
+  stops: [Stop; 5],
+  rejected: [Pick; 2],
+) with scenarios {
+  set_time_limit(120s)
+  with_server(() => {
+    var trial = Trial.new()
+    trial.send(Mail { branch: :rampur, sent: 0, seen: 1, manifest: model.letter, found: "" })
+    trial.play([:accept(0)])
+    for at, Stop { branch, is_listed, found, is_late } in stops {
+      written: List<Text> = ["", model.letter, model.letter_miscopy, model.letter]
+      manifest: Text = if is_listed { model.letter } else { "" }
+      sent = if is_late { at + 1 } else { at }
+      trial.send(Mail { branch, sent, seen: sent + 1, manifest, found: written[found] })
+      if is_listed { trial.decide(0, "accepted") }
+      trial.expect_no_takeover()
+      trial.play([:confirm(0)])
+      trial.expect_no_takeover()
+    }
+
+    for pick in rejected {
+      trial.play([:reject(pick)])
+      trial.expect_no_takeover()
     }
   })
 }

@@ -263,9 +263,14 @@ pub data Return {
 }
 
 pub fn return_of(uploads: [Upload], paperwork: Paperwork, number: Text) -> Return? {
-  loss = try losses(uploads)
-    .filter(each => each.numbers.has(number))
-    .max_by(each => (each.short.mail.seen, "{each.short.mail.branch}", each.short.reference))
+  all = losses(uploads).filter(each => each.numbers.has(number))
+  owed = all.filter(
+    each => turned_up(uploads, each.short, number)?.by.mail.branch != each.short.mail.branch
+  )
+  choices = if owed.is_empty() { all } else { owed }
+  loss = try choices.max_by(
+    each => (each.short.mail.seen, "{each.short.mail.branch}", each.short.reference)
+  )
   short = loss.short
   first = try turned_up(uploads, short, number)
   if not short.still_inside(number).is_empty() and loss.is_closed(uploads) { return none }
