@@ -7,6 +7,9 @@
 - Should a short record with a sealed bag's label in doubt get 400 even if it repeats a stored record,
   such as one that an earlier build accepted? For now it gets 200 and that report, by rules 7 and 14.
   A 400 would tell her that it wasn't stored, and she'd send the mail again under a new reference.
+- In rule 17, is an office "the first to find it" if another saw the item as an extra after its
+  manifest's dispatch, but before it was missed? For now it isn't, since that extra is its line's
+  `turned_up`. So it isn't passed over, and has the return if it missed the item last.
 
 ## Rules that must always hold
 1. A missing bag is reported once, with its contents beneath it.

@@ -182,9 +182,14 @@ location, also in a return's `last_seen`. It's the latest sighting under the tru
 slips. A slip that was confirmed as several true numbers goes with that of its latest confirmed
 sighting, by when that was seen.
 
-An item that has turned up has a *return* to the office that missed it last. A bag with missing
-contents has one only while its shortage is open. A return shows `kind`, `number`, `to`, `last_seen`
-and `status`, and its shortage's line shows the status as `return`. It's the first of these that fits:
+An item that has turned up has a *return* to the office that missed it last. An office at which it
+then turned up is passed over, unless all that missed it are like that. So an office on the way that
+miscopies or overlooks it, and then finds it, holds it for its owner. But an item that's missed on its
+way back, and turns up somewhere else, goes to the office that missed it last.
+
+A bag with missing contents has a return only while its shortage is open. A return shows `kind`,
+`number`, `to`, `last_seen` and `status`, and its shortage's line shows the status as `return`. It's the
+first of these that fits:
 
 | Status | When |
 |-|-|
@@ -219,7 +224,7 @@ How a number is read, and whether it passes its check digit, are only tested too
 | Closing shortages | A shortage is closed just when each of its articles has turned up, and so has each bag with nothing missing inside it. After every change, a line has turned up only if there's a stored sighting under exactly its number, from after the dispatch. One from after it was missed is always enough. | Which sightings count between those two times, and that the earliest is the one shown. |
 | Near matches | Only a supervisor's request files a sighting under another number than its finder wrote, and that uses up the extra. It confirms just the match that it names. A line offers at most 50. | Which numbers are one slip apart, which extras are offered, and that a line which hides one says that it may have more. |
 | Reopening | Without `reopen`, a confirmation leaves every line that had turned up with a `turned_up`. A refused confirmation changes nothing. | That `would_reopen` is only given when it's needed, and names the right shortage, and that `reopen` gets past it. |
-| Returns | A return only counts as `home` if a record that isn't rejected found the item at its `to` office, no earlier than the time stored for its turning up. If its number is a manifest's confirmed slip, finding the true number counts too. | Which items have a return, and that its stored office and time are its shortage's. Its `last_seen`, its other statuses, and that what has come back is `home`. That replies, and lists by `status`, give the status that it has now. |
+| Returns | A return only counts as `home` if a record that isn't rejected found the item at its `to` office, no earlier than the time stored for its turning up. If its number is a manifest's confirmed slip, finding the true number counts too. | Which items have a return, and to which office, so that one which found the item itself takes no other's. That its stored office and time are its shortage's. Its `last_seen`, its other statuses, and that what has come back is `home`. That replies, and lists by `status`, give the status that it has now. |
 | Notes and waivers | Neither changes a sighting or a shortage, and so no location, `turned_up` or shortage's status. A refused one changes nothing. Only an office's postmaster adds its notes, and they're never changed or removed. Only a supervisor waives. | Which are refused, and how long a waiver stands. |
 | Long histories | An upload never calls the function that reads all of an item's sightings. | That requests finish in time. An upload does read every shortage, open or closed, of the items that it found. |
 | Writing | Only an office's postmaster adds its records, and they're never changed or removed. Only a supervisor decides a report, and only once. Only the admin gives out posts. | That a valid request is accepted, and that uploads survive crashes, repeats and races. |

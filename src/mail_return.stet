@@ -6,7 +6,19 @@ import ./report { Heading, Signature }
 import ./sighting { Sighting }
 
 // A line of a shortage. The heading is that of the record that missed the item.
-pub data Loss { item: Item, shortage_id: Text, heading: Heading }
+pub data Loss {
+  item: Item,
+  shortage_id: Text,
+  heading: Heading,
+  is_own_find: Bool = false,  // It turned up at the office that missed it.
+}
+
+// An item goes back to the office that missed it last, but one that found it itself comes after all
+// the others.
+pub fn Loss.outranks(self, other: Loss) -> Bool {
+  if @is_own_find != other.is_own_find { return other.is_own_find }
+  @heading.rank() > other.heading.rank()
+}
 
 // An office's word that it sent an item on.
 pub data Note is Json { sent_at: Moment, by: Text }

@@ -77,17 +77,10 @@ fn first_note_since(state: State, item: Item, seen: Heading) -> Note? {
     .first()
 }
 
-// Call this once for each shortage, in any order. It takes over the items that it missed last.
-pub fn follow_shortage(edit state: State, shortage_id: Str) {
-  shortage = state.shortages.get(shortage_id) else panic("a shortage is never removed")
-  items = shortage.lines.map(line => line.listed.item())
-  for item in items {
-    rival = state.last_losses.get(item_key(item))
-    if rival is some(loss) and loss.heading.rank() > shortage.heading.rank() { continue }
-    state.last_losses.put(item_key(item), Loss { item, shortage_id, heading: shortage.heading })
-  }
-
-  refile(edit state, shortage_id, Set.of(items))
+// Call this once for each shortage, in any order. It takes over the items for which it ranks first.
+pub fn follow_shortage(edit state: State, id: Str) {
+  items = state.read_shortage(id, shortage => shortage.lines.map(line => line.listed.item()))
+  refile(edit state, [id], Set.of(items))
 }
 
 // Follows the next shortages that were stored before there were returns, until it has done about
@@ -119,14 +112,24 @@ pub fn follow_items(edit state: State, items: [Item]) {
     changed.extend(waivers.map(waiver => waiver.item))
   }
 
-  for id in state.shortages_of(changed.keys()) { refile(edit state, id, changed) }
+  // A line's rank depends on where it turned up, so all of an item's lines are compared afresh.
+  for item in changed { state.last_losses.remove(item_key(item)) }
+  refile(edit state, state.shortages_of(changed.keys()), changed)
 }
 
-fn refile(edit state: State, shortage_id: Str, changed: Set<Item>) {
-  due = state.read_shortage(shortage_id, shortage => shortage.due_back(changed))
-  for (item, since) in due {
-    loss = state.last_losses.get(item_key(item)) else panic("every shortage is followed")
-    if loss.shortage_id != shortage_id { continue }
+// Gives each item to the first in rank of its lines in these shortages and in `last_losses`.
+fn refile(edit state: State, shortage_ids: [Text], changed: Set<Item>) {
+  var best = Map<Item, (Loss, Moment?)>()
+  for id in shortage_ids {
+    for (loss, since) in take state.read_shortage(id, shortage => shortage.due_back(id, changed)) {
+      if best.get(loss.item) is some((rival, _)) and rival.outranks(loss) { continue }
+      best[loss.item] = (loss, since)
+    }
+  }
+
+  for item, (loss, since) in best {
+    if state.last_losses.get(item_key(item)) is some(rival) and rival.outranks(loss) { continue }
+    state.last_losses.put(item_key(item), loss)
     match since {
       some(turned_up_at) => file(edit state, loss, turned_up_at)
       none => state.returns.remove(item_key(item))

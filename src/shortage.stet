@@ -3,6 +3,7 @@ import server/store
 import ./findings { Missing }
 import ./item { Item, Number }
 import ./listing { Placed }
+import ./mail_return { Loss }
 import ./report { Heading }
 import ./sighting { Sighting }
 
@@ -133,17 +134,19 @@ spec fn Shortage.is_bag_with_contents(self, at: Int) -> Bool {
     and any later in at + 1..@lines.size { @lines[later].listed.inside == listed.number }
 }
 
-// When each of these items turned up, or none if it isn't due back. A bag with missing contents is
-// only due while the shortage is open. Any line can change that, so such bags are always included.
-pub fn Shortage.due_back(self, items: Set<Item>) -> List<(Item, Moment?)> {
+// The lines of these items, each with when it turned up, or none if it isn't due back. A bag with
+// missing contents is only due while the shortage is open. Any line can change that, so such bags
+// are always included.
+pub fn Shortage.due_back(self, id: Str, items: Set<Item>) -> List<(Loss, Moment?)> {
   is_open = @status() is :open
-  var due = List<(Item, Moment?)>(), bags_with_contents = Set<Number>()
+  var due = List<(Loss, Moment?)>(), bags_with_contents = Set<Number>()
   for line in reverse @lines {
     item = line.listed.item()
-    if item.kind is :bag and bags_with_contents.has(item.number) {
-      due.push((item, if is_open { line.turned_up?.heading.observed_at } else { none }))
-    } else if items.has(item) {
-      due.push((item, line.turned_up?.heading.observed_at))
+    has_contents = item.kind is :bag and bags_with_contents.has(item.number)
+    if has_contents or items.has(item) {
+      is_own_find = line.turned_up?.heading.office == @heading.office
+      since = if has_contents and not is_open { none } else { line.turned_up?.heading.observed_at }
+      due.push((Loss { item, shortage_id: id, heading: @heading, is_own_find }, since))
     }
 
     if line.listed.inside is some(bag) { bags_with_contents.add(bag) }
