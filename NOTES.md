@@ -109,8 +109,7 @@ Returns
 - A manifest's confirmed slip and its true number keep separate returns, if a shortage missed each.
   A supervisor can waive the wrong one.
 - A bag with missing contents has a return only while its shortage is open.
-- Returns follow the records as they now stand, including those that were stored before there were
-  returns.
+- Returns follow the records as they now stand, including those that an earlier build stored.
 - A return is `home` if its shortage's office found it at or after the time of the line's
   `turned_up`. Otherwise it's `waived` if a waiver stands, `sent` if the office where it was last
   seen has a note from no earlier than that sighting, and else `held`.

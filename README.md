@@ -9,8 +9,8 @@ one office's shortages with another's extras. It then follows what was found unt
     ADMIN_NAME=head ADMIN_PASSWORD='a long password' tmp/main
 
 It listens on `HOST` and `PORT` (127.0.0.1:8080), and saves its data in the folder `DATA` (data).
-Records are never removed, and all of them are also held in memory. The first start on data from
-before there were returns gives its shortages theirs, which takes about 3 s for 100,000 lines.
+Records are never removed, and all of them are also held in memory. The first start on an earlier
+build's data works out its returns afresh, which takes about 3 s for 100,000 lines.
 
 There's no quota, since every account is a member of staff whom the admin added. A contrived record
 takes about 10 MB of memory, and a few thousand sightings of each article in a very large bag can

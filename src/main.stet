@@ -31,9 +31,9 @@ fn sign_in(request: http.SignInRequest) -> auth.SignIn<Text> {
   members.identify_caller(request, database.members())
 }
 
-// Only the first start has any to do, so later ones work even if the disk is full.
-fn add_returns_to_old_shortages() {
-  while database.state().unfollowed_from is not none {
+// Only the first start under new rules has any to do, so later ones work even if the disk is full.
+fn bring_returns_up_to_date() {
+  while not returns.is_caught_up(database.state()) {
     database.change(rules.no_caller(), (state, _) => returns.catch_up(edit state, max_lines: 5_000))
   }
 }
@@ -54,7 +54,7 @@ fn main() {
   http_config.validate(host)
   with saved_state.Store = database.open() {
     members.add_admin_from_env("ADMIN_NAME", "ADMIN_PASSWORD", database, admin_role)
-    add_returns_to_old_shortages()
+    bring_returns_up_to_date()
     cores.each(config.core_count(port), _ => {
       http.serve(
         host,

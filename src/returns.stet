@@ -83,9 +83,23 @@ pub fn follow_shortage(edit state: State, id: Str) {
   refile(edit state, [id], Set.of(items))
 }
 
-// Follows the next shortages that were stored before there were returns, until it has done about
-// `max_lines` of their lines.
+// Raise this when the same records would give other returns, so that stored ones are refiled.
+const version = 1
+
+pub fn is_caught_up(state: State) -> Bool {
+  state.returns_version == version and state.unfollowed_from is none
+}
+
+// Follows the next shortages that were stored under other rules for returns, or before there were
+// any, until it has done about `max_lines` of their lines.
 pub fn catch_up(edit state: State, max_lines: Int) {
+  if state.returns_version != version {
+    _ = state.last_losses.remove_range(:all, limit: max_lines)
+    if state.last_losses.size() > 0 { return }
+    state.returns_version = version
+    state.unfollowed_from = ""
+  }
+
   var lines = 0
   while lines < max_lines and state.unfollowed_from is some(from) {
     next = state.shortages.all().from(from).limit(2).keys()

@@ -1,4 +1,5 @@
 import ./findings { compare }
+import ./mail_return { FiledReturn }
 import ./reconcile
 import ./report { Comparison, Heading, Report, Signature }
 import ./shortage { Shortage }
@@ -14,23 +15,26 @@ fn upload(edit state: State, id: Str, office: Str, seen: Int, manifest: Str, fou
   reconcile.add_report(edit state, id, report, comparison)
 }
 
+// Stores a report's shortages, and gives them no returns.
+fn store_shortages(edit state: State, id: Str) {
+  heading = state.reports.get(id)?.heading else panic("there's no report")
+  for at, missing in state.comparison(id).findings.missing {
+    shortage = Shortage.new(id, heading, missing)
+      .matched_with(line => state.sightings_of(line.listed.item()))
+    state.shortages.insert("{id}-{at}", shortage)
+  }
+}
+
 test "shortages that were stored before there were returns get them, a few at a time" {
   (tikri_missed, owner) = each((1, "r1-1"), (3, "r2-0"))
   var state = State {}
   upload(edit state, "r1", "rampur", 2, "A11 BB( A22 A33 )", "")
   upload(edit state, "r2", "tikri", tikri_missed, "A22 A44", "")
   upload(edit state, "r3", "sonpur", 4, "", "A11 BB( A22 ) A44")
-  for id in ["r1", "r2"] {
-    heading = state.reports.get(id)?.heading else panic("there's no report")
-    for at, missing in state.comparison(id).findings.missing {
-      shortage = Shortage.new(id, heading, missing)
-        .matched_with(line => state.sightings_of(line.listed.item()))
-      state.shortages.insert("{id}-{at}", shortage)
-    }
-  }
+  for id in ["r1", "r2"] { store_shortages(edit state, id) }
 
   var changes = 0
-  while state.unfollowed_from is not none {
+  while not is_caught_up(state) {
     catch_up(edit state, max_lines: 2)
     changes += 1
   }
@@ -39,4 +43,28 @@ test "shortages that were stored before there were returns get them, a few at a 
   losses = state.returns.all().values().map(filed => filed.loss)
   expect losses.map(loss => "{loss.item.number} {loss.shortage_id}")
     == ["A11 r1-0", "A22 {owner}", "A44 r2-1", "BB r1-1"]
+}
+
+test "returns that were filed under earlier rules get their office and their holder afresh" {
+  var state = State {}
+  (owed, on_the_way) = each(("r1", "r2"), ("r2", "r1"))
+  upload(edit state, owed, "rampur", 1, "A11", "")
+  upload(edit state, on_the_way, "tikri", 2, "A11", "")
+  upload(edit state, "r3", "tikri", 3, "", "A11")
+  for id in ["r1", "r2"] { store_shortages(edit state, id) }
+
+  // An earlier build left it as home, at the office that missed it last.
+  item = Item { kind: :article, number: "A11" }
+  heading = state.reports.get(on_the_way)?.heading else panic("there's no report")
+  loss = Loss { item, shortage_id: "{on_the_way}-0", heading }
+  state.last_losses.put(item_key(item), loss)
+  stale = FiledReturn { loss, turned_up_at: hour(3), last_office: "sonpur", status: :home }
+  state.returns.put(item_key(item), stale)
+  state.last_losses.put(("article", "A1"), loss)  // So the old rows take two changes to remove.
+  state.unfollowed_from = none
+
+  while not is_caught_up(state) { catch_up(edit state, max_lines: 1) }
+  filed = state.returns.get(item_key(item)) else panic("it has no return")
+  expect filed.loss.heading.office == "rampur"
+  expect filed.last_office == "tikri" and filed.status is :held
 }

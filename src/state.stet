@@ -28,7 +28,8 @@ pub type State {
   // src/returns.stet works these out from the other tables.
   pub last_losses: store.Table<ItemKey, Loss> = store.Table(),
   pub returns: store.Table<ItemKey, FiledReturn, store.InMemory, ReturnIndexes> = store.Table(),
-  // The shortages from this id on were stored before there were returns, and have none yet.
+  pub returns_version: Int = 0,  // of the rules that they're worked out by
+  // The shortages from this id on were stored before that version, and haven't been followed yet.
   pub unfollowed_from: Text? = "",
 }
 
@@ -376,6 +377,7 @@ pub State is saved_state.Stored {
       waivers,
       last_losses: _,
       returns: _,
+      returns_version: _,
       unfollowed_from: _,
     } = after
 
