@@ -1563,6 +1563,59 @@ test "if each office that missed an article found it itself, the last one has th
   })
 }
 
+const rb20 = "RB20( {x} {y} )"
+
+// Rampur finds RB20 empty at 14:00. Returns the shortages of X and Y.
+fn District.opens_rb20(self, sent: Str = "06:00") -> List<ShownShortage> {
+  _ = accept(@suresh, upload(@rampur, record("opened", rb20, "RB20( )", sent, "14:00")))
+  shown_shortages(@suresh).sorted_by(row => row.item.number)
+}
+
+test "an article that was found beside its sealed bag isn't short when that's opened"
+    with scenarios {
+  with_server(() => {
+    district = District.new()
+    report = district.rampur.post("/reports", full("RB20# {y}", rb20))
+    expect sections(report) == ["misplaced", "unchecked"]
+    if each(false, true) {
+      kill()
+      start([])
+    }
+
+    rows = district.opens_rb20()
+    expect rows.map(row => (row.item.number, row.status)) == [(x, "open"), (y, "closed")]
+    place = rows[1].item.turned_up else panic("it hasn't turned up")
+    expect place.office == "rampur" and place.observed_at == moment("10:00")
+    expect returns_of(district.suresh) == ["{y} to rampur: home, seen at rampur"]
+  })
+}
+
+test "an earlier sighting only counts if it was misplaced, at that office and after the dispatch"
+    with scenarios {
+  with_server(() => {
+    district = District.new()
+    (finder, body, sent) = each(
+      (district.sonpur, full("RB20# {y}", rb20), "06:00"),
+      (district.rampur, short(manifest: rb20), "06:00"),
+      (district.rampur, full("RB20# {y}", rb20), "10:00"),
+    )
+    _ = upload(finder, body)
+    expect district.opens_rb20(sent).map(row => row.status) == ["open", "open"]
+  })
+}
+
+test "a misplaced article closes its office's shortage when it's uploaded late, until it's rejected"
+    with scenarios {
+  with_server(() => {
+    district = District.new()
+    shortage = "/shortages/{district.opens_rb20()[1].id}"
+    report = upload(district.rampur, full("RB20# {y}", rb20))
+    expect district.rampur.get(shortage).text_at("status") == "closed"
+    _ = decide(district.suresh, report, "rejected")
+    expect district.rampur.get(shortage).text_at("status") == "open"
+  })
+}
+
 // A supervisor belongs to no office, so all of them share one.
 fn with_supervisor(scenario: fn()) {
   with_server(() => {
