@@ -86,6 +86,8 @@ Shortages
   was missed, since before then it may just have been on its way. That includes an extra that's
   confirmed as an item on its finder's list, though it does close that record's own shortage.
 - So a confirmed slip on the way leaves a later shortage open, as the right number would have.
+- For its finder's own shortages, an item in its report's `misplaced` counts as an extra does. That
+  isn't so of a record that was stored before this rule.
 - Manifests name no destination, so a missent bag that's opened against its list counts as on its
   way, and an extra that's seen on the way can close the shortage of an article that's lost later.
 - An office may close its own shortage, by finding the item in later mail.

@@ -1711,7 +1711,13 @@ test "no sequence of requests breaks a rule" (seed: request_search.Seed) with sc
 data ShownPlace is json.Json { office: Text, observed_at: Moment, inside: Text?, report: Text }
 data ShownItem { number: Text }
 data ShownMissing { item: ShownItem, contents: List<ShownItem> }
-data ShownFindings is json.Json { missing: List<ShownMissing>, unchecked: List<ShownItem> }
+
+data ShownFindings is json.Json {
+  missing: List<ShownMissing>,
+  misplaced: List<ShownItem>,
+  unchecked: List<ShownItem>,
+}
+
 data ShownMatch { found_as: Text, report: Text }
 
 data ShownLine {
@@ -1755,7 +1761,8 @@ fn row_for(rows: [ShownShortage], loss: Loss) -> ShownShortage {
 
 fn expect_findings(reply: Reply, sent: Upload) {
   expect missing_in(reply) == sent.missing()
-  unchecked = json.decode<ShownFindings>(reply.json_at("findings")).unchecked
+  ShownFindings { misplaced, unchecked, .. } = json.decode<ShownFindings>(reply.json_at("findings"))
+  expect misplaced.map(item => item.number) == sent.misplaced()
   expect unchecked.map(item => item.number).sorted() == sent.unchecked().sorted()
 }
 
@@ -2134,5 +2141,26 @@ test "the service agrees with the model as an article is missed again and again"
       trial.play([:reject(pick)])
       trial.expect_no_takeover()
     }
+  })
+}
+
+// Drawn mail seldom lists what an earlier record had found out of its place.
+test "the service agrees with the model when a manifest is checked a second time" (
+  mail: [DrawnMail; 2],
+  other: Branch,
+  sent: Pick,
+) with scenarios {
+  set_time_limit(120s)
+  with_server(() => {
+    var trial = Trial.new()
+    for first in mail.map(drawn => drawn.mail()) {
+      trial.send(first)
+      for branch in [first.branch, other] {
+        trial.send(Mail { branch, sent, seen: 8, manifest: first.manifest, found: "" })
+        trial.play([:accept(0)])
+      }
+    }
+
+    trial.play([:confirm(0), :reject(2)])
   })
 }

@@ -132,6 +132,27 @@ pub fn Upload.missing(self) -> List<List<Text>> {
     .map(spot => [spot.number] + @still_inside(spot.number))
 }
 
+// What was found in another bag than its listed one, unless those two are taken as one bag.
+pub fn Upload.misplaced(self) -> List<Text> {
+  moves = @listed.filter_map(spot => {
+    found = try @found.first_where(other => other.number == spot.number)
+    if found.inside == spot.inside { none } else { (spot.number, (spot.inside, found.inside)) }
+  })
+
+  links = moves.map(move => move.1).filter(((from, to)) => @is_likely_copying_error(from, to))
+  same_bags = links.filter(
+    link => links.all(other => other == link or (other.0 != link.0 and other.1 != link.1))
+  )
+  moves.filter(move => not same_bags.has(move.1)).map(move => move.0)
+}
+
+fn Upload.is_likely_copying_error(self, listed: Text?, found: Text?) -> Bool {
+  (listed, found) is (some(lost), some(extra))
+    and @missing().any(numbers => numbers.has(lost))
+    and not @lists(extra)
+    and one_slip_from(lost).has(extra)
+}
+
 // The numbers under which something that was found counts as seen.
 fn Upload.counts_as(self, written: Text) -> List<Text> {
   if @verdict == "rejected" { return [] }
@@ -173,7 +194,9 @@ pub fn location(uploads: [Upload], number: Text) -> Seen? {
 
 // Whether this upload is late enough to explain a loss, by something that's taken to be `number`.
 fn Upload.is_in_time(self, number: Str, short: Upload) -> Bool {
-  @mail.seen > if @lists(number) and @id != short.id { short.mail.seen } else { short.mail.sent }
+  is_own_stray = @mail.branch == short.mail.branch and @misplaced().has(number)
+  may_be_on_its_way = @lists(number) and @id != short.id and not is_own_stray
+  @mail.seen > if may_be_on_its_way { short.mail.seen } else { short.mail.sent }
 }
 
 pub fn turned_up(uploads: [Upload], short: Upload, number: Str) -> Seen? {
