@@ -149,8 +149,12 @@ another listed bag.
 | `GET /healthz` | anyone | Says that the server is up. |
 
 An entry's `kind` is `article`, `bag` or `unopened_bag`, which has no `contents`. When that bag is
-opened later, upload another record with its part of the manifest. A record's `manifest` and `found`
-may each have 2,000 items, 16 bags deep, in a body of up to 2 MiB. Its `reference` is 1 to 100 bytes.
+opened later, upload another record with its part of the manifest. What you'd found beside it is then
+`missing`, but has already turned up: for your own shortages, what's in a report's `misplaced` counts as
+an extra does, if it was seen after the manifest's dispatch.
+
+A record's `manifest` and `found` may each have 2,000 items, 16 bags deep, in a body of up to 2 MiB. Its
+`reference` is 1 to 100 bytes.
 
 If a bag was sent to you by mistake, record it under `found` alone, without its list, so that it and
 its contents count as extras. Manifests name no destination, so with its list it may seem to be just

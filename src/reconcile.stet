@@ -26,7 +26,9 @@ pub fn add_report(edit state: State, id: Str, report: Report, take comparison: C
   // It reads no item's history, since other offices can make that as long as they like.
   claim if (old state).is_valid() { State.sightings_of never called }
 
-  seen = sightings_in(id, report.heading, comparison.manifest, comparison.found)
+  seen = sightings_in(
+    id, report.heading, comparison.manifest, comparison.found, comparison.findings.misplaced,
+  )
   for sighting in seen {
     invariant every key: SightingKey {
       state.sightings.row(key) == (old state).sightings.row(key)

@@ -48,12 +48,15 @@ pub fn Shortage.new(report_id: Str, heading: Heading, missing: Missing) -> Short
 
 // Whether a sighting, if it's of the right item, shows where that went. Another office may open its
 // mail first, so an extra counts from the dispatch on. But an item that was seen where it was
-// expected, before it was missed here, may only have been on its way.
+// expected, before it was missed here, may only have been on its way. That's not so of one that
+// this office found out of its place.
 pub fn Shortage.could_be_explained_by(self, sighting: Sighting) -> Bool {
   claim if sighting.heading.observed_at <= @heading.dispatched_at { not result }
   claim if sighting.heading.observed_at > @heading.observed_at { result }
 
-  was_expected = sighting.basis is :listed or sighting.is_listed_after_all
+  was_misplaced_here = sighting.is_misplaced and sighting.heading.office == @heading.office
+  was_expected =
+    (sighting.basis is :listed and not was_misplaced_here) or sighting.is_listed_after_all
   sighting.heading.observed_at > @heading.dispatched_at
     and not (was_expected and @was_missed_after(sighting))
 }

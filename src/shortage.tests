@@ -14,7 +14,7 @@ fn heading_at(office: Str, hour: Int) -> Heading {
 // The status of a record's first shortage, once another office has found `extras`.
 fn status_after(manifest: Str, found: Str, extras: Str) -> ShortageStatus {
   missing = compare(sketched(manifest), sketched(found)).missing[0]
-  sightings = sightings_in("r2", heading_at("sonpur", 2), sketched(""), sketched(extras))
+  sightings = sightings_in("r2", heading_at("sonpur", 2), sketched(""), sketched(extras), [])
   Shortage.new("r1", heading_at("rampur", 1), missing).matched_with(_ => sightings).status()
 }
 

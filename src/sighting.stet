@@ -1,4 +1,5 @@
 // Where and when an item was seen.
+import ./findings { Misplaced }
 import ./item { Item, Number }
 import ./listing { Listing }
 import ./report { Heading, Signature }
@@ -20,6 +21,7 @@ pub data Sighting {
   basis: Basis,
   // It was an extra, until it was confirmed as an item on its finder's own list.
   is_listed_after_all: Bool = false,
+  is_misplaced: Bool = false,  // It's in its report's `misplaced`.
 }
 
 // The item as its finder wrote it down.
@@ -40,6 +42,7 @@ pub fn sightings_in(
   heading: Heading,
   manifest: Listing,
   found: Listing,
+  misplaced: [Misplaced],
 ) -> List<Sighting> {
   claim result.size == found.lines.size
   claim every at, sighting in result {
@@ -57,12 +60,14 @@ pub fn sightings_in(
   }
 
   listed = Set.of(manifest.items())
+  out_of_place = Set.of(misplaced.map(moved => Item { kind: moved.kind, number: moved.number }))
   found.lines.map(line => Sighting {
     item: line.item,
     report_id,
     heading,
     inside: found.bag_of(line)?.number,
     basis: if listed.has(line.item) { :listed } else { :extra },
+    is_misplaced: out_of_place.has(line.item),
   })
 }
 
