@@ -1616,6 +1616,28 @@ test "a misplaced article closes its office's shortage when it's uploaded late, 
   })
 }
 
+test "a confirmation's numbers are read as in an upload" with scenarios {
+  with_server(() => {
+    District { rampur, sonpur, suresh, .. } = District.new()
+    shortage = misses(rampur, miscopy, suresh)
+    extra = finds(sonpur, true_number, "12:00")
+    expect confirm(suresh, shortage, "ee 124356785 in", "EE-123456785-IN", extra) == 204
+    expect rampur.get(shortage).text_at("status") == "closed"
+
+    before = shortages_and_locations(suresh)
+    expect confirm(suresh, shortage, miscopy, true_number, extra) == 204
+    expect shortages_and_locations(suresh) == before
+
+    for (listed_as, found_as, field) in [
+      (miscopy, "EE?", "found_as"),
+      ("-", miscopy, "listed_as"),
+    ] {
+      refusal = try_confirm(suresh, shortage, listed_as, found_as, extra)
+      expect refusal.status() == 400 and refusal.text_at("field") == field
+    }
+  })
+}
+
 // A supervisor belongs to no office, so all of them share one.
 fn with_supervisor(scenario: fn()) {
   with_server(() => {
