@@ -39,10 +39,11 @@
     its check digit, or by its true number.
 17. An office that misses an item, and then is the first to find it, never gets a return that's owed
     to another office.
+18. Case, spaces and hyphens in a number make no difference to any request.
 
 ## Other rules
 Numbers
-- Case, spaces and hyphens in a number are ignored. What's left has to be 1 to 32 letters or digits.
+- Without its spaces and hyphens, a number has to be 1 to 32 letters or digits.
 - Articles are checked as UPU S10 numbers. Bag labels have no check digit.
 - A number that fails its check digit is flagged, and otherwise treated like any other.
 - A number that's twice on a manifest, or twice among what was found, gets the upload refused.

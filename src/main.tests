@@ -1638,6 +1638,45 @@ test "a confirmation's numbers are read as in an upload" with scenarios {
   })
 }
 
+// How to write a character of a number, and what to put before it.
+data Stroke { is_small: Bool, gap: Pick }
+
+fn respelled(number: Str, strokes: [Stroke]) -> Text {
+  gaps: List<Text> = ["", " ", "-", " - "]
+  var written = ""
+  for at, character in number.char_list() {
+    Stroke { is_small, gap } = strokes[at % strokes.size]
+    written.add("{gaps[gap]}{if is_small { character.lower_ascii() } else { character }}")
+  }
+
+  written
+}
+
+// This has every field and path that holds a number, so add any new one.
+test "no request depends on how a number is spelled" (strokes: [Stroke; 5]) with scenarios {
+  with_server(() => {
+    District { rampur, sonpur, suresh, .. } = District.new()
+    spell = Map.of([x, true_number, miscopy, "BB1", "CC2"], n => ("{n}", respelled(n, strokes)))
+    plain = with_not_found(short("BB1( {x} CC2# )", "BB1( {x} CC2( ) {miscopy} )"), [miscopy])
+    var body = copy plain
+    for number, written in spell { body = body.replace(json.quote(number), json.quote(written)) }
+    report = upload(rampur, body)
+    expect rampur.post("/reports", plain).status() == 200
+
+    (shortage, extra) = (accept(suresh, report), finds(sonpur, true_number, "12:00"))
+    expect confirm(suresh, shortage, spell[miscopy], spell[true_number], extra) == 204
+    expect note(sonpur, [spell[miscopy]], "13:00").status() == 204
+    expect returns_of(suresh) == ["{miscopy} to rampur: sent, seen at sonpur"]
+    expect waive(suresh, spell[miscopy]).status() == 204
+    expect returns_of(suresh) == ["{miscopy} to rampur: waived, seen at sonpur"]
+
+    for (route, number) in [("articles", x), ("bags", "CC2")] {
+      reply = suresh.get("/{route}/{spell[number].percent_encode()}")
+      expect reply.status() == 200 and reply.body == suresh.get("/{route}/{number}").body
+    }
+  })
+}
+
 // A supervisor belongs to no office, so all of them share one.
 fn with_supervisor(scenario: fn()) {
   with_server(() => {
