@@ -214,7 +214,8 @@ The proofs cover every input, and trust the server library and its store. Those 
 be stored cover every route, starting from an empty store. Nothing checks them of data that an
 earlier build saved. Those about what an upload, an acceptance, a confirmation, a note, a waiver or
 a lookup has to do are proved of its function, and it's only tested that the route calls that.
-How a number is read, and whether it passes its check digit, are only tested too.
+How a number is read, that its case, spaces and hyphens make no difference to any request, and whether
+it passes its check digit, are only tested too.
 
 | About | Proved | Only tested |
 |-|-|-|

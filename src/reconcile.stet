@@ -1,6 +1,5 @@
 // The steps that change the records. Each keeps the tables in step with one another.
 import error
-import json { Json }
 import server/saved_state { Tx }
 import ./access { Supervisor }
 import ./findings { Missing }
@@ -143,12 +142,12 @@ fn withdraw_sightings(edit state: State, report_id: Str) {
 }
 
 // Says that an extra in `report` is a missing item.
-pub data NearMatch is Json {
+pub data NearMatch {
   kind: Kind,
   listed_as: Number,
   found_as: Number,
   report: Text,
-  reopen: Bool = false,  // Confirm it even if something that had turned up goes missing again.
+  reopen: Bool,  // Confirm it even if something that had turned up goes missing again.
 }
 
 // Files the extra's sighting under the listed number. Repeating it changes nothing.

@@ -6,7 +6,7 @@ import server/http { Request, Response, SignedIn }
 import server/verbs { Verbs }
 import ./access
 import ./findings { Findings, compare }
-import ./item { longest_number, read_number }
+import ./item { Number, longest_number, read_number }
 import ./listing { Entry, Listing, ListingError, WrittenItem, max_items, max_nesting }
 import ./office { Office }
 import ./reconcile
@@ -151,7 +151,12 @@ fn refusal(field: Str, problem: ListingError) -> error.Error {
   }
 }
 
-pub fn invalid(field: Str, reason: error.Sentence) -> error.Error {
+// A request's field is a Text that's read by this, since a Number would refuse other spellings.
+pub fn number_in(field: Str, written: Str) -> Number {
+  read_number(written) else fail invalid(field, "must be 1 to {longest_number} letters or digits")
+}
+
+fn invalid(field: Str, reason: error.Sentence) -> error.Error {
   error.with_field(error.bad_request(reason), field)
 }
 

@@ -3,13 +3,13 @@ import json { Json }
 import server/http { Request, Response, SignedIn }
 import server/verbs { Verbs }
 import ./access
-import ./item { Item, Kind, Number, longest_number, read_number }
+import ./item { Item, Kind, Number }
 import ./listing { WrittenItem }
 import ./location_routes { Place, place_of }
 import ./mail_return { Note, Reason, Return, ReturnStatus }
 import ./office { Office }
 import ./reconcile
-import ./report_routes { PageSize, invalid }
+import ./report_routes { PageSize, number_in }
 import ./state { database }
 
 pub fn add_routes(edit router: http.Router<Text>) {
@@ -67,9 +67,7 @@ fn list(caller: SignedIn<Text>, request: Request, wanted: Wanted) -> ReturnPage 
 }
 
 fn read_item(kind: Kind, written: Str) -> Item {
-  number = read_number(written)
-    else fail invalid("number", "must be 1 to {longest_number} letters or digits")
-  Item { kind, number }
+  Item { kind, number: number_in("number", written) }
 }
 
 type SentItems = List<WrittenItem> where 1 <= it.size <= 200

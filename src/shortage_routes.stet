@@ -4,14 +4,14 @@ import json { Json }
 import server/http { Request, Response, SignedIn }
 import server/verbs { Verbs }
 import ./access
-import ./item { Number }
+import ./item { Kind, Number }
 import ./listing { Placed }
 import ./location_routes { Place, place_of }
 import ./mail_return { ReturnStatus }
 import ./near_matches { near_matches_for }
 import ./office { Office }
 import ./reconcile { NearMatch }
-import ./report_routes { PageSize }
+import ./report_routes { PageSize, number_in }
 import ./returns { return_of }
 import ./shortage { Shortage, ShortageStatus, Sought }
 import ./state { database, State }
@@ -79,7 +79,23 @@ fn show(caller: SignedIn<Text>, request: Request, id: Str) -> ShortageView {
   )
 }
 
-fn confirm(caller: SignedIn<Text>, request: Request, id: Str, near: NearMatch) -> Response {
+data NewConfirmation is Json {
+  kind: Kind,
+  listed_as: Text,
+  found_as: Text,
+  report: Text,
+  reopen: Bool = false,
+}
+
+fn confirm(caller: SignedIn<Text>, request: Request, id: Str, new: NewConfirmation) -> Response {
+  near = NearMatch {
+    kind: new.kind,
+    listed_as: number_in("listed_as", new.listed_as),
+    found_as: number_in("found_as", new.found_as),
+    report: new.report,
+    reopen: new.reopen,
+  }
+
   database.write(request, caller, (state, tx) => {
     supervisor = access.supervisor(state, tx)
     shortage = access.viewer(state, tx.user_id).shortage(state, id)
