@@ -1,9 +1,6 @@
 # Notes
 
 ## Open questions
-- Should a short record be refused if an item in its `not_found` is listed in a bag that she left
-  unopened? For now it's accepted, and the item is `unchecked`, as it is in the full record. So it
-  opens no shortage.
 - Should a short record with a sealed bag's label in doubt get 400 even if it repeats a stored record,
   such as one that an earlier build accepted? For now it gets 200 and that report, by rules 7 and 14.
   A 400 would tell her that it wasn't stored, and she'd send the mail again under a new reference.
@@ -72,7 +69,8 @@ Reports
 Short records
 - With `rest_as_listed`, a manifest item that's in neither `found` nor `not_found` counts as found
   where it's listed, if it's loose or its bag was found and opened. Otherwise it wasn't found.
-- So what's listed in a bag that she wrote as an `unopened_bag` stays `unchecked`, by rule 3.
+- So what's listed in a bag that she wrote as an `unopened_bag` stays `unchecked`, by rule 3. It does
+  even if it's in `not_found`. The record is accepted, and that item opens no shortage.
 - A bag that she doesn't mention counts as opened, unless the manifest has it as an `unopened_bag`.
 - A short record is refused if its `found` has an `unopened_bag` that isn't on the manifest, and is one
   slip from a listed bag that she doesn't mention and that would count as found and opened.

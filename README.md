@@ -115,8 +115,8 @@ call $asha /articles/EE473100558IN
 With `rest_as_listed`, `found` needs only what's extra, misplaced or left unopened, nested as usual.
 Each listed item that's in neither `found` nor `not_found` goes with the bag that it's directly listed
 in, wherever that was found. If the bag wasn't found, neither was the item, and if it's an
-`unopened_bag`, the item is `unchecked`. So write down each bag that you didn't open, or its contents
-count as seen. What's listed loose counts as found loose.
+`unopened_bag`, the item is `unchecked`, even if you put it in `not_found`. So write down each bag that
+you didn't open, or its contents count as seen. What's listed loose counts as found loose.
 
 The record is then the same as if `found` were written out in full, also for the limits and for
 repeats. In each bag, and among the loose items, your own entries come first, and then the rest in the
@@ -154,7 +154,8 @@ opened later, upload another record with its part of the manifest. What you'd fo
 an extra does, if it was seen after the manifest's dispatch.
 
 A record's `manifest` and `found` may each have 2,000 items, 16 bags deep, in a body of up to 2 MiB. Its
-`reference` is 1 to 100 bytes.
+`reference` is 1 to 100 bytes. Bag labels are taken never to be used again, so two bags with one label
+count as one bag.
 
 If a bag was sent to you by mistake, record it under `found` alone, without its list, so that it and
 its contents count as extras. Manifests name no destination, so with its list it may seem to be just

@@ -1,5 +1,8 @@
 # Reviews
 
+The bugs below are fixed, and the owner has answered the questions. The first review's 1 and 2, and the
+second's 1, changed the rules. The rest stay as built. NOTES.md and README.md say what holds today.
+
 ## 2027-01-08, of 09e3455
 
 Two bugs, both seen in the built server. Below, all times are on one past day. Mail is dispatched at

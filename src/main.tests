@@ -1191,6 +1191,17 @@ test "a short record doesn't mark an unopened bag's contents as seen" with scena
   })
 }
 
+test "an item in `not_found` stays unchecked if its bag wasn't opened" with scenarios {
+  with_server(() => {
+    District { rampur, suresh, .. } = District.new()
+    report = rampur.post("/reports", with_not_found(short("BO1( RB20# )"), [y]))
+    expect report.status() == 201 and sections(report) == ["unchecked"]
+    expect report.text_at("findings.unchecked.0.number") == y
+    expect decide(suresh, report.text_at("id"), "accepted").status() == 200
+    expect shown_shortages(suresh).is_empty()
+  })
+}
+
 // Each missing item, followed by its contents.
 fn missing_in(report: Reply) -> List<List<Text>> {
   missing = json.decode<ShownFindings>(report.json_at("findings")).missing
