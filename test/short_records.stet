@@ -12,11 +12,30 @@ fn expect_same_in_full(client: web.Client, short: Record, found: [Entry]) {
   if statuses != [201, 200] { panic("{short.reference} and its full form got {statuses}") }
 }
 
+fn empty_bags() -> List<Entry> {
+  articles("C").map(entry => Entry { kind: "bag", number: entry.number, contents: [] })
+}
+
+// Each sealed bag is compared with each bag that's taken as opened. Only the last may be near one.
+fn expect_sealed_bags(client: web.Client, last: Str, expected: Int) {
+  half = most_items / 2
+  labels = List.filled_by(half, i => if i < half - 1 { "C{i.zero_pad(29)}DD" } else { "{last}" })
+  record = Record {
+    reference: "sealed",
+    manifest: empty_bags()[..half],
+    found: labels.map(number => Entry { kind: "unopened_bag", number }),
+    rest_as_listed: true,
+  }
+
+  status = post(client, "/reports", json.encode(record))
+  if status != expected { panic("the record with {last} got {status}") }
+}
+
 fn main() {
   server = start()
   asha = add_staff("asha", "postmaster", "rampur")
 
-  bags = articles("C").map(entry => Entry { kind: "bag", number: entry.number, contents: [] })
+  bags = empty_bags()
   expect_same_in_full(asha, Record { reference: "bags", manifest: bags, found: [] }, bags)
 
   // Every article is missing, and has a near match.
@@ -24,21 +43,7 @@ fn main() {
   slips = Record { reference: "slips", manifest, found, not_found: manifest }
   expect_same_in_full(asha, slips, found)
 
-  // Each sealed bag is compared with each bag that's taken as opened, and only the last is near
-  // one.
-  (half, label) = (most_items / 2, bags[0].number)
-  sealed = List.filled_by(half - 1, i => "C{i.zero_pad(29)}DD")
-  for (last, expected) in [(label[1..], 400), ("KL500", 201)] {
-    record = Record {
-      reference: "sealed",
-      manifest: bags[..half],
-      found: (sealed + [last]).map(number => Entry { kind: "unopened_bag", number }),
-      rest_as_listed: true,
-    }
-
-    status = post(asha, "/reports", json.encode(record))
-    if status != expected { panic("the record with {last} got {status}") }
-  }
-
+  expect_sealed_bags(asha, bags[0].number[1..], 400)
+  expect_sealed_bags(asha, "KL500", 201)
   _ = exec.stop(server, :term, 10s)
 }
