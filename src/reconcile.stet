@@ -227,6 +227,12 @@ fn shortage_relying_on(state: State, extra: Sighting, replacement: Sighting?) ->
 
   ids = state.shortages_of([extra.item])
     .filter(id => state.read_shortage(id, shortage => shortage.has_turned_up_by(extra)))
+  prove every id: Text {
+    if state.shortages.row(id) is some(shortage) and shortage.has_turned_up_by(extra) {
+      ids.has(id)
+    }
+  }
+
   if ids.is_empty() { return none }  // This saves reading the item's history.
 
   var remaining = state.sightings_of(extra.item).filter(seen => seen.report_id != extra.report_id)
