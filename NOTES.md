@@ -1,13 +1,5 @@
 # Notes
 
-## Open questions
-- Should a short record with a sealed bag's label in doubt get 400 even if it repeats a stored record,
-  such as one that an earlier build accepted? For now it gets 200 and that report, by rules 7 and 14.
-  A 400 would tell her that it wasn't stored, and she'd send the mail again under a new reference.
-- In rule 17, is an office "the first to find it" if another saw the item as an extra after its
-  manifest's dispatch, but before it was missed? For now it isn't, since that extra is its line's
-  `turned_up`. So it isn't passed over, and has the return if it missed the item last.
-
 ## Rules that must always hold
 1. A missing bag is reported once, with its contents beneath it.
 2. Nothing on my list goes unaccounted for: it was found, it's missing, or it's in a bag that I
@@ -74,6 +66,7 @@ Short records
 - A bag that she doesn't mention counts as opened, unless the manifest has it as an `unopened_bag`.
 - A short record is refused if its `found` has an `unopened_bag` that isn't on the manifest, and is one
   slip from a listed bag that she doesn't mention and that would count as found and opened.
+- A repeat of a stored record gets 200, even with a label in doubt.
 - In each bag, and among the loose items, her own entries come first, and then the rest in the
   manifest's order. The limits apply to that full `found`, and a repeat has to match it, in order.
 - `not_found` may only have items if `rest_as_listed` is true. Each has to be on the manifest with
@@ -107,6 +100,7 @@ Returns
 - An item has one return at most. It belongs to the shortage that missed the item last, by
   `observed_at` with ties broken as for locations, and exists while that line has a `turned_up`.
   Lines whose `turned_up` is at their own office are passed over, unless all the item's lines are so.
+- An office isn't the first to find an item if another's extra is its line's `turned_up`.
 - A manifest's confirmed slip and its true number keep separate returns, if a shortage missed each.
   A supervisor can waive the wrong one.
 - A bag with missing contents has a return only while its shortage is open.
