@@ -69,25 +69,46 @@ test "staff can replace the password that the admin gave them" with scenarios {
 // A scene starts just after 09:00 on this day.
 fn today(time: Str) -> Text { "2027-03-01T{time}:00Z" }
 
-fn record(
-  reference: Str,
-  manifest: Str,
-  found: Str,
-  sent: Str = "01:00",
-  seen: Str = "05:00",
-) -> Text {
-  json.object()
-    .put("reference", reference)
-    .put("dispatched_at", today(sent))
-    .put("observed_at", today(seen))
-    .raw("manifest", sketch.as_json(manifest))
-    .raw("found", sketch.as_json(found))
-    .finish()
+data NamedItem is json.Json { kind: Text, number: Text }
+
+// An opening record. Its two sides are sketches, and as in those, "RB20#" in `not_found` is a bag.
+// A field that's none is left out of the request.
+data Record {
+  reference: Text = "1",
+  manifest: Text = "",
+  found: Text = "",
+  sent: Text = "01:00",
+  seen: Text = "05:00",
+  rest_as_listed: Bool? = none,
+  not_found: List<Text>? = none,
+}
+
+fn Record.body(self) -> Text {
+  var body = json.object()
+    .put("reference", @reference)
+    .put("dispatched_at", today(@sent))
+    .put("observed_at", today(@seen))
+    .raw("manifest", sketch.as_json(@manifest))
+    .raw("found", sketch.as_json(@found))
+  if @rest_as_listed is some(is_short) { body = body.put("rest_as_listed", is_short) }
+  if @not_found is some(words) { body = body.put("not_found", words.map(named_item)) }
+  body.finish()
+}
+
+fn named_item(word: Text) -> NamedItem {
+  match word.strip_suffix("#") {
+    some(label) => NamedItem { kind: "bag", number: label }
+    none => NamedItem { kind: "article", number: word }
+  }
+}
+
+fn try_upload(client: TestClient, record: Record) -> Reply {
+  client.post("/reports", record.body())
 }
 
 // Returns the report's id.
-fn upload(client: TestClient, body: Str) -> Text {
-  reply = client.post("/reports", body)
+fn upload(client: TestClient, record: Record) -> Text {
+  reply = try_upload(client, record)
   expect reply.status() == 201
   reply.text_at("id")
 }
@@ -95,7 +116,7 @@ fn upload(client: TestClient, body: Str) -> Text {
 test "an upload gets a report, which its office and the supervisor can read" with scenarios {
   with_server(() => {
     (rampur, sonpur, suresh) = (postmaster("rampur"), postmaster("sonpur"), supervisor())
-    reply = rampur.post("/reports", record("1", "BB( CC( A11 ) )", "BB( )"))
+    reply = try_upload(rampur, Record { manifest: "BB( CC( A11 ) )", found: "BB( )" })
     expect reply.json_at("findings.missing")
       == `[{"item":{"kind":"bag","number":"CC","inside":"BB"},`
         + `"contents":[{"kind":"article","number":"A11","inside":"CC"}]}]`
@@ -104,15 +125,15 @@ test "an upload gets a report, which its office and the supervisor can read" wit
     expect rampur.get(path).body == reply.body and suresh.get(path).body == reply.body
     expect sonpur.get(path).status() == 404
     expect log_in("head").get(path).status() == 403
-    expect suresh.post("/reports", record("1", "", "")).status() == 403
+    expect try_upload(suresh, Record {}).status() == 403
   })
 }
 
 test "reports are listed newest first, in pages and by office" with scenarios {
   with_server(() => {
     (rampur, sonpur, suresh) = (postmaster("rampur"), postmaster("sonpur"), supervisor())
-    older = upload(rampur, record("1", "", ""))
-    newer = upload(sonpur, record("1", "", ""))
+    older = upload(rampur, Record {})
+    newer = upload(sonpur, Record {})
     page = suresh.get("/reports?limit=1")
     expect page.text_at("reports.0.id") == newer
     expect suresh.get("/reports?from={page.text_at("next")}").text_at("reports.0.id") == older
@@ -126,27 +147,27 @@ test "a record that can't be right is refused" with scenarios {
   with_server(() => {
     rampur = postmaster("rampur")
     for seen in ["00:30", "01:00", "09:10"] {
-      expect rampur.post("/reports", record("1", "", "", seen: seen)).status() == 400
+      expect try_upload(rampur, Record { seen }).status() == 400
     }
 
-    expect rampur.post("/reports", record("1", "", "A11 A11")).text_at("message")
+    expect try_upload(rampur, Record { found: "A11 A11" }).text_at("message")
       == "found.A11: is there twice"
-    _ = upload(rampur, record("1", "", "", seen: "09:04"))
+    _ = upload(rampur, Record { seen: "09:04" })
   })
 }
 
 test "a reference names one record" with scenarios {
   with_server(() => {
     rampur = postmaster("rampur")
-    id = upload(rampur, record("1", "A11", "A11"))
-    again = rampur.post("/reports", record("1", "A11", "a-11"))
+    id = upload(rampur, Record { manifest: "A11", found: "A11" })
+    again = try_upload(rampur, Record { manifest: "A11", found: "a-11" })
     expect again.status() == 200 and again.text_at("id") == id
     for other in [
-      record("1", "A11", ""),
-      record("1", "", "A11"),
-      record("1", "A11", "A11", seen: "06:00"),
+      Record { manifest: "A11" },
+      Record { found: "A11" },
+      Record { manifest: "A11", found: "A11", seen: "06:00" },
     ] {
-      expect rampur.post("/reports", other).text_at("error") == "reference_taken"
+      expect try_upload(rampur, other).text_at("error") == "reference_taken"
     }
   })
 }
@@ -155,10 +176,10 @@ test "whatever fails, an acknowledged upload is kept and a repeat isn't counted 
     with scenarios {
   with_server(() => {
     rampur = postmaster("rampur")
-    body = record("1", "A11", "A22")
-    replies = simulate(() => tasks.map_index(2, _ => rampur.post("/reports", body)))
+    record = Record { manifest: "A11", found: "A22" }
+    replies = simulate(() => tasks.map_index(2, _ => try_upload(rampur, record)))
 
-    id = rampur.post("/reports", body).text_at("id")
+    id = try_upload(rampur, record).text_at("id")
     for reply in replies {
       if reply.end is :status(200 | 201) { expect reply.text_at("id") == id }
     }
@@ -176,11 +197,11 @@ test "a location goes by observation time, whichever upload comes first" with sc
     (rampur, sonpur) = (postmaster("rampur"), postmaster("sonpur"))
     (rampur_saw, expected) = each(("06:00", "rampur"), ("04:00", "sonpur"), ("05:00", "sonpur"))
     uploads = [
-      (rampur, record("1", "A11", "A11", seen: rampur_saw)),
-      (sonpur, record("1", "", "A11")),
+      (rampur, Record { manifest: "A11", found: "A11", seen: rampur_saw }),
+      (sonpur, Record { found: "A11" }),
     ]
     first = each(0, 1)
-    for (client, body) in [uploads[first], uploads[1 - first]] { _ = upload(client, body) }
+    for (client, record) in [uploads[first], uploads[1 - first]] { _ = upload(client, record) }
     expect office_of(rampur, "a11") == expected
   })
 }
@@ -188,13 +209,19 @@ test "a location goes by observation time, whichever upload comes first" with sc
 test "an unopened bag's contents aren't seen until it's opened" with scenarios {
   with_server(() => {
     (rampur, sonpur) = (postmaster("rampur"), postmaster("sonpur"))
-    _ = upload(sonpur, record("1", "A11", "A11", sent: "00:00", seen: "00:30"))
-    _ = upload(rampur, record("1", "BB( CC( A11 A1 ) )", "BB( CC# )"))
+    _ = upload(sonpur, Record { manifest: "A11", found: "A11", sent: "00:00", seen: "00:30" })
+    _ = upload(rampur, Record { manifest: "BB( CC( A11 A1 ) )", found: "BB( CC# )" })
     expect rampur.get("/bags/CC").text_at("last_seen.inside") == "BB"
     expect office_of(rampur, "A11") == "sonpur"
     expect rampur.get("/articles/A1").text_at("error") == "never_seen"
 
-    _ = upload(rampur, record("2", "CC( A11 A1 )", "CC( A11 A1 )", seen: "06:00"))
+    _ = upload(rampur, Record {
+      reference: "2",
+      manifest: "CC( A11 A1 )",
+      found: "CC( A11 A1 )",
+      seen: "06:00",
+    })
+
     expect office_of(rampur, "A11") == "rampur" and office_of(rampur, "A1") == "rampur"
   })
 }
@@ -206,7 +233,7 @@ fn decide(client: TestClient, id: Str, verdict: Str) -> Reply {
 test "a supervisor accepts a report, and a postmaster can't" with scenarios {
   with_server(() => {
     (rampur, suresh) = (postmaster("rampur"), supervisor())
-    id = upload(rampur, record("1", "A11", ""))
+    id = upload(rampur, Record { manifest: "A11" })
     expect decide(rampur, id, "accepted").status() == 403
     expect suresh.get("/reports?status=pending").int_at("reports.size") == 1
 
@@ -221,8 +248,8 @@ test "a supervisor accepts a report, and a postmaster can't" with scenarios {
 test "rejecting a report takes back what it said was seen" with scenarios {
   with_server(() => {
     (rampur, sonpur, suresh) = (postmaster("rampur"), postmaster("sonpur"), supervisor())
-    _ = upload(rampur, record("1", "A11", "A11"))
-    mistake = upload(sonpur, record("1", "", "A11", seen: "06:00"))
+    _ = upload(rampur, Record { manifest: "A11", found: "A11" })
+    mistake = upload(sonpur, Record { found: "A11", seen: "06:00" })
     expect office_of(suresh, "A11") == "sonpur"
     expect decide(suresh, mistake, "rejected").status() == 200
     expect office_of(suresh, "A11") == "rampur"
@@ -240,13 +267,13 @@ fn accept(client: TestClient, report_id: Str) -> Text {
 test "another office's extra closes a shortage, until its report is rejected" with scenarios {
   with_server(() => {
     (rampur, sonpur, suresh) = (postmaster("rampur"), postmaster("sonpur"), supervisor())
-    report = upload(rampur, record("1", "A11", ""))
+    report = upload(rampur, Record { manifest: "A11" })
     expect suresh.get("/shortages").int_at("shortages.size") == 0
     shortage = accept(suresh, report)
     expect rampur.get("/shortages?status=open").int_at("shortages.size") == 1
     expect sonpur.get(shortage).status() == 404
 
-    extra = upload(sonpur, record("1", "", "A11"))
+    extra = upload(sonpur, Record { found: "A11" })
     expect rampur.get(shortage).text_at("item.turned_up.office") == "sonpur"
     expect rampur.get("/shortages?status=open").int_at("shortages.size") == 0
 
@@ -264,8 +291,9 @@ test "being seen before the dispatch, or on the way, doesn't close a shortage" w
       ("A11", "05:00", "open"),
       ("A11", "05:01", "closed"),
     )
-    _ = upload(sonpur, record("1", manifest, "A11", seen: seen))
-    shortage = accept(suresh, upload(rampur, record("1", "A11", "", sent: "03:00", seen: "05:00")))
+    _ = upload(sonpur, Record { manifest, found: "A11", seen })
+    shortage =
+      accept(suresh, upload(rampur, Record { manifest: "A11", sent: "03:00", seen: "05:00" }))
     expect rampur.get(shortage).text_at("status") == status
   })
 }
@@ -273,11 +301,11 @@ test "being seen before the dispatch, or on the way, doesn't close a shortage" w
 test "a missing bag's shortage closes when its articles are seen, and not before" with scenarios {
   with_server(() => {
     (rampur, sonpur, suresh) = (postmaster("rampur"), postmaster("sonpur"), supervisor())
-    shortage = accept(suresh, upload(rampur, record("1", "BB( A11 CC( A22 ) )", "")))
+    shortage = accept(suresh, upload(rampur, Record { manifest: "BB( A11 CC( A22 ) )" }))
     expect suresh.get("/shortages").int_at("shortages.size") == 1
 
     for (found, status) in [("BB#", "open"), ("BB( A11 )", "open"), ("A22", "closed")] {
-      _ = upload(sonpur, record(found, "", found))
+      _ = upload(sonpur, Record { reference: found, found })
       expect rampur.get(shortage).text_at("status") == status
     }
   })
@@ -286,11 +314,9 @@ test "a missing bag's shortage closes when its articles are seen, and not before
 test "an upload that races with two acceptances closes the one shortage" with scenarios {
   with_server(() => {
     (rampur, sonpur, suresh) = (postmaster("rampur"), postmaster("sonpur"), supervisor())
-    report = upload(rampur, record("1", "A11", ""))
+    report = upload(rampur, Record { manifest: "A11" })
     statuses = simulate(only: [], () => tasks.map_index(3, i => {
-      if i == 0 {
-        return sonpur.post("/reports", record("1", "", "A11")).status()
-      }
+      if i == 0 { return try_upload(sonpur, Record { found: "A11" }).status() }
 
       decide(suresh, report, "accepted").status()
     }))
@@ -347,8 +373,8 @@ const miscopy = "EE124356785IN"
 test "a near match at another office closes a shortage only once it's confirmed" with scenarios {
   with_server(() => {
     (rampur, sonpur, suresh) = (postmaster("rampur"), postmaster("sonpur"), supervisor())
-    shortage = accept(suresh, upload(rampur, record("1", true_number, "")))
-    extra = upload(sonpur, record("1", "", "{miscopy} EE123456799IN"))
+    shortage = accept(suresh, upload(rampur, Record { manifest: true_number }))
+    extra = upload(sonpur, Record { found: "{miscopy} EE123456799IN" })
     _ = decide(suresh, extra, "accepted")
     expect confirm(rampur, shortage, true_number, miscopy, extra) == 403
     expect confirm(suresh, shortage, true_number, "EE123456799IN", extra) == 409
@@ -370,7 +396,7 @@ test "a near match at another office closes a shortage only once it's confirmed"
 test "if the manifest has the slip, the article stays under its true number" with scenarios {
   with_server(() => {
     (rampur, suresh) = (postmaster("rampur"), supervisor())
-    report = upload(rampur, record("1", miscopy, true_number))
+    report = upload(rampur, Record { manifest: miscopy, found: true_number })
     shortage = accept(suresh, report)
     expect confirm(suresh, shortage, miscopy, true_number, report) == 204
     expect rampur.get(shortage).text_at("status") == "closed"
@@ -381,9 +407,9 @@ test "if the manifest has the slip, the article stays under its true number" wit
 test "an article that a manifest miscopied has one location under both numbers" with scenarios {
   with_server(() => {
     (rampur, sonpur, suresh) = (postmaster("rampur"), postmaster("sonpur"), supervisor())
-    report = upload(rampur, record("1", miscopy, true_number))
+    report = upload(rampur, Record { manifest: miscopy, found: true_number })
     shortage = accept(suresh, report)
-    _ = upload(sonpur, record("1", true_number, true_number, seen: "06:00"))
+    _ = upload(sonpur, Record { manifest: true_number, found: true_number, seen: "06:00" })
     expect rampur.get("/articles/{miscopy}").status() == 404
 
     expect confirm(suresh, shortage, miscopy, true_number, report) == 204
@@ -394,7 +420,7 @@ test "an article that a manifest miscopied has one location under both numbers" 
 test "confirming an unopened bag's label doesn't vouch for its contents" with scenarios {
   with_server(() => {
     (rampur, suresh) = (postmaster("rampur"), supervisor())
-    report = upload(rampur, record("1", "BB1( A11 )", "BB7#"))
+    report = upload(rampur, Record { manifest: "BB1( A11 )", found: "BB7#" })
     shortage = accept(suresh, report)
     expect confirm(suresh, shortage, "BB1", "BB7", report, "bag") == 204
     expect rampur.get("/bags/BB1").status() == 200 and rampur.get("/articles/A11").status() == 404
@@ -407,9 +433,9 @@ test "a slip on the way doesn't close a shortage further along" with scenarios {
     (rampur, sonpur, suresh) = (postmaster("rampur"), postmaster("sonpur"), supervisor())
     (listed_as, found_as) = each((true_number, miscopy), (miscopy, true_number))
     (seen, status) = each(("05:00", "open"), ("05:01", "closed"))
-    on_the_way = upload(sonpur, record("1", listed_as, found_as, seen: seen))
+    on_the_way = upload(sonpur, Record { manifest: listed_as, found: found_as, seen })
     slip = accept(suresh, on_the_way)
-    loss = accept(suresh, upload(rampur, record("1", true_number, "", seen: "05:00")))
+    loss = accept(suresh, upload(rampur, Record { manifest: true_number, seen: "05:00" }))
 
     // Until it's confirmed, the true number is an extra, which has closed the loss.
     reopen = found_as == true_number and status == "open"
@@ -426,8 +452,8 @@ test "a slip on the way doesn't close a shortage further along" with scenarios {
 test "a slip on the way isn't offered as a near match" with scenarios {
   with_server(() => {
     (rampur, sonpur, suresh) = (postmaster("rampur"), postmaster("sonpur"), supervisor())
-    on_the_way = upload(sonpur, record("1", true_number, miscopy, seen: "03:00"))
-    loss = accept(suresh, upload(rampur, record("1", true_number, "", seen: "05:00")))
+    on_the_way = upload(sonpur, Record { manifest: true_number, found: miscopy, seen: "03:00" })
+    loss = accept(suresh, upload(rampur, Record { manifest: true_number, seen: "05:00" }))
     expect rampur.get(loss).int_at("item.near_matches.size") == 0
     expect confirm(suresh, loss, true_number, miscopy, on_the_way) == 409
   })
@@ -437,22 +463,23 @@ test "a line shows its earliest near matches, and the others can still be confir
     with scenarios {
   with_server(() => {
     (rampur, sonpur, suresh) = (postmaster("rampur"), postmaster("sonpur"), supervisor())
-    shortage = accept(suresh, upload(rampur, record("1", "111", "", sent: "02:00")))
+    shortage = accept(suresh, upload(rampur, Record { manifest: "111", sent: "02:00" }))
     letters = "ABCDEFGHIJKLMNOPQRSTUVWXY".char_list()
     fifty = letters.map(letter => "11{letter} {letter}11").join(" ")
-    _ = upload(sonpur, record("too early", "", fifty, seen: "02:00"))
-    _ = upload(sonpur, record("fifty", "", fifty, seen: "06:00"))
+    _ = upload(sonpur, Record { reference: "too early", found: fifty, seen: "02:00" })
+    _ = upload(sonpur, Record { reference: "fifty", found: fifty, seen: "06:00" })
     expect rampur.get(shortage).int_at("item.near_matches.size") == 50
     expect rampur.get(shortage).json_at("item.may_have_more_near_matches") == "false"
 
     // The first is under the same index key as the fifty, and the second isn't.
-    earliest = upload(sonpur, record("earliest", "", each("11Z", "111Z"), seen: "03:00"))
+    earliest =
+      upload(sonpur, Record { reference: "earliest", found: each("11Z", "111Z"), seen: "03:00" })
     shown = rampur.get(shortage)
     expect shown.int_at("item.near_matches.size") == 50
     expect shown.text_at("item.near_matches.0.report") == earliest
     expect shown.json_at("item.may_have_more_near_matches") == "true"
 
-    latest = upload(sonpur, record("latest", "", "112", seen: "07:00"))
+    latest = upload(sonpur, Record { reference: "latest", found: "112", seen: "07:00" })
     expect not rampur.get(shortage).contains(latest)
     expect confirm(suresh, shortage, "111", "112", latest) == 204
     expect rampur.get(shortage).text_at("status") == "closed"
@@ -463,9 +490,11 @@ test "two supervisors can't confirm one extra as two articles" with scenarios {
   with_server(() => {
     (rampur, supervisors) = (postmaster("rampur"), [supervisor(), supervisor("tara")])
     lost = ["A11", "A12"]
-    shortages =
-      lost.map(number => accept(supervisors[0], upload(rampur, record(number, number, ""))))
-    extra = upload(rampur, record("extra", "", "A13"))
+    shortages = lost.map(number => {
+      accept(supervisors[0], upload(rampur, Record { reference: number, manifest: number }))
+    })
+
+    extra = upload(rampur, Record { reference: "extra", found: "A13" })
     statuses = simulate(
       only: [],
       () => tasks.map_index(2, i => confirm(supervisors[i], shortages[i], lost[i], "A13", extra)),
@@ -490,12 +519,12 @@ fn District.new() -> District {
 
 // Returns the shortage's path.
 fn misses(office: TestClient, mail: Str, suresh: TestClient, seen: Str = "10:00") -> Text {
-  accept(suresh, upload(office, record(mail, mail, "", sent: "06:00", seen: seen)))
+  accept(suresh, upload(office, Record { reference: mail, manifest: mail, sent: "06:00", seen }))
 }
 
 // Returns the report's id.
 fn finds(office: TestClient, mail: Str, seen: Str) -> Text {
-  upload(office, record(seen, "", mail, sent: "06:00", seen: seen))
+  upload(office, Record { reference: seen, found: mail, sent: "06:00", seen })
 }
 
 // Another article's valid number, one slip from `true_number`.
@@ -643,7 +672,13 @@ test "a line that has turned up is held until its own office finds it" with scen
 test "an office that had an article before it turned up doesn't have it back" with scenarios {
   with_server(() => {
     District { rampur, sonpur, suresh, .. } = District.new()
-    _ = upload(rampur, record("passing through", x, x, seen: "07:00"))
+    _ = upload(rampur, Record {
+      reference: "passing through",
+      manifest: x,
+      found: x,
+      seen: "07:00",
+    })
+
     shortage = misses(rampur, x, suresh)
     _ = finds(sonpur, x, "07:01")
     expect line_returns(rampur, shortage) == ["held"]
@@ -688,7 +723,8 @@ test "returns can be read after a restart, even if the disk is full" with scenar
     shortage = misses(rampur, x, suresh)
     _ = finds(sonpur, x, "12:00")
     set_disk_fault(:full)
-    expect rampur.post("/reports", record("refused", "", x, seen: "13:00")).status() == 507
+    expect try_upload(rampur, Record { reference: "refused", found: x, seen: "13:00" }).status()
+      == 507
     expect line_returns(rampur, shortage) == ["held"]
 
     kill()
@@ -804,7 +840,8 @@ test "an article that's missed again has no return until it turns up again" with
     expect returns_of(suresh) == ["{x} to tikri: held, seen at sonpur"]
     expect returns_of(rampur).is_empty() and line_returns(rampur, earlier) == ["-"]
 
-    again = accept(suresh, upload(tikri, record("again", x, "", sent: "13:00", seen: "15:00")))
+    missed_again = Record { reference: "again", manifest: x, sent: "13:00", seen: "15:00" }
+    again = accept(suresh, upload(tikri, missed_again))
     expect tikri.get(again).text_at("status") == "open" and returns_of(suresh).is_empty()
   })
 }
@@ -861,7 +898,8 @@ test "an article isn't home because another was once miscopied as its number" wi
     (slip, other) = ("1E123456785IN", lookalike)
     earlier = misses(tikri, slip, suresh)
     expect confirm(suresh, earlier, slip, other, finds(sonpur, other, "12:00")) == 204
-    later = accept(suresh, upload(rampur, record("later", slip, "", sent: "13:00", seen: "14:00")))
+    missed_later = Record { reference: "later", manifest: slip, sent: "13:00", seen: "14:00" }
+    later = accept(suresh, upload(rampur, missed_later))
     expect confirm(suresh, later, slip, true_number, finds(sonpur, true_number, "15:00")) == 204
 
     _ = finds(rampur, other, "16:00")
@@ -869,7 +907,6 @@ test "an article isn't home because another was once miscopied as its number" wi
   })
 }
 
-data NamedItem is json.Json { kind: Text, number: Text }
 data NewNote is json.Json { sent_at: Text, items: List<NamedItem> }
 
 fn note(client: TestClient, numbers: [Text], sent_at: Str, kind: Str = "article") -> Reply {
@@ -1113,28 +1150,9 @@ test "of notes and waivers that race, only those that were acknowledged count" w
 const z = "EE473100558IN"
 const listed_mail = "BO1( {x} RB20( {y} {z} ) )"
 
-// Adds a field to a record's JSON.
-fn with_field(body: Str, name: Str, value: Str) -> Text {
-  body.trim_suffix("}") + ",{json.quote(name)}:{value}}"
-}
-
-// As in a sketch, "RB20#" is a bag.
-fn with_not_found(body: Str, numbers: [Text]) -> Text {
-  items = numbers.map(number => match number.strip_suffix("#") {
-    some(label) => NamedItem { kind: "bag", number: label }
-    none => NamedItem { kind: "article", number }
-  })
-
-  with_field(body, "not_found", json.encode(items))
-}
-
-fn short(found: Str = "", manifest: Str = listed_mail, seen: Str = "10:00") -> Text {
-  with_field(full(found, manifest, seen), "rest_as_listed", "true")
-}
-
-fn full(found: Str, manifest: Str = listed_mail, seen: Str = "10:00") -> Text {
-  record("1", manifest, found, "06:00", seen)
-}
+// The tests of short records start from one of these, in which nothing is written yet.
+const full = Record { manifest: listed_mail, sent: "06:00", seen: "10:00" }
+const short = Record { ..full, rest_as_listed: true }
 
 // The sections of a report's findings that aren't empty.
 fn sections(report: Reply) -> List<Text> {
@@ -1157,7 +1175,7 @@ test "a short record with nothing in it is the same record as a copy of its mani
     with scenarios {
   with_server(() => {
     rampur = District.new().rampur
-    report = rampur.post("/reports", short())
+    report = try_upload(rampur, short)
     expect report.status() == 201 and sections(report).is_empty()
     expect office_of(rampur, x) == "rampur" and bags_of_xyz(rampur) == ["BO1", "RB20", "RB20"]
 
@@ -1166,8 +1184,8 @@ test "a short record with nothing in it is the same record as a copy of its mani
       start([])
     }
 
-    for body in [short(), full(listed_mail)] {
-      again = rampur.post("/reports", body)
+    for record in [short, Record { ..full, found: listed_mail }] {
+      again = try_upload(rampur, record)
       expect again.status() == 200 and again.body == report.body
     }
   })
@@ -1176,25 +1194,26 @@ test "a short record with nothing in it is the same record as a copy of its mani
 test "a record is read in full if `rest_as_listed` is false" with scenarios {
   with_server(() => {
     rampur = District.new().rampur
-    report = rampur.post("/reports", with_field(full(""), "rest_as_listed", "false"))
-    expect sections(report) == ["missing"] and rampur.post("/reports", full("")).body == report.body
+    report = try_upload(rampur, Record { ..full, rest_as_listed: false })
+    expect sections(report) == ["missing"] and try_upload(rampur, full).body == report.body
   })
 }
 
 test "a short record doesn't mark an unopened bag's contents as seen" with scenarios {
   with_server(() => {
     rampur = District.new().rampur
-    report = rampur.post("/reports", short("BO1( RB20# )"))
+    report = try_upload(rampur, Record { ..short, found: "BO1( RB20# )" })
     expect sections(report) == ["unchecked"] and report.int_at("findings.unchecked.size") == 2
     expect bags_of_xyz(rampur) == ["BO1", "never_seen", "never_seen"]
-    expect rampur.post("/reports", with_not_found(short("BO1( RB20# )"), [y])).body == report.body
+    expect try_upload(rampur, Record { ..short, found: "BO1( RB20# )", not_found: [y] }).body
+      == report.body
   })
 }
 
 test "an item in `not_found` stays unchecked if its bag wasn't opened" with scenarios {
   with_server(() => {
     District { rampur, suresh, .. } = District.new()
-    report = rampur.post("/reports", with_not_found(short("BO1( RB20# )"), [y]))
+    report = try_upload(rampur, Record { ..short, found: "BO1( RB20# )", not_found: [y] })
     expect report.status() == 201 and sections(report) == ["unchecked"]
     expect report.text_at("findings.unchecked.0.number") == y
     expect decide(suresh, report.text_at("id"), "accepted").status() == 200
@@ -1211,14 +1230,14 @@ fn missing_in(report: Reply) -> List<List<Text>> {
 test "an article in `not_found` is missing, until another short record finds it" with scenarios {
   with_server(() => {
     District { rampur, sonpur, suresh, .. } = District.new()
-    report = rampur.post("/reports", with_not_found(short(), ["ee 300000026 in"]))
+    report = try_upload(rampur, Record { ..short, not_found: ["ee 300000026 in"] })
     expect sections(report) == ["missing"] and missing_in(report) == [[y]]
     expect report.text_at("findings.missing.0.item.inside") == "RB20"
     expect bags_of_xyz(rampur) == ["BO1", "never_seen", "RB20"]
 
     shortage = accept(suresh, report.text_at("id"))
     expect shown_shortages(suresh).map(row => row.status) == ["open"]
-    _ = upload(sonpur, short(manifest: y, seen: "12:00"))
+    _ = upload(sonpur, Record { ..short, manifest: y, seen: "12:00" })
     expect rampur.get(shortage).text_at("status") == "closed"
     expect returns_of(suresh) == ["{y} to rampur: held, seen at sonpur"]
   })
@@ -1227,13 +1246,13 @@ test "an article in `not_found` is missing, until another short record finds it"
 test "a bag in `not_found` takes its contents with it" with scenarios {
   with_server(() => {
     rampur = District.new().rampur
-    report = rampur.post("/reports", with_not_found(short(), ["RB20#"]))
+    report = try_upload(rampur, Record { ..short, not_found: ["RB20#"] })
     expect sections(report) == ["missing"] and missing_in(report) == [["RB20", y, z]]
     expect bags_of_xyz(rampur) == ["BO1", "never_seen", "never_seen"]
 
-    again = rampur.post("/reports", with_not_found(short(), ["RB20#", y]))
+    again = try_upload(rampur, Record { ..short, not_found: ["RB20#", y] })
     expect again.status() == 200 and again.body == report.body
-    other = rampur.post("/reports", with_not_found(short(), [y]))
+    other = try_upload(rampur, Record { ..short, not_found: [y] })
     expect other.status() == 409 and other.text_at("error") == "reference_taken"
   })
 }
@@ -1241,7 +1260,7 @@ test "a bag in `not_found` takes its contents with it" with scenarios {
 test "an article that she found isn't missing with its bag" with scenarios {
   with_server(() => {
     rampur = District.new().rampur
-    report = rampur.post("/reports", with_not_found(short("BO1( {y} )"), ["RB20#"]))
+    report = try_upload(rampur, Record { ..short, found: "BO1( {y} )", not_found: ["RB20#"] })
     expect sections(report) == ["missing", "misplaced"] and missing_in(report) == [["RB20", z]]
     expect report.json_at("findings.misplaced")
       == `[{"kind":"article","number":"EE300000026IN","listed_in":"RB20","found_in":"BO1"}]`
@@ -1253,7 +1272,7 @@ test "an inner bag that she found has its contents, though the outer bag is miss
     with scenarios {
   with_server(() => {
     rampur = District.new().rampur
-    report = rampur.post("/reports", with_not_found(short("RB20( )"), ["BO1#"]))
+    report = try_upload(rampur, Record { ..short, found: "RB20( )", not_found: ["BO1#"] })
     expect sections(report) == ["missing", "misplaced"] and missing_in(report) == [["BO1", x]]
     expect report.json_at("findings.misplaced")
       == `[{"kind":"bag","number":"RB20","listed_in":"BO1"}]`
@@ -1264,7 +1283,7 @@ test "an inner bag that she found has its contents, though the outer bag is miss
 test "a short record can have a likely copying error" with scenarios {
   with_server(() => {
     rampur = District.new().rampur
-    report = rampur.post("/reports", with_not_found(short("BO1( EE200000100IN )"), [x]))
+    report = try_upload(rampur, Record { ..short, found: "BO1( EE200000100IN )", not_found: [x] })
     expect sections(report) == ["missing", "extras", "likely_copying_errors", "failed_check_digits"]
     expect missing_in(report) == [[x]]
     expect report.json_at("findings.extras")
@@ -1279,37 +1298,37 @@ test "a short record can have a likely copying error" with scenarios {
 test "a `not_found` that can't be right is refused, and nothing is stored" with scenarios {
   with_server(() => {
     rampur = District.new().rampur
-    says_false = with_field(full(""), "rest_as_listed", "false")
-    cases: List<(Text, Text)> = [
-      (with_not_found(full(""), [x]), "not_found: needs rest_as_listed"),
-      (with_not_found(says_false, [x]), "not_found: needs rest_as_listed"),
-      (with_not_found(short(), ["KL500#"]), "not_found.KL500: isn't on the manifest"),
-      (with_not_found(short(), [x, x]), "not_found.{x}: is there twice"),
-      (with_not_found(short(), [x, y, x.lower_ascii()]), "not_found.{x}: is there twice"),
-      (with_not_found(short("BO1( {x} )"), [x]), "not_found.{x}: is also in found"),
-      (with_not_found(short("BO1#"), ["BO1#"]), "not_found.BO1: is also in found"),
-      (with_not_found(short(), ["A/1"]), "not_found.A/1: must be 1 to 32 letters or digits"),
+    says_false = Record { ..full, rest_as_listed: false }
+    cases: List<(Record, Text)> = [
+      (Record { ..full, not_found: [x] }, "not_found: needs rest_as_listed"),
+      (Record { ..says_false, not_found: [x] }, "not_found: needs rest_as_listed"),
+      (Record { ..short, not_found: ["KL500#"] }, "not_found.KL500: isn't on the manifest"),
+      (Record { ..short, not_found: [x, x] }, "not_found.{x}: is there twice"),
+      (Record { ..short, not_found: [x, y, x.lower_ascii()] }, "not_found.{x}: is there twice"),
+      (Record { ..short, found: "BO1( {x} )", not_found: [x] }, "not_found.{x}: is also in found"),
+      (Record { ..short, found: "BO1#", not_found: ["BO1#"] }, "not_found.BO1: is also in found"),
+      (Record { ..short, not_found: ["A/1"] }, "not_found.A/1: must be 1 to 32 letters or digits"),
     ]
 
-    for (body, message) in cases {
-      refusal = rampur.post("/reports", body)
+    for (record, message) in cases {
+      refusal = try_upload(rampur, record)
       expect refusal.status() == 400 and refusal.text_at("message") == message
     }
 
     expect rampur.get("/reports").int_at("reports.size") == 0
     expect bags_of_xyz(rampur).all(answer => answer == "never_seen")
-    _ = upload(rampur, with_not_found(full(""), []))
+    _ = upload(rampur, Record { ..full, not_found: [] })
   })
 }
 
 test "the limit on what's found counts the rest too" with scenarios {
   with_server(() => {
     rampur = District.new().rampur
-    body = short(x, List.filled_by(2_000, i => "A{i}").join(" "))
-    refusal = rampur.post("/reports", body)
+    record = Record { ..short, manifest: List.filled_by(2_000, i => "A{i}").join(" "), found: x }
+    refusal = try_upload(rampur, record)
     expect refusal.status() == 400 and refusal.text_at("message") == "found: has over 2000 items"
 
-    report = rampur.post("/reports", with_not_found(body, ["A7"]))
+    report = try_upload(rampur, Record { ..record, not_found: ["A7"] })
     expect report.status() == 201 and missing_in(report) == [["A7"]]
     expect report.int_at("findings.extras.size") == 1
   })
@@ -1330,8 +1349,13 @@ fn District.with_slip_at_tikri() -> (District, Text) {
   report = finds(sonpur, true_number, "12:00")
   expect confirm(suresh, shortage, miscopy, true_number, report) == 204
   expect note(sonpur, [miscopy], "13:00").status() == 204
-  on_the_way = record("1", miscopy, "", sent: "13:00", seen: "14:00")
-  _ = upload(tikri, with_field(on_the_way, "rest_as_listed", "true"))
+  _ = upload(tikri, Record {
+    manifest: miscopy,
+    sent: "13:00",
+    seen: "14:00",
+    rest_as_listed: true,
+  })
+
   (district, report)
 }
 
@@ -1412,7 +1436,8 @@ test "a slip of two true numbers goes with that of its latest confirmed sighting
     _ = finds(udaipur, slip, "13:00")
     expect returns_of(udaipur).has("{lookalike} to rampur: held, seen at udaipur")
 
-    later = accept(suresh, upload(rampur, record("later", slip, "", sent: "13:00", seen: "14:00")))
+    missed_later = Record { reference: "later", manifest: slip, sent: "13:00", seen: "14:00" }
+    later = accept(suresh, upload(rampur, missed_later))
     latest = finds(tikri, true_number, "15:00")
     expect confirm(suresh, later, slip, true_number, latest) == 204
     expect returns_of(sonpur) == ["{lookalike} to rampur: held, seen at sonpur"]
@@ -1445,20 +1470,20 @@ test "a record that has both of an article's numbers gives them one location" wi
 }
 
 // Sonpur's short record of a bag that has Y listed in it.
-fn short_of_rb20(found: Str) -> Text { short(found, "RB20( {y} )", "12:00") }
+const short_of_rb20 = Record { ..short, manifest: "RB20( {y} )", seen: "12:00" }
 
 test "a short record is refused if a sealed bag's label seems to be miscopied" with scenarios {
   with_server(() => {
     District { rampur, sonpur, suresh, .. } = District.new()
     shortage = misses(rampur, y, suresh)
-    refusal = sonpur.post("/reports", short_of_rb20("RB02#"))
+    refusal = try_upload(sonpur, Record { ..short_of_rb20, found: "RB02#" })
     expect refusal.status() == 400
     for label in ["RB02", "RB20"] { expect refusal.text_at("message").contains(label) }
     expect sonpur.get("/reports").int_at("reports.size") == 0
     expect suresh.get("/articles/{y}").text_at("error") == "never_seen"
     expect rampur.get(shortage).text_at("status") == "open"
 
-    report = sonpur.post("/reports", short_of_rb20("RB20#"))
+    report = try_upload(sonpur, Record { ..short_of_rb20, found: "RB20#" })
     expect report.status() == 201 and report.text_at("findings.unchecked.0.number") == y
     expect suresh.get("/articles/{y}").text_at("error") == "never_seen"
   })
@@ -1466,8 +1491,12 @@ test "a short record is refused if a sealed bag's label seems to be miscopied" w
 
 test "a sealed bag's label isn't in doubt if the listed bag is in `not_found`" with scenarios {
   with_server(() => {
-    report =
-      District.new().sonpur.post("/reports", with_not_found(short_of_rb20("RB02#"), ["RB20#"]))
+    report = try_upload(District.new().sonpur, Record {
+      ..short_of_rb20,
+      found: "RB02#",
+      not_found: ["RB20#"],
+    })
+
     expect report.status() == 201 and missing_in(report) == [["RB20", y]]
     expect report.json_at("findings.likely_copying_errors")
       == `[{"kind":"bag","listed_as":"RB20","found_as":"RB02"}]`
@@ -1478,7 +1507,7 @@ test "a sealed bag is an extra if she wrote the listed one too, or it isn't near
   with_server(() => {
     sonpur = District.new().sonpur
     (found, extra) = each(("RB02# RB20( )", "RB02"), ("KL500#", "KL500"))
-    report = sonpur.post("/reports", short_of_rb20(found))
+    report = try_upload(sonpur, Record { ..short_of_rb20, found })
     expect report.status() == 201 and sections(report) == ["extras"]
     expect report.text_at("findings.extras.0.number") == extra
     expect sonpur.get("/articles/{y}").text_at("last_seen.inside") == "RB20"
@@ -1498,8 +1527,8 @@ test "only an unlisted sealed bag is in doubt, and only beside one that would co
       ("RB20# RB2", "RB02#", 201),
       ("BO1( RB20( A1 ) )", "BO1# RB02#", 201),
     ] {
-      body = with_field(record("{at}", manifest, found), "rest_as_listed", "true")
-      expect sonpur.post("/reports", body).status() == status
+      record = Record { reference: "{at}", manifest, found, rest_as_listed: true }
+      expect try_upload(sonpur, record).status() == status
     }
   })
 }
@@ -1509,10 +1538,15 @@ test "a short record that's already stored is a repeat, though its label is in d
     with scenarios {
   with_server(() => {
     sonpur = District.new().sonpur
-    id = upload(sonpur, full("RB02# RB20( {y} )", "RB20( {y} )", "12:00"))
-    again = sonpur.post("/reports", short_of_rb20("RB02#"))
+    id = upload(sonpur, Record {
+      ..short_of_rb20,
+      found: "RB02# RB20( {y} )",
+      rest_as_listed: none,
+    })
+
+    again = try_upload(sonpur, Record { ..short_of_rb20, found: "RB02#" })
     expect again.status() == 200 and again.text_at("id") == id
-    expect sonpur.post("/reports", short_of_rb20("RB2#")).status() == 400
+    expect try_upload(sonpur, Record { ..short_of_rb20, found: "RB2#" }).status() == 400
   })
 }
 
@@ -1522,7 +1556,8 @@ test "an office on the way doesn't take over a return by miscopying the article"
     owed = misses(rampur, true_number, suresh)
     _ = finds(sonpur, true_number, "12:00")
     expect note(sonpur, [true_number], "13:00").status() == 204
-    report = upload(tikri, record("1", true_number, miscopy, sent: "13:00", seen: "14:00"))
+    report =
+      upload(tikri, Record { manifest: true_number, found: miscopy, sent: "13:00", seen: "14:00" })
     slip = accept(suresh, report)
     expect returns_of(suresh).is_empty()
 
@@ -1546,7 +1581,7 @@ test "an article that's missed on its way back changes hands only if it turns up
     with scenarios {
   with_server(() => {
     (District { tikri, suresh, .. }, _) = District.with_x_at_sonpur()
-    overlooked = upload(tikri, record("1", x, "", sent: "13:00", seen: "14:00"))
+    overlooked = upload(tikri, Record { manifest: x, sent: "13:00", seen: "14:00" })
     is_accepted_first = each(true, false)
     if is_accepted_first { _ = accept(suresh, overlooked) }
     found_again = finds(tikri, x, "15:00")
@@ -1564,7 +1599,7 @@ test "if each office that missed an article found it itself, the last one has th
     with scenarios {
   with_server(() => {
     District { rampur, tikri, suresh, .. } = District.new()
-    _ = accept(suresh, upload(tikri, record("1", x, "", sent: "13:00", seen: "14:00")))
+    _ = accept(suresh, upload(tikri, Record { manifest: x, sent: "13:00", seen: "14:00" }))
     _ = finds(tikri, x, "15:00")
     _ = misses(rampur, x, suresh)
     expect returns_of(suresh) == ["{x} to rampur: held, seen at tikri"]
@@ -1575,10 +1610,12 @@ test "if each office that missed an article found it itself, the last one has th
 }
 
 const rb20 = "RB20( {x} {y} )"
+const y_beside_rb20 = Record { manifest: rb20, found: "RB20# {y}", sent: "06:00", seen: "10:00" }
 
 // Rampur finds RB20 empty at 14:00. Returns the shortages of X and Y.
 fn District.opens_rb20(self, sent: Str = "06:00") -> List<ShownShortage> {
-  _ = accept(@suresh, upload(@rampur, record("opened", rb20, "RB20( )", sent, "14:00")))
+  opened = Record { reference: "opened", manifest: rb20, found: "RB20( )", sent, seen: "14:00" }
+  _ = accept(@suresh, upload(@rampur, opened))
   shown_shortages(@suresh).sorted_by(row => row.item.number)
 }
 
@@ -1586,7 +1623,7 @@ test "an article that was found beside its sealed bag isn't short when that's op
     with scenarios {
   with_server(() => {
     district = District.new()
-    report = district.rampur.post("/reports", full("RB20# {y}", rb20))
+    report = try_upload(district.rampur, y_beside_rb20)
     expect sections(report) == ["misplaced", "unchecked"]
     if each(false, true) {
       kill()
@@ -1605,12 +1642,12 @@ test "an earlier sighting only counts if it was misplaced, at that office and af
     with scenarios {
   with_server(() => {
     district = District.new()
-    (finder, body, sent) = each(
-      (district.sonpur, full("RB20# {y}", rb20), "06:00"),
-      (district.rampur, short(manifest: rb20), "06:00"),
-      (district.rampur, full("RB20# {y}", rb20), "10:00"),
+    (finder, record, sent) = each(
+      (district.sonpur, y_beside_rb20, "06:00"),
+      (district.rampur, Record { ..y_beside_rb20, found: "", rest_as_listed: true }, "06:00"),
+      (district.rampur, y_beside_rb20, "10:00"),
     )
-    _ = upload(finder, body)
+    _ = upload(finder, record)
     expect district.opens_rb20(sent).map(row => row.status) == ["open", "open"]
   })
 }
@@ -1620,7 +1657,7 @@ test "a misplaced article closes its office's shortage when it's uploaded late, 
   with_server(() => {
     district = District.new()
     shortage = "/shortages/{district.opens_rb20()[1].id}"
-    report = upload(district.rampur, full("RB20# {y}", rb20))
+    report = upload(district.rampur, y_beside_rb20)
     expect district.rampur.get(shortage).text_at("status") == "closed"
     _ = decide(district.suresh, report, "rejected")
     expect district.rampur.get(shortage).text_at("status") == "open"
@@ -1668,13 +1705,21 @@ test "no request depends on how a number is spelled" (strokes: [Stroke; 5]) with
   with_server(() => {
     District { rampur, sonpur, suresh, .. } = District.new()
     spell = Map.of([x, true_number, miscopy, "BB1", "CC2"], n => ("{n}", respelled(n, strokes)))
-    plain = with_not_found(short("BB1( {x} CC2# )", "BB1( {x} CC2( ) {miscopy} )"), [miscopy])
-    var body = copy plain
-    for number, written in spell { body = body.replace(json.quote(number), json.quote(written)) }
-    report = upload(rampur, body)
-    expect rampur.post("/reports", plain).status() == 200
+    plain = Record {
+      manifest: "BB1( {x} CC2( ) {miscopy} )",
+      found: "BB1( {x} CC2# )",
+      sent: "06:00",
+      seen: "10:00",
+      rest_as_listed: true,
+      not_found: [miscopy],
+    }
 
-    (shortage, extra) = (accept(suresh, report), finds(sonpur, true_number, "12:00"))
+    var body = plain.body()
+    for number, written in spell { body = body.replace(json.quote(number), json.quote(written)) }
+    report = rampur.post("/reports", body)
+    expect report.status() == 201 and try_upload(rampur, plain).status() == 200
+
+    (shortage, extra) = (accept(suresh, report.text_at("id")), finds(sonpur, true_number, "12:00"))
     expect confirm(suresh, shortage, spell[miscopy], spell[true_number], extra) == 204
     expect note(sonpur, [spell[miscopy]], "13:00").status() == 204
     expect returns_of(suresh) == ["{miscopy} to rampur: sent, seen at sonpur"]
@@ -1700,7 +1745,12 @@ fn with_supervisor(scenario: fn()) {
 fn set_up_office(name: Str) -> Customer {
   (owner, overseer, spare) = (postmaster(name), log_in("suresh"), log_in(name))
   mark = name.upper_ascii()
-  report = upload(owner, record("{name}-1", "{mark}11 {mark}BAG#", "{mark}12 {mark}BAG#"))
+  report = upload(owner, Record {
+    reference: "{name}-1",
+    manifest: "{mark}11 {mark}BAG#",
+    found: "{mark}12 {mark}BAG#",
+  })
+
   expect decide(overseer, report, "accepted").status() == 200
   shortage = "/shortages/{owner.get("/shortages").text_at("shortages.0.id")}"
   for reopen in [false, true] {
@@ -1708,15 +1758,26 @@ fn set_up_office(name: Str) -> Customer {
   }
 
   mail = "{mark}OUTER( {mark}33 {mark}INNER# )"
-  expect decide(overseer, upload(owner, record("{name}-2", mail, mail)), "rejected").status() == 200
-  in_full = record("{name}-3", "{mark}BAG# {mark}55", "{mark}BAG# {mark}56")
-  _ = upload(owner, with_field(in_full, "rest_as_listed", "false"))
-  as_listed = with_field(record("{name}-6", "{mark}44 {mark}SACK#", ""), "rest_as_listed", "true")
-  _ = upload(owner, with_not_found(as_listed, ["{mark}44", "{mark}SACK#"]))
+  as_listed = upload(owner, Record { reference: "{name}-2", manifest: mail, found: mail })
+  expect decide(overseer, as_listed, "rejected").status() == 200
+  _ = upload(owner, Record {
+    reference: "{name}-3",
+    manifest: "{mark}BAG# {mark}55",
+    found: "{mark}BAG# {mark}56",
+    rest_as_listed: false,
+  })
+
+  _ = upload(owner, Record {
+    reference: "{name}-6",
+    manifest: "{mark}44 {mark}SACK#",
+    rest_as_listed: true,
+    not_found: ["{mark}44", "{mark}SACK#"],
+  })
+
   relief = postmaster("{name}-relief")
   strays = "{mark}77 {mark}88 {mark}99"
-  _ = accept(overseer, upload(relief, record("{name}-4", strays, "")))
-  _ = upload(owner, record("{name}-5", "", strays))
+  _ = accept(overseer, upload(relief, Record { reference: "{name}-4", manifest: strays }))
+  _ = upload(owner, Record { reference: "{name}-5", found: strays })
   expect note(owner, ["{mark}77"], "06:00").status() == 204
   expect waive(overseer, "{mark}88").status() == 204
   expect log_in("head").delete("/staff/{name}-relief").status() == 204
@@ -1747,16 +1808,17 @@ test "each route keeps offices apart, except for tracking an item" with scenario
 test "an office can't tell that another has a report or a shortage" with scenarios {
   two_worlds.run(with_server, worlds => {
     (rampur, sonpur, suresh) = (postmaster("rampur"), postmaster("sonpur"), supervisor())
-    _ = accept(suresh, upload(sonpur, record("1", "A11", "A12 A22 A33")))
-    _ = accept(suresh, upload(rampur, record("1", "A33", "")))
+    _ = accept(suresh, upload(sonpur, Record { manifest: "A11", found: "A12 A22 A33" }))
+    _ = accept(suresh, upload(rampur, Record { manifest: "A33" }))
 
     // An office is told whose mail it holds, so A22 moves on.
-    _ = upload(postmaster("tikri"), record("1", "", "A22", seen: "06:00"))
+    _ = upload(postmaster("tikri"), Record { found: "A22", seen: "06:00" })
     secret = worlds.secretly(
       owner: rampur,
       outsiders: [sonpur, log_in("head"), anonymous()],
       () => {
-        rampur.get(accept(suresh, upload(rampur, record("2", "BB( A11 A22 )", ""))))
+        report = upload(rampur, Record { reference: "2", manifest: "BB( A11 A22 )" })
+        rampur.get(accept(suresh, report))
       },
     )
 
@@ -1918,14 +1980,19 @@ fn Trial.new() -> Trial {
 }
 
 fn Trial.post(self, reference: Str, mail: Mail) -> Reply {
-  var body =
-    record(reference, mail.manifest, mail.found, on_the_hour(mail.sent), on_the_hour(mail.seen))
-  if mail.not_found is some(numbers) {
-    marked = numbers.map(number => if model.bags.has(number) { "{number}#" } else { number })
-    body = with_not_found(with_field(body, "rest_as_listed", "true"), marked)
-  }
+  not_found = mail.not_found.map(numbers => {
+    numbers.map(number => if model.bags.has(number) { "{number}#" } else { number })
+  })
 
-  @branches[Int(mail.branch)].post("/reports", body)
+  try_upload(@branches[Int(mail.branch)], Record {
+    reference,
+    manifest: mail.manifest,
+    found: mail.found,
+    sent: on_the_hour(mail.sent),
+    seen: on_the_hour(mail.seen),
+    rest_as_listed: not_found.map(_ => true),
+    not_found,
+  })
 }
 
 fn Trial.send(edit self, mail: Mail) {
@@ -2161,15 +2228,15 @@ test "a slip in a sealed bag's label never makes anything count as seen" (mail: 
     trial = Trial.new()
     for at, drawn in mail {
       in_sight = sketch.sketched(drawn.mail(is_short: false).found).items()
-      short = drawn.unnoticed()
-      reply = trial.post("{at}", short)
+      unnoticed = drawn.unnoticed()
+      reply = trial.post("{at}", unnoticed)
       for number in model.articles + model.bags {
         if trial.suresh.get("/{model.kind_of(number)}s/{number}").status() != 404 {
           expect reply.status() == 201 and in_sight.any(item => item.number == number)
         }
       }
 
-      expect reply.status() == if short.has_label_in_doubt() { 400 } else { 201 }
+      expect reply.status() == if unnoticed.has_label_in_doubt() { 400 } else { 201 }
       if reply.status() == 201 { _ = decide(trial.suresh, reply.text_at("id"), "rejected") }
     }
   })
