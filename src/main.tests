@@ -1,42 +1,22 @@
 // These tests run the real server on a simulated network, disk and clock.
 import json
 import tasks
-import time
 import server/access_test { Customer }
 import server/request_search
 import server/scenarios {
-  Reply, TestClient, anonymous, as_user, kill, power_loss, set_disk_fault, start, wait,
+  Reply, TestClient, anonymous, kill, power_loss, set_disk_fault, start, wait,
 }
 import server/two_worlds
 import ./drawn_mail { DrawnFind, DrawnMail, DrawnSlip, DrawnStray, Pick }
 import ./model { Branch, Loss, Mail, Pairing, Paperwork, Seen, Upload }
+import ./scenes/requests {
+  Record, accept, confirm, decide, log_in, moment, new_staff, note, postmaster, supervisor,
+  try_confirm, try_login, try_upload, upload, waive,
+}
 import ./sketch
 
-fn with_server(scenario: fn()) {
+pub fn with_server(scenario: fn()) {
   scenarios.run(main, settings: ["ADMIN_NAME=head", "ADMIN_PASSWORD=head password"], scenario)
-}
-
-fn try_login(name: Str, password: Str) -> Reply {
-  anonymous().post("/login", json.object().put("name", name).put("password", password).finish())
-}
-
-fn log_in(name: Str) -> TestClient { as_user(name).with_login(try_login(name, "{name} password")) }
-
-data NewStaff is json.Json { name: Text, password: Text, role: Text, office: Text? }
-
-fn new_staff(name: Str, role: Str, office: Str? = none) -> Text {
-  json.encode(NewStaff { name, password: "{name} password", role, office })
-}
-
-// Adds an office's postmaster, who is named after it.
-fn postmaster(office: Str) -> TestClient {
-  expect log_in("head").post("/staff", new_staff(office, "postmaster", office)).status() == 201
-  log_in(office)
-}
-
-fn supervisor(name: Str = "suresh") -> TestClient {
-  expect log_in("head").post("/staff", new_staff(name, "supervisor")).status() == 201
-  log_in(name)
 }
 
 test "only the admin adds and removes staff" with scenarios {
@@ -64,53 +44,6 @@ test "staff can replace the password that the admin gave them" with scenarios {
     expect try_login("rampur", "rampur password").status() == 401
     expect try_login("rampur", "only I know this").status() == 200
   })
-}
-
-// A scene starts just after 09:00 on this day.
-fn today(time: Str) -> Text { "2027-03-01T{time}:00Z" }
-
-data NamedItem is json.Json { kind: Text, number: Text }
-
-// An opening record. Its two sides are sketches, and as in those, "RB20#" in `not_found` is a bag.
-// A field that's none is left out of the request.
-data Record {
-  reference: Text = "1",
-  manifest: Text = "",
-  found: Text = "",
-  sent: Text = "01:00",
-  seen: Text = "05:00",
-  rest_as_listed: Bool? = none,
-  not_found: List<Text>? = none,
-}
-
-fn Record.body(self) -> Text {
-  var body = json.object()
-    .put("reference", @reference)
-    .put("dispatched_at", today(@sent))
-    .put("observed_at", today(@seen))
-    .raw("manifest", sketch.as_json(@manifest))
-    .raw("found", sketch.as_json(@found))
-  if @rest_as_listed is some(is_short) { body = body.put("rest_as_listed", is_short) }
-  if @not_found is some(words) { body = body.put("not_found", words.map(named_item)) }
-  body.finish()
-}
-
-fn named_item(word: Text) -> NamedItem {
-  match word.strip_suffix("#") {
-    some(label) => NamedItem { kind: "bag", number: label }
-    none => NamedItem { kind: "article", number: word }
-  }
-}
-
-fn try_upload(client: TestClient, record: Record) -> Reply {
-  client.post("/reports", record.body())
-}
-
-// Returns the report's id.
-fn upload(client: TestClient, record: Record) -> Text {
-  reply = try_upload(client, record)
-  expect reply.status() == 201
-  reply.text_at("id")
 }
 
 test "an upload gets a report, which its office and the supervisor can read" with scenarios {
@@ -226,10 +159,6 @@ test "an unopened bag's contents aren't seen until it's opened" with scenarios {
   })
 }
 
-fn decide(client: TestClient, id: Str, verdict: Str) -> Reply {
-  client.post("/reports/{id}/decision", json.object().put("verdict", verdict).finish())
-}
-
 test "a supervisor accepts a report, and a postmaster can't" with scenarios {
   with_server(() => {
     (rampur, suresh) = (postmaster("rampur"), supervisor())
@@ -254,14 +183,6 @@ test "rejecting a report takes back what it said was seen" with scenarios {
     expect decide(suresh, mistake, "rejected").status() == 200
     expect office_of(suresh, "A11") == "rampur"
   })
-}
-
-// Accepts a report that has one shortage, and returns the shortage's path.
-fn accept(client: TestClient, report_id: Str) -> Text {
-  expect decide(client, report_id, "accepted").status() == 200
-  newest = client.get("/shortages")
-  expect newest.text_at("shortages.0.report") == report_id
-  "/shortages/{newest.text_at("shortages.0.id")}"
 }
 
 test "another office's extra closes a shortage, until its report is rejected" with scenarios {
@@ -325,39 +246,6 @@ test "an upload that races with two acceptances closes the one shortage" with sc
     listed = suresh.get("/shortages")
     expect listed.int_at("shortages.size") == 1 and listed.text_at("shortages.0.status") == "closed"
   })
-}
-
-data NewConfirmation is json.Json {
-  kind: Text,
-  listed_as: Text,
-  found_as: Text,
-  report: Text,
-  reopen: Bool?,
-}
-
-fn try_confirm(
-  client: TestClient,
-  shortage: Str,
-  listed_as: Str,
-  found_as: Str,
-  report: Str,
-  kind: Str = "article",
-  reopen: Bool? = none,
-) -> Reply {
-  body = json.encode(NewConfirmation { kind, listed_as, found_as, report, reopen })
-  client.post("{shortage}/confirmations", body)
-}
-
-fn confirm(
-  client: TestClient,
-  shortage: Str,
-  listed_as: Str,
-  found_as: Str,
-  report: Str,
-  kind: Str = "article",
-  reopen: Bool? = none,
-) -> Int {
-  try_confirm(client, shortage, listed_as, found_as, report, kind, reopen).status()
 }
 
 // Whether a confirmation was refused for the sake of the shortage at this path.
@@ -907,21 +795,10 @@ test "an article isn't home because another was once miscopied as its number" wi
   })
 }
 
-data NewNote is json.Json { sent_at: Text, items: List<NamedItem> }
-
-fn note(client: TestClient, numbers: [Text], sent_at: Str, kind: Str = "article") -> Reply {
-  items = numbers.map(number => NamedItem { kind, number })
-  client.post("/returns/sent", json.encode(NewNote { sent_at: today(sent_at), items }))
-}
-
 fn is_not_held(reply: Reply, number: Str) -> Bool {
   reply.status() == 409
     and reply.text_at("error") == "not_held_here"
     and reply.text_at("message").contains(number)
-}
-
-fn moment(time_of_day: Str) -> Moment {
-  time.parse(today(time_of_day)) else panic("it isn't a time")
 }
 
 // Rampur has missed X, and Sonpur has found it at 12:00, in the report whose id is returned.
@@ -1001,17 +878,6 @@ test "a note's time is checked after its items, and its numbers are read as else
     expect note(sonpur, written, each("12:00", "20:04")).status() == 204
     expect shown_returns(sonpur)[0].status == "sent"
   })
-}
-
-data NewWaiver is json.Json { kind: Text, number: Text, reason: Text }
-
-fn waive(
-  client: TestClient,
-  number: Str,
-  reason: Str = "Delivered",
-  kind: Str = "article",
-) -> Reply {
-  client.post("/returns/waivers", json.encode(NewWaiver { kind, number, reason }))
 }
 
 fn has_nothing_to_waive(reply: Reply) -> Bool {
@@ -1839,8 +1705,6 @@ test "an office can't tell that another has a report or a shortage" with scenari
 test "no sequence of requests breaks a rule" (seed: request_search.Seed) with scenarios {
   request_search.run(with_supervisor, seed, set_up_office)
 }
-
-// The rest of this file compares the service with src/model.tests.
 
 data ShownPlace is json.Json { office: Text, observed_at: Moment, inside: Text?, report: Text }
 data ShownItem { number: Text }
