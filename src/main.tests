@@ -3,12 +3,17 @@ import json
 import tasks
 import server/access_test { Customer }
 import server/request_search
-import server/scenarios {
-  Reply, TestClient, anonymous, kill, power_loss, set_disk_fault, start, wait,
-}
+import server/scenarios { Reply, TestClient, anonymous, kill, power_loss, set_disk_fault, start }
 import server/two_worlds
 import ./drawn_mail { DrawnFind, DrawnMail, DrawnSlip, DrawnStray, Pick }
 import ./model { Branch, Loss, Mail, Pairing, Paperwork, Seen, Upload }
+import ./scenes/district {
+  District, finds, lookalike, miscopy, misses, shortages_and_locations, true_number, x, y,
+}
+import ./scenes/replies {
+  ShownFindings, ShownNote, ShownPlace, ShownShortage, is_not_held, line_returns, missing_in,
+  office_of, place_of, returns_of, sections, shown_returns, shown_shortages, warns_of,
+}
 import ./scenes/requests {
   Record, accept, confirm, decide, log_in, moment, new_staff, note, postmaster, supervisor,
   try_confirm, try_login, try_upload, upload, waive,
@@ -119,10 +124,6 @@ test "whatever fails, an acknowledged upload is kept and a repeat isn't counted 
 
     expect rampur.get("/reports").int_at("reports.size") == 1
   })
-}
-
-fn office_of(client: TestClient, article: Str) -> Text {
-  client.get("/articles/{article}").text_at("last_seen.office")
 }
 
 test "a location goes by observation time, whichever upload comes first" with scenarios {
@@ -247,16 +248,6 @@ test "an upload that races with two acceptances closes the one shortage" with sc
     expect listed.int_at("shortages.size") == 1 and listed.text_at("shortages.0.status") == "closed"
   })
 }
-
-// Whether a confirmation was refused for the sake of the shortage at this path.
-fn warns_of(reply: Reply, shortage: Str) -> Bool {
-  reply.status() == 409
-    and reply.text_at("error") == "would_reopen"
-    and reply.text_at("message").contains(shortage.trim_prefix("/shortages/"))
-}
-
-const true_number = "EE123456785IN"
-const miscopy = "EE124356785IN"
 
 test "a near match at another office closes a shortage only once it's confirmed" with scenarios {
   with_server(() => {
@@ -392,37 +383,6 @@ test "two supervisors can't confirm one extra as two articles" with scenarios {
   })
 }
 
-// Three offices on an evening, whose mail was all dispatched at 06:00.
-data District { rampur: TestClient, sonpur: TestClient, tikri: TestClient, suresh: TestClient }
-
-fn District.new() -> District {
-  wait(11h)
-  District {
-    rampur: postmaster("rampur"),
-    sonpur: postmaster("sonpur"),
-    tikri: postmaster("tikri"),
-    suresh: supervisor(),
-  }
-}
-
-// Returns the shortage's path.
-fn misses(office: TestClient, mail: Str, suresh: TestClient, seen: Str = "10:00") -> Text {
-  accept(suresh, upload(office, Record { reference: mail, manifest: mail, sent: "06:00", seen }))
-}
-
-// Returns the report's id.
-fn finds(office: TestClient, mail: Str, seen: Str) -> Text {
-  upload(office, Record { reference: seen, found: mail, sent: "06:00", seen })
-}
-
-// Another article's valid number, one slip from `true_number`.
-const lookalike = "RE123456785IN"
-
-fn shortages_and_locations(suresh: TestClient) -> List<Text> {
-  paths: List<Text> = ["/shortages", "/articles/{true_number}", "/articles/{lookalike}"]
-  paths.map(path => suresh.get(path).body)
-}
-
 test "it takes `reopen` to confirm an extra that closed another shortage" with scenarios {
   with_server(() => {
     District { rampur, sonpur, tikri, suresh } = District.new()
@@ -532,15 +492,6 @@ test "a line says that there may be more, if labels that aren't near hide a near
   })
 }
 
-const x = "EE200000010IN"
-const y = "EE300000026IN"
-
-// Each line's `return`, or "-" if it leaves that out.
-fn line_returns(client: TestClient, shortage: Str) -> List<Text> {
-  shown = json.decode<ShownShortage>(client.get(shortage).body)
-  ([shown.item] + shown.contents).map(line => line.return_status else "-")
-}
-
 test "a line that has turned up is held until its own office finds it" with scenarios {
   with_server(() => {
     District { rampur, sonpur, tikri, suresh } = District.new()
@@ -619,28 +570,6 @@ test "returns can be read after a restart, even if the disk is full" with scenar
     start([])
     expect line_returns(rampur, shortage) == ["held"]
   })
-}
-
-data ShownNote { sent_at: Moment, by: Text }
-data ShownWaiver { reason: Text, by: Text, at: Moment }
-
-data ShownReturn is json.Json {
-  kind: Text,
-  number: Text,
-  to: Text,
-  last_seen: ShownPlace,
-  status: Text,
-  waived: ShownWaiver?,
-  sent: ShownNote?,
-}
-
-fn shown_returns(client: TestClient, query: Str = "") -> List<ShownReturn> {
-  json.decode<List<ShownReturn>>(client.get("/returns?{query}").json_at("returns"))
-}
-
-fn returns_of(client: TestClient, query: Str = "") -> List<Text> {
-  shown_returns(client, query)
-    .map(row => "{row.number} to {row.to}: {row.status}, seen at {row.last_seen.office}")
 }
 
 test "a return is shown to the office that missed it, its finder and the supervisor"
@@ -793,20 +722,6 @@ test "an article isn't home because another was once miscopied as its number" wi
     _ = finds(rampur, other, "16:00")
     expect returns_of(suresh) == ["{slip} to rampur: held, seen at sonpur"]
   })
-}
-
-fn is_not_held(reply: Reply, number: Str) -> Bool {
-  reply.status() == 409
-    and reply.text_at("error") == "not_held_here"
-    and reply.text_at("message").contains(number)
-}
-
-// Rampur has missed X, and Sonpur has found it at 12:00, in the report whose id is returned.
-fn District.with_x_at_sonpur() -> (District, Text) {
-  district = District.new()
-  _ = misses(district.rampur, x, district.suresh)
-  report = finds(district.sonpur, x, "12:00")
-  (district, report)
 }
 
 test "only the office that holds an article notes it as sent, and its first note stays"
@@ -1020,15 +935,6 @@ const listed_mail = "BO1( {x} RB20( {y} {z} ) )"
 const full = Record { manifest: listed_mail, sent: "06:00", seen: "10:00" }
 const short = Record { ..full, rest_as_listed: true }
 
-// The sections of a report's findings that aren't empty.
-fn sections(report: Reply) -> List<Text> {
-  all: List<Text> = [
-    "missing", "misplaced", "extras", "likely_copying_errors", "failed_check_digits", "unchecked",
-  ]
-
-  all.filter(name => report.int_at("findings.{name}.size") > 0)
-}
-
 // The bags that X, Y and Z were last seen inside.
 fn bags_of_xyz(client: TestClient) -> List<Text> {
   [x, y, z].map(number => {
@@ -1085,12 +991,6 @@ test "an item in `not_found` stays unchecked if its bag wasn't opened" with scen
     expect decide(suresh, report.text_at("id"), "accepted").status() == 200
     expect shown_shortages(suresh).is_empty()
   })
-}
-
-// Each missing item, followed by its contents.
-fn missing_in(report: Reply) -> List<List<Text>> {
-  missing = json.decode<ShownFindings>(report.json_at("findings")).missing
-  missing.map(entry => ([entry.item] + entry.contents).map(item => item.number))
 }
 
 test "an article in `not_found` is missing, until another short record finds it" with scenarios {
@@ -1198,12 +1098,6 @@ test "the limit on what's found counts the rest too" with scenarios {
     expect report.status() == 201 and missing_in(report) == [["A7"]]
     expect report.int_at("findings.extras.size") == 1
   })
-}
-
-// The office and the time of an article's last known location.
-fn place_of(client: TestClient, article: Str) -> (Text, Moment) {
-  place = json.decode<ShownPlace>(client.get("/articles/{article}").json_at("last_seen"))
-  (place.office, place.observed_at)
 }
 
 // Sonpur has found the article that Rampur's list miscopied, in the report whose id is returned.
@@ -1706,37 +1600,6 @@ test "no sequence of requests breaks a rule" (seed: request_search.Seed) with sc
   request_search.run(with_supervisor, seed, set_up_office)
 }
 
-data ShownPlace is json.Json { office: Text, observed_at: Moment, inside: Text?, report: Text }
-data ShownItem { number: Text }
-data ShownMissing { item: ShownItem, contents: List<ShownItem> }
-
-data ShownFindings is json.Json {
-  missing: List<ShownMissing>,
-  misplaced: List<ShownItem>,
-  unchecked: List<ShownItem>,
-}
-
-data ShownMatch { found_as: Text, report: Text }
-
-data ShownLine {
-  number: Text,
-  turned_up: ShownPlace?,
-  near_matches: List<ShownMatch>,
-  may_have_more_near_matches: Bool,
-  return_status: Text?,
-}
-
-ShownLine is json.Json { return_status as "return" }
-
-data ShownShortage is json.Json {
-  id: Text,
-  report: Text,
-  office: Text,
-  status: Text,
-  item: ShownLine,
-  contents: List<ShownLine>,
-}
-
 fn shown_place(seen: Seen) -> ShownPlace {
   ShownPlace {
     office: seen.by.mail.branch.name,
@@ -1747,10 +1610,6 @@ fn shown_place(seen: Seen) -> ShownPlace {
 }
 
 fn on_the_hour(hour: Int) -> Text { "{hour.zero_pad(2)}:00" }
-
-fn shown_shortages(client: TestClient, query: Str = "") -> List<ShownShortage> {
-  json.decode<List<ShownShortage>>(client.get("/shortages?limit=200{query}").json_at("shortages"))
-}
 
 fn row_for(rows: [ShownShortage], loss: Loss) -> ShownShortage {
   rows.first_where(row => row.report == loss.short.id and row.item.number == loss.numbers[0])
