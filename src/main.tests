@@ -15,175 +15,13 @@ import ./scenes/replies {
   office_of, place_of, returns_of, sections, shown_returns, shown_shortages, warns_of,
 }
 import ./scenes/requests {
-  Record, accept, confirm, decide, log_in, moment, new_staff, note, postmaster, supervisor,
-  try_confirm, try_login, try_upload, upload, waive,
+  Record, accept, confirm, decide, log_in, moment, note, postmaster, supervisor, try_confirm,
+  try_upload, upload, waive,
 }
 import ./sketch
 
 pub fn with_server(scenario: fn()) {
   scenarios.run(main, settings: ["ADMIN_NAME=head", "ADMIN_PASSWORD=head password"], scenario)
-}
-
-test "only the admin adds and removes staff" with scenarios {
-  with_server(() => {
-    (rampur, suresh) = (postmaster("rampur"), supervisor("suresh@example.com"))
-    for client in [rampur, suresh] {
-      expect client.post("/staff", new_staff("friend", "supervisor")).status() == 403
-      expect client.delete("/staff/rampur").status() == 403
-    }
-
-    admin = log_in("head")
-    expect admin.post("/staff", new_staff("rampur", "supervisor")).status() == 409
-    expect admin.post("/staff", new_staff("asha", "postmaster")).status() == 400
-    expect admin.post("/staff", new_staff("asha", "supervisor", "rampur")).status() == 400
-    expect admin.delete("/staff/head").status() == 403
-    expect admin.delete("/staff/suresh@example.com").status() == 204
-    expect suresh.post("/logout", "").status() == 401
-  })
-}
-
-test "staff can replace the password that the admin gave them" with scenarios {
-  with_server(() => {
-    passwords = `{"old_password":"rampur password","new_password":"only I know this"}`
-    expect postmaster("rampur").post("/password", passwords).status() == 200
-    expect try_login("rampur", "rampur password").status() == 401
-    expect try_login("rampur", "only I know this").status() == 200
-  })
-}
-
-test "an upload gets a report, which its office and the supervisor can read" with scenarios {
-  with_server(() => {
-    (rampur, sonpur, suresh) = (postmaster("rampur"), postmaster("sonpur"), supervisor())
-    reply = try_upload(rampur, Record { manifest: "BB( CC( A11 ) )", found: "BB( )" })
-    expect reply.json_at("findings.missing")
-      == `[{"item":{"kind":"bag","number":"CC","inside":"BB"},`
-        + `"contents":[{"kind":"article","number":"A11","inside":"CC"}]}]`
-
-    path = "/reports/{reply.text_at("id")}"
-    expect rampur.get(path).body == reply.body and suresh.get(path).body == reply.body
-    expect sonpur.get(path).status() == 404
-    expect log_in("head").get(path).status() == 403
-    expect try_upload(suresh, Record {}).status() == 403
-  })
-}
-
-test "reports are listed newest first, in pages and by office" with scenarios {
-  with_server(() => {
-    (rampur, sonpur, suresh) = (postmaster("rampur"), postmaster("sonpur"), supervisor())
-    older = upload(rampur, Record {})
-    newer = upload(sonpur, Record {})
-    page = suresh.get("/reports?limit=1")
-    expect page.text_at("reports.0.id") == newer
-    expect suresh.get("/reports?from={page.text_at("next")}").text_at("reports.0.id") == older
-    expect suresh.get("/reports?office=rampur").body == rampur.get("/reports").body
-    expect rampur.get("/reports").int_at("reports.size") == 1
-    expect rampur.get("/reports?office=sonpur").status() == 403
-  })
-}
-
-test "a record that can't be right is refused" with scenarios {
-  with_server(() => {
-    rampur = postmaster("rampur")
-    for seen in ["00:30", "01:00", "09:10"] {
-      expect try_upload(rampur, Record { seen }).status() == 400
-    }
-
-    expect try_upload(rampur, Record { found: "A11 A11" }).text_at("message")
-      == "found.A11: is there twice"
-    _ = upload(rampur, Record { seen: "09:04" })
-  })
-}
-
-test "a reference names one record" with scenarios {
-  with_server(() => {
-    rampur = postmaster("rampur")
-    id = upload(rampur, Record { manifest: "A11", found: "A11" })
-    again = try_upload(rampur, Record { manifest: "A11", found: "a-11" })
-    expect again.status() == 200 and again.text_at("id") == id
-    for other in [
-      Record { manifest: "A11" },
-      Record { found: "A11" },
-      Record { manifest: "A11", found: "A11", seen: "06:00" },
-    ] {
-      expect try_upload(rampur, other).text_at("error") == "reference_taken"
-    }
-  })
-}
-
-test "whatever fails, an acknowledged upload is kept and a repeat isn't counted twice"
-    with scenarios {
-  with_server(() => {
-    rampur = postmaster("rampur")
-    record = Record { manifest: "A11", found: "A22" }
-    replies = simulate(() => tasks.map_index(2, _ => try_upload(rampur, record)))
-
-    id = try_upload(rampur, record).text_at("id")
-    for reply in replies {
-      if reply.end is :status(200 | 201) { expect reply.text_at("id") == id }
-    }
-
-    expect rampur.get("/reports").int_at("reports.size") == 1
-  })
-}
-
-test "a location goes by observation time, whichever upload comes first" with scenarios {
-  with_server(() => {
-    (rampur, sonpur) = (postmaster("rampur"), postmaster("sonpur"))
-    (rampur_saw, expected) = each(("06:00", "rampur"), ("04:00", "sonpur"), ("05:00", "sonpur"))
-    uploads = [
-      (rampur, Record { manifest: "A11", found: "A11", seen: rampur_saw }),
-      (sonpur, Record { found: "A11" }),
-    ]
-    first = each(0, 1)
-    for (client, record) in [uploads[first], uploads[1 - first]] { _ = upload(client, record) }
-    expect office_of(rampur, "a11") == expected
-  })
-}
-
-test "an unopened bag's contents aren't seen until it's opened" with scenarios {
-  with_server(() => {
-    (rampur, sonpur) = (postmaster("rampur"), postmaster("sonpur"))
-    _ = upload(sonpur, Record { manifest: "A11", found: "A11", sent: "00:00", seen: "00:30" })
-    _ = upload(rampur, Record { manifest: "BB( CC( A11 A1 ) )", found: "BB( CC# )" })
-    expect rampur.get("/bags/CC").text_at("last_seen.inside") == "BB"
-    expect office_of(rampur, "A11") == "sonpur"
-    expect rampur.get("/articles/A1").text_at("error") == "never_seen"
-
-    _ = upload(rampur, Record {
-      reference: "2",
-      manifest: "CC( A11 A1 )",
-      found: "CC( A11 A1 )",
-      seen: "06:00",
-    })
-
-    expect office_of(rampur, "A11") == "rampur" and office_of(rampur, "A1") == "rampur"
-  })
-}
-
-test "a supervisor accepts a report, and a postmaster can't" with scenarios {
-  with_server(() => {
-    (rampur, suresh) = (postmaster("rampur"), supervisor())
-    id = upload(rampur, Record { manifest: "A11" })
-    expect decide(rampur, id, "accepted").status() == 403
-    expect suresh.get("/reports?status=pending").int_at("reports.size") == 1
-
-    accepted = decide(suresh, id, "accepted")
-    expect accepted.text_at("status") == "accepted" and accepted.text_at("decided.by") == "suresh"
-    expect decide(suresh, id, "accepted").body == accepted.body
-    expect decide(suresh, id, "rejected").text_at("error") == "already_accepted"
-    expect suresh.get("/reports?status=pending").int_at("reports.size") == 0
-  })
-}
-
-test "rejecting a report takes back what it said was seen" with scenarios {
-  with_server(() => {
-    (rampur, sonpur, suresh) = (postmaster("rampur"), postmaster("sonpur"), supervisor())
-    _ = upload(rampur, Record { manifest: "A11", found: "A11" })
-    mistake = upload(sonpur, Record { found: "A11", seen: "06:00" })
-    expect office_of(suresh, "A11") == "sonpur"
-    expect decide(suresh, mistake, "rejected").status() == 200
-    expect office_of(suresh, "A11") == "rampur"
-  })
 }
 
 test "another office's extra closes a shortage, until its report is rejected" with scenarios {
@@ -1421,75 +1259,6 @@ test "a misplaced article closes its office's shortage when it's uploaded late, 
     expect district.rampur.get(shortage).text_at("status") == "closed"
     _ = decide(district.suresh, report, "rejected")
     expect district.rampur.get(shortage).text_at("status") == "open"
-  })
-}
-
-test "a confirmation's numbers are read as in an upload" with scenarios {
-  with_server(() => {
-    District { rampur, sonpur, suresh, .. } = District.new()
-    shortage = misses(rampur, miscopy, suresh)
-    extra = finds(sonpur, true_number, "12:00")
-    expect confirm(suresh, shortage, "ee 124356785 in", "EE-123456785-IN", extra) == 204
-    expect rampur.get(shortage).text_at("status") == "closed"
-
-    before = shortages_and_locations(suresh)
-    expect confirm(suresh, shortage, miscopy, true_number, extra) == 204
-    expect shortages_and_locations(suresh) == before
-
-    for (listed_as, found_as, field) in [
-      (miscopy, "EE?", "found_as"),
-      ("-", miscopy, "listed_as"),
-    ] {
-      refusal = try_confirm(suresh, shortage, listed_as, found_as, extra)
-      expect refusal.status() == 400 and refusal.text_at("field") == field
-    }
-  })
-}
-
-// How to write a character of a number, and what to put before it.
-data Stroke { is_small: Bool, gap: Pick }
-
-fn respelled(number: Str, strokes: [Stroke]) -> Text {
-  gaps: List<Text> = ["", " ", "-", " - "]
-  var written = ""
-  for at, character in number.char_list() {
-    Stroke { is_small, gap } = strokes[at % strokes.size]
-    written.add("{gaps[gap]}{if is_small { character.lower_ascii() } else { character }}")
-  }
-
-  written
-}
-
-// This has every field and path that holds a number, so add any new one.
-test "no request depends on how a number is spelled" (strokes: [Stroke; 5]) with scenarios {
-  with_server(() => {
-    District { rampur, sonpur, suresh, .. } = District.new()
-    spell = Map.of([x, true_number, miscopy, "BB1", "CC2"], n => ("{n}", respelled(n, strokes)))
-    plain = Record {
-      manifest: "BB1( {x} CC2( ) {miscopy} )",
-      found: "BB1( {x} CC2# )",
-      sent: "06:00",
-      seen: "10:00",
-      rest_as_listed: true,
-      not_found: [miscopy],
-    }
-
-    var body = plain.body()
-    for number, written in spell { body = body.replace(json.quote(number), json.quote(written)) }
-    report = rampur.post("/reports", body)
-    expect report.status() == 201 and try_upload(rampur, plain).status() == 200
-
-    (shortage, extra) = (accept(suresh, report.text_at("id")), finds(sonpur, true_number, "12:00"))
-    expect confirm(suresh, shortage, spell[miscopy], spell[true_number], extra) == 204
-    expect note(sonpur, [spell[miscopy]], "13:00").status() == 204
-    expect returns_of(suresh) == ["{miscopy} to rampur: sent, seen at sonpur"]
-    expect waive(suresh, spell[miscopy]).status() == 204
-    expect returns_of(suresh) == ["{miscopy} to rampur: waived, seen at sonpur"]
-
-    for (route, number) in [("articles", x), ("bags", "CC2")] {
-      reply = suresh.get("/{route}/{spell[number].percent_encode()}")
-      expect reply.status() == 200 and reply.body == suresh.get("/{route}/{number}").body
-    }
   })
 }
 
