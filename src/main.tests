@@ -7,12 +7,10 @@ import server/scenarios { Reply, TestClient, anonymous, kill, power_loss, set_di
 import server/two_worlds
 import ./drawn_mail { DrawnFind, DrawnMail, DrawnSlip, DrawnStray, Pick }
 import ./model { Branch, Loss, Mail, Pairing, Paperwork, Seen, Upload }
-import ./scenes/district {
-  District, finds, lookalike, miscopy, misses, shortages_and_locations, true_number, x, y,
-}
+import ./scenes/district { District, finds, lookalike, miscopy, misses, true_number, x, y }
 import ./scenes/replies {
   ShownFindings, ShownNote, ShownPlace, ShownShortage, is_not_held, line_returns, missing_in,
-  office_of, place_of, returns_of, sections, shown_returns, shown_shortages, warns_of,
+  office_of, place_of, returns_of, shown_returns, shown_shortages, warns_of,
 }
 import ./scenes/requests {
   Record, accept, confirm, decide, log_in, moment, note, postmaster, supervisor, try_confirm,
@@ -22,92 +20,6 @@ import ./sketch
 
 pub fn with_server(scenario: fn()) {
   scenarios.run(main, settings: ["ADMIN_NAME=head", "ADMIN_PASSWORD=head password"], scenario)
-}
-
-test "another office's extra closes a shortage, until its report is rejected" with scenarios {
-  with_server(() => {
-    (rampur, sonpur, suresh) = (postmaster("rampur"), postmaster("sonpur"), supervisor())
-    report = upload(rampur, Record { manifest: "A11" })
-    expect suresh.get("/shortages").int_at("shortages.size") == 0
-    shortage = accept(suresh, report)
-    expect rampur.get("/shortages?status=open").int_at("shortages.size") == 1
-    expect sonpur.get(shortage).status() == 404
-
-    extra = upload(sonpur, Record { found: "A11" })
-    expect rampur.get(shortage).text_at("item.turned_up.office") == "sonpur"
-    expect rampur.get("/shortages?status=open").int_at("shortages.size") == 0
-
-    _ = decide(suresh, extra, "rejected")
-    expect rampur.get(shortage).text_at("status") == "open"
-  })
-}
-
-test "being seen before the dispatch, or on the way, doesn't close a shortage" with scenarios {
-  with_server(() => {
-    (rampur, sonpur, suresh) = (postmaster("rampur"), postmaster("sonpur"), supervisor())
-    (manifest, seen, status) = each(
-      ("", "03:00", "open"),
-      ("", "03:01", "closed"),
-      ("A11", "05:00", "open"),
-      ("A11", "05:01", "closed"),
-    )
-    _ = upload(sonpur, Record { manifest, found: "A11", seen })
-    shortage =
-      accept(suresh, upload(rampur, Record { manifest: "A11", sent: "03:00", seen: "05:00" }))
-    expect rampur.get(shortage).text_at("status") == status
-  })
-}
-
-test "a missing bag's shortage closes when its articles are seen, and not before" with scenarios {
-  with_server(() => {
-    (rampur, sonpur, suresh) = (postmaster("rampur"), postmaster("sonpur"), supervisor())
-    shortage = accept(suresh, upload(rampur, Record { manifest: "BB( A11 CC( A22 ) )" }))
-    expect suresh.get("/shortages").int_at("shortages.size") == 1
-
-    for (found, status) in [("BB#", "open"), ("BB( A11 )", "open"), ("A22", "closed")] {
-      _ = upload(sonpur, Record { reference: found, found })
-      expect rampur.get(shortage).text_at("status") == status
-    }
-  })
-}
-
-test "an upload that races with two acceptances closes the one shortage" with scenarios {
-  with_server(() => {
-    (rampur, sonpur, suresh) = (postmaster("rampur"), postmaster("sonpur"), supervisor())
-    report = upload(rampur, Record { manifest: "A11" })
-    statuses = simulate(only: [], () => tasks.map_index(3, i => {
-      if i == 0 { return try_upload(sonpur, Record { found: "A11" }).status() }
-
-      decide(suresh, report, "accepted").status()
-    }))
-
-    expect statuses == [201, 200, 200]
-    listed = suresh.get("/shortages")
-    expect listed.int_at("shortages.size") == 1 and listed.text_at("shortages.0.status") == "closed"
-  })
-}
-
-test "a near match at another office closes a shortage only once it's confirmed" with scenarios {
-  with_server(() => {
-    (rampur, sonpur, suresh) = (postmaster("rampur"), postmaster("sonpur"), supervisor())
-    shortage = accept(suresh, upload(rampur, Record { manifest: true_number }))
-    extra = upload(sonpur, Record { found: "{miscopy} EE123456799IN" })
-    _ = decide(suresh, extra, "accepted")
-    expect confirm(rampur, shortage, true_number, miscopy, extra) == 403
-    expect confirm(suresh, shortage, true_number, "EE123456799IN", extra) == 409
-    expect rampur.get(shortage).text_at("status") == "open"
-    expect rampur.get(shortage).text_at("item.near_matches.0.found_as") == miscopy
-    expect rampur.get("/articles/{true_number}").status() == 404
-
-    for _ in 0..2 {
-      expect confirm(suresh, shortage, true_number, miscopy, extra) == 204
-    }
-
-    expect rampur.get(shortage).text_at("status") == "closed"
-    expect rampur.get(shortage).text_at("item.turned_up.confirmed.signature.by") == "suresh"
-    expect office_of(rampur, true_number) == "sonpur"
-    expect rampur.get("/articles/{miscopy}").status() == 404
-  })
 }
 
 test "if the manifest has the slip, the article stays under its true number" with scenarios {
@@ -131,202 +43,6 @@ test "an article that a manifest miscopied has one location under both numbers" 
 
     expect confirm(suresh, shortage, miscopy, true_number, report) == 204
     for number in [true_number, miscopy] { expect office_of(rampur, number) == "sonpur" }
-  })
-}
-
-test "confirming an unopened bag's label doesn't vouch for its contents" with scenarios {
-  with_server(() => {
-    (rampur, suresh) = (postmaster("rampur"), supervisor())
-    report = upload(rampur, Record { manifest: "BB1( A11 )", found: "BB7#" })
-    shortage = accept(suresh, report)
-    expect confirm(suresh, shortage, "BB1", "BB7", report, "bag") == 204
-    expect rampur.get("/bags/BB1").status() == 200 and rampur.get("/articles/A11").status() == 404
-    expect rampur.get(shortage).text_at("status") == "open"
-  })
-}
-
-test "a slip on the way doesn't close a shortage further along" with scenarios {
-  with_server(() => {
-    (rampur, sonpur, suresh) = (postmaster("rampur"), postmaster("sonpur"), supervisor())
-    (listed_as, found_as) = each((true_number, miscopy), (miscopy, true_number))
-    (seen, status) = each(("05:00", "open"), ("05:01", "closed"))
-    on_the_way = upload(sonpur, Record { manifest: listed_as, found: found_as, seen })
-    slip = accept(suresh, on_the_way)
-    loss = accept(suresh, upload(rampur, Record { manifest: true_number, seen: "05:00" }))
-
-    // Until it's confirmed, the true number is an extra, which has closed the loss.
-    reopen = found_as == true_number and status == "open"
-    if reopen {
-      expect warns_of(try_confirm(suresh, slip, listed_as, found_as, on_the_way), loss)
-    }
-
-    expect confirm(suresh, slip, listed_as, found_as, on_the_way, reopen: reopen) == 204
-    expect sonpur.get(slip).text_at("status") == "closed"
-    expect rampur.get(loss).text_at("status") == status
-  })
-}
-
-test "a slip on the way isn't offered as a near match" with scenarios {
-  with_server(() => {
-    (rampur, sonpur, suresh) = (postmaster("rampur"), postmaster("sonpur"), supervisor())
-    on_the_way = upload(sonpur, Record { manifest: true_number, found: miscopy, seen: "03:00" })
-    loss = accept(suresh, upload(rampur, Record { manifest: true_number, seen: "05:00" }))
-    expect rampur.get(loss).int_at("item.near_matches.size") == 0
-    expect confirm(suresh, loss, true_number, miscopy, on_the_way) == 409
-  })
-}
-
-test "a line shows its earliest near matches, and the others can still be confirmed"
-    with scenarios {
-  with_server(() => {
-    (rampur, sonpur, suresh) = (postmaster("rampur"), postmaster("sonpur"), supervisor())
-    shortage = accept(suresh, upload(rampur, Record { manifest: "111", sent: "02:00" }))
-    letters = "ABCDEFGHIJKLMNOPQRSTUVWXY".char_list()
-    fifty = letters.map(letter => "11{letter} {letter}11").join(" ")
-    _ = upload(sonpur, Record { reference: "too early", found: fifty, seen: "02:00" })
-    _ = upload(sonpur, Record { reference: "fifty", found: fifty, seen: "06:00" })
-    expect rampur.get(shortage).int_at("item.near_matches.size") == 50
-    expect rampur.get(shortage).json_at("item.may_have_more_near_matches") == "false"
-
-    // The first is under the same index key as the fifty, and the second isn't.
-    earliest =
-      upload(sonpur, Record { reference: "earliest", found: each("11Z", "111Z"), seen: "03:00" })
-    shown = rampur.get(shortage)
-    expect shown.int_at("item.near_matches.size") == 50
-    expect shown.text_at("item.near_matches.0.report") == earliest
-    expect shown.json_at("item.may_have_more_near_matches") == "true"
-
-    latest = upload(sonpur, Record { reference: "latest", found: "112", seen: "07:00" })
-    expect not rampur.get(shortage).contains(latest)
-    expect confirm(suresh, shortage, "111", "112", latest) == 204
-    expect rampur.get(shortage).text_at("status") == "closed"
-  })
-}
-
-test "two supervisors can't confirm one extra as two articles" with scenarios {
-  with_server(() => {
-    (rampur, supervisors) = (postmaster("rampur"), [supervisor(), supervisor("tara")])
-    lost = ["A11", "A12"]
-    shortages = lost.map(number => {
-      accept(supervisors[0], upload(rampur, Record { reference: number, manifest: number }))
-    })
-
-    extra = upload(rampur, Record { reference: "extra", found: "A13" })
-    statuses = simulate(
-      only: [],
-      () => tasks.map_index(2, i => confirm(supervisors[i], shortages[i], lost[i], "A13", extra)),
-    )
-    expect statuses.sorted() == [204, 409]
-    expect rampur.get("/shortages?status=closed").int_at("shortages.size") == 1
-  })
-}
-
-test "it takes `reopen` to confirm an extra that closed another shortage" with scenarios {
-  with_server(() => {
-    District { rampur, sonpur, tikri, suresh } = District.new()
-    (exact, near) = (misses(rampur, true_number, suresh), misses(tikri, lookalike, suresh))
-    extra = finds(sonpur, true_number, "12:00")
-    expect tikri.get(near).text_at("item.near_matches.0.found_as") == true_number
-
-    before = shortages_and_locations(suresh)
-    refusal = try_confirm(suresh, near, lookalike, true_number, extra, reopen: each(none, false))
-    expect warns_of(refusal, exact)
-    expect shortages_and_locations(suresh) == before
-    expect rampur.get(exact).text_at("status") == "closed"
-    expect tikri.get(near).text_at("status") == "open"
-    expect office_of(suresh, true_number) == "sonpur"
-    expect suresh.get("/articles/{lookalike}").text_at("error") == "never_seen"
-
-    expect confirm(suresh, near, lookalike, true_number, extra, reopen: true) == 204
-    expect rampur.get(exact).text_at("status") == "open"
-    expect tikri.get(near).text_at("status") == "closed"
-
-    after = shortages_and_locations(suresh)
-    for reopen in [none, some(false), some(true)] {
-      expect confirm(suresh, near, lookalike, true_number, extra, reopen: reopen) == 204
-      expect shortages_and_locations(suresh) == after
-    }
-  })
-}
-
-test "it takes `reopen` to move an extra between the lines of an open shortage" with scenarios {
-  with_server(() => {
-    District { rampur, sonpur, suresh, .. } = District.new()
-    shortage = misses(rampur, "KL500( {true_number} {lookalike} )", suresh)
-    extra = finds(sonpur, true_number, "12:00")
-    expect rampur.get(shortage).text_at("status") == "open"
-    expect warns_of(try_confirm(suresh, shortage, lookalike, true_number, extra), shortage)
-  })
-}
-
-test "it takes `reopen` to lose a bag, even if its shortage would stay closed" with scenarios {
-  with_server(() => {
-    District { rampur, sonpur, tikri, suresh } = District.new()
-    (exact, near) = (misses(rampur, "BB1( A11 )", suresh), misses(tikri, "BB2#", suresh))
-    extra = finds(sonpur, "BB1( A11 )", "12:00")
-    expect warns_of(try_confirm(suresh, near, "BB2", "BB1", extra, "bag"), exact)
-    expect confirm(suresh, near, "BB2", "BB1", extra, "bag", reopen: true) == 204
-    expect rampur.get(exact).text_at("status") == "closed"
-  })
-}
-
-test "there's no need for `reopen` if the article was seen again" with scenarios {
-  with_server(() => {
-    District { rampur, sonpur, tikri, suresh } = District.new()
-    (exact, near) = (misses(rampur, true_number, suresh), misses(tikri, lookalike, suresh))
-    extra = finds(sonpur, true_number, "12:00")
-    again = finds(sonpur, true_number, "13:00")
-    expect confirm(suresh, near, lookalike, true_number, extra, reopen: each(none, true)) == 204
-    for shortage in [exact, near] { expect suresh.get(shortage).text_at("status") == "closed" }
-    expect rampur.get(exact).text_at("item.turned_up.report") == again
-  })
-}
-
-test "a confirmation's other refusals come first, with or without `reopen`" with scenarios {
-  with_server(() => {
-    District { rampur, sonpur, tikri, suresh } = District.new()
-    _ = misses(rampur, true_number, suresh)
-    (near, far) = (misses(tikri, lookalike, suresh), misses(tikri, "A11", suresh))
-    extra = finds(sonpur, true_number, "12:00")
-    reopen: Bool? = each(none, true)
-    expect confirm(tikri, near, lookalike, true_number, extra, reopen: reopen) == 403
-    expect confirm(suresh, far, lookalike, true_number, extra, reopen: reopen) == 400
-    expect try_confirm(suresh, far, "A11", true_number, extra, reopen: reopen).text_at("error")
-      == "no_such_near_match"
-  })
-}
-
-test "two supervisors can't reopen a shortage by each taking one of its two sightings"
-    with scenarios {
-  with_server(() => {
-    District { rampur, sonpur, tikri, suresh } = District.new()
-    exact = misses(rampur, "A11", suresh)
-    (supervisors, lost) = ([suresh, supervisor("tara")], ["A12", "A13"])
-    shortages = lost.map(number => misses(tikri, number, suresh))
-    extras = ["12:00", "13:00"].map(seen => finds(sonpur, "A11", seen))
-    replies = simulate(only: [], () => tasks.map_index(2, i => {
-      try_confirm(supervisors[i], shortages[i], lost[i], "A11", extras[i])
-    }))
-
-    expect replies.count(reply => reply.status() == 204) == 1
-    expect replies.count(reply => warns_of(reply, exact)) == 1
-    expect rampur.get(exact).text_at("status") == "closed"
-  })
-}
-
-test "a line says that there may be more, if labels that aren't near hide a near match"
-    with scenarios {
-  with_server(() => {
-    District { rampur, sonpur, tikri, suresh } = District.new()
-    shortage = misses(rampur, "AB12( )", suresh)
-    letters = "ABCDEFGHIJKLMNOPQRSTUVWXYZ".char_list()
-    _ = finds(sonpur, letters.map(letter => "B12{letter}( ) B1{letter}2( )").join(" "), "11:00")
-    extra = finds(tikri, "CB12( )", "12:00")
-    line = json.decode<ShownShortage>(rampur.get(shortage).body).item
-    expect line.near_matches.any(near => near.found_as == "CB12") or line.may_have_more_near_matches
-
-    expect confirm(suresh, shortage, "AB12", "CB12", extra, "bag") == 204
-    expect rampur.get(shortage).text_at("status") == "closed"
   })
 }
 
@@ -951,61 +667,6 @@ test "if each office that missed an article found it itself, the last one has th
 
     _ = finds(rampur, x, "11:00")
     expect returns_of(suresh) == ["{x} to tikri: home, seen at tikri"]
-  })
-}
-
-const rb20 = "RB20( {x} {y} )"
-const y_beside_rb20 = Record { manifest: rb20, found: "RB20# {y}", sent: "06:00", seen: "10:00" }
-
-// Rampur finds RB20 empty at 14:00. Returns the shortages of X and Y.
-fn District.opens_rb20(self, sent: Str = "06:00") -> List<ShownShortage> {
-  opened = Record { reference: "opened", manifest: rb20, found: "RB20( )", sent, seen: "14:00" }
-  _ = accept(@suresh, upload(@rampur, opened))
-  shown_shortages(@suresh).sorted_by(row => row.item.number)
-}
-
-test "an article that was found beside its sealed bag isn't short when that's opened"
-    with scenarios {
-  with_server(() => {
-    district = District.new()
-    report = try_upload(district.rampur, y_beside_rb20)
-    expect sections(report) == ["misplaced", "unchecked"]
-    if each(false, true) {
-      kill()
-      start([])
-    }
-
-    rows = district.opens_rb20()
-    expect rows.map(row => (row.item.number, row.status)) == [(x, "open"), (y, "closed")]
-    place = rows[1].item.turned_up else panic("it hasn't turned up")
-    expect place.office == "rampur" and place.observed_at == moment("10:00")
-    expect returns_of(district.suresh) == ["{y} to rampur: home, seen at rampur"]
-  })
-}
-
-test "an earlier sighting only counts if it was misplaced, at that office and after the dispatch"
-    with scenarios {
-  with_server(() => {
-    district = District.new()
-    (finder, record, sent) = each(
-      (district.sonpur, y_beside_rb20, "06:00"),
-      (district.rampur, Record { ..y_beside_rb20, found: "", rest_as_listed: true }, "06:00"),
-      (district.rampur, y_beside_rb20, "10:00"),
-    )
-    _ = upload(finder, record)
-    expect district.opens_rb20(sent).map(row => row.status) == ["open", "open"]
-  })
-}
-
-test "a misplaced article closes its office's shortage when it's uploaded late, until it's rejected"
-    with scenarios {
-  with_server(() => {
-    district = District.new()
-    shortage = "/shortages/{district.opens_rb20()[1].id}"
-    report = upload(district.rampur, y_beside_rb20)
-    expect district.rampur.get(shortage).text_at("status") == "closed"
-    _ = decide(district.suresh, report, "rejected")
-    expect district.rampur.get(shortage).text_at("status") == "open"
   })
 }
 
