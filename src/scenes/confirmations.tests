@@ -4,9 +4,9 @@ import tasks
 import server/scenarios
 import ../main { with_server }
 import ./district {
-  District, finds, lookalike, miscopy, misses, shortages_and_locations, true_number,
+  District, finds, lookalike, miscopy, misses, shortages_and_locations, true_number, x, y,
 }
-import ./replies { ShownShortage, office_of, warns_of }
+import ./replies { ShownShortage, office_of, returns_of, warns_of }
 import ./requests { Record, accept, confirm, decide, postmaster, supervisor, try_confirm, upload }
 
 test "a near match at another office closes a shortage only once it's confirmed" with scenarios {
@@ -225,5 +225,23 @@ test "two supervisors can't reopen a shortage by each taking one of its two sigh
     expect replies.count(reply => reply.status() == 204) == 1
     expect replies.count(reply => warns_of(reply, exact)) == 1
     expect rampur.get(exact).text_at("status") == "closed"
+  })
+}
+
+test "what was found in a bag stays inside the label that its finder wrote" with scenarios {
+  with_server(() => {
+    District { rampur, suresh, .. } = District.new()
+    (manifest, found) = ("RB7001( {x} {y} )", "RB7010( {x} )")
+    report = upload(rampur, Record { manifest, found, sent: "06:00", seen: "10:00" })
+    shortage = accept(suresh, report)
+    expect confirm(suresh, shortage, "RB7001", "RB7010", report, "bag") == 204
+
+    expect suresh.get("/articles/{x}").text_at("last_seen.inside") == "RB7010"
+    expect suresh.get("/bags/RB7010").text_at("error") == "never_seen"
+    bag = suresh.get("/bags/RB7001")
+    expect bag.text_at("last_seen.office") == "rampur"
+    expect bag.text_at("last_seen.confirmed.found_as") == "RB7010"
+    expect rampur.get(shortage).text_at("status") == "open"
+    expect returns_of(suresh) == ["RB7001 to rampur: home, seen at rampur"]
   })
 }

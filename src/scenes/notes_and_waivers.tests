@@ -1,10 +1,10 @@
 // Noting that a return was sent on, and waiving one.
 import tasks
-import server/scenarios { Reply, power_loss, start }
+import server/scenarios { Reply, TestClient, kill, power_loss, start }
 import ../main { with_server }
 import ./district { District, finds, miscopy, misses, true_number, x, y }
-import ./replies { ShownNote, is_not_held, returns_of, shown_returns }
-import ./requests { confirm, decide, moment, note, supervisor, waive }
+import ./replies { ShownNote, is_not_held, is_refused, returns_of, shown_returns, shown_shortages }
+import ./requests { Record, confirm, decide, moment, note, supervisor, upload, waive }
 
 test "only the office that holds an article notes it as sent, and its first note stays"
     with scenarios {
@@ -77,9 +77,7 @@ test "a note's time is checked after its items, and its numbers are read as else
   })
 }
 
-fn has_nothing_to_waive(reply: Reply) -> Bool {
-  reply.status() == 409 and reply.text_at("error") == "nothing_to_waive"
-}
+fn has_nothing_to_waive(reply: Reply) -> Bool { is_refused(reply, 409, "nothing_to_waive") }
 
 test "a supervisor's waiver stands until its sighting is rejected" with scenarios {
   with_server(() => {
@@ -175,5 +173,33 @@ test "of notes and waivers that race, only those that were acknowledged count" w
       some(sent) => expect acknowledged.has(sent.sent_at)
       none => expect acknowledged.is_empty()
     }
+  })
+}
+
+fn statuses_by_kind(client: TestClient) -> List<Text> {
+  shown_returns(client).map(row => "{row.kind} {row.status}").sorted()
+}
+
+test "an article and a bag with one number are followed separately" with scenarios {
+  with_server(() => {
+    District { rampur, sonpur, suresh, .. } = District.new()
+    _ = misses(rampur, "{x} {x}#", suresh)
+    expect shown_shortages(suresh).map(row => row.status) == ["open", "open"]
+
+    _ = finds(sonpur, "{x}#", "12:00")
+    closed = suresh.get("/shortages?status=closed")
+    expect closed.int_at("shortages.size") == 1 and closed.text_at("shortages.0.item.kind") == "bag"
+    expect statuses_by_kind(suresh) == ["bag held"]
+    expect suresh.get("/articles/{x}").text_at("error") == "never_seen"
+
+    _ = upload(sonpur, Record { found: x, sent: "06:00", seen: "12:00" })
+    expect statuses_by_kind(suresh) == ["article held", "bag held"]
+
+    expect note(sonpur, [x], "13:00").status() == 204
+    expect waive(suresh, x, kind: "bag").status() == 204
+    expect statuses_by_kind(suresh) == ["article sent", "bag waived"]
+    kill()
+    start([])
+    expect statuses_by_kind(suresh) == ["article sent", "bag waived"]
   })
 }

@@ -1,11 +1,11 @@
 // How requests may write a number.
 import json
-import server/scenarios
+import server/scenarios { Reply }
 import ../drawn_mail { Pick }
 import ../main { with_server }
 import ./district { District, finds, miscopy, misses, shortages_and_locations, true_number, x }
-import ./replies { returns_of }
-import ./requests { Record, accept, confirm, note, try_confirm, try_upload, waive }
+import ./replies { is_refused, returns_of }
+import ./requests { Record, accept, confirm, log_in, note, try_confirm, try_upload, waive }
 
 test "a confirmation's numbers are read as in an upload" with scenarios {
   with_server(() => {
@@ -73,5 +73,42 @@ test "no request depends on how a number is spelled" (strokes: [Stroke; 5]) with
       reply = suresh.get("/{route}/{spell[number].percent_encode()}")
       expect reply.status() == 200 and reply.body == suresh.get("/{route}/{number}").body
     }
+  })
+}
+
+test "an unreadable number is refused in the same words, whichever field has it" with scenarios {
+  with_server(() => {
+    District { rampur, suresh, .. } = District.new()
+    shortage = misses(rampur, x, suresh)
+    refusals: List<(Reply, Text)> = [
+      (try_upload(rampur, Record { manifest: "EE?" }), "manifest.EE?"),
+      (try_upload(rampur, Record { found: "EE?" }), "found.EE?"),
+      (try_upload(rampur, Record { rest_as_listed: true, not_found: ["EE?"] }), "not_found.EE?"),
+      (try_upload(rampur, Record { found: "A".repeat(40) }), "found.{"A".repeat(32)}"),
+      (note(rampur, ["EE?"], "13:00"), "number"),
+      (waive(suresh, "EE?"), "number"),
+      (try_confirm(suresh, shortage, "EE?", x, "any report"), "listed_as"),
+    ]
+
+    for (refusal, field) in refusals {
+      expect refusal.status() == 400
+      expect refusal.text_at("message") == "{field}: must be 1 to 32 letters or digits"
+    }
+
+    expect is_refused(suresh.get("/articles/EE%3F"), 404, "not_found")
+    expect is_refused(suresh.get("/articles/{x}"), 404, "never_seen")
+  })
+}
+
+test "only an upload and a confirmation read their numbers before the caller's post"
+    with scenarios {
+  with_server(() => {
+    District { rampur, suresh, .. } = District.new()
+    shortage = misses(rampur, x, suresh)
+    expect try_upload(suresh, Record { found: "EE?" }).status() == 400
+    expect confirm(rampur, shortage, "EE?", x, "any report") == 400
+    expect is_refused(note(suresh, ["EE?"], "13:00"), 403, "postmasters_only")
+    expect is_refused(waive(rampur, "EE?"), 403, "supervisors_only")
+    expect is_refused(log_in("head").get("/articles/EE%3F"), 403, "no_post")
   })
 }

@@ -2,6 +2,10 @@
 import json
 import server/scenarios { Reply, TestClient }
 
+pub fn is_refused(reply: Reply, status: Int, code: Str) -> Bool {
+  reply.status() == status and reply.text_at("error") == code
+}
+
 pub data ShownPlace is json.Json { office: Text, observed_at: Moment, inside: Text?, report: Text }
 
 pub fn office_of(client: TestClient, article: Str) -> Text {
@@ -71,8 +75,7 @@ pub fn line_returns(client: TestClient, shortage: Str) -> List<Text> {
 
 // Whether a confirmation was refused for the sake of the shortage at this path.
 pub fn warns_of(reply: Reply, shortage: Str) -> Bool {
-  reply.status() == 409
-    and reply.text_at("error") == "would_reopen"
+  is_refused(reply, 409, "would_reopen")
     and reply.text_at("message").contains(shortage.trim_prefix("/shortages/"))
 }
 
@@ -99,7 +102,5 @@ pub fn returns_of(client: TestClient, query: Str = "") -> List<Text> {
 }
 
 pub fn is_not_held(reply: Reply, number: Str) -> Bool {
-  reply.status() == 409
-    and reply.text_at("error") == "not_held_here"
-    and reply.text_at("message").contains(number)
+  is_refused(reply, 409, "not_held_here") and reply.text_at("message").contains(number)
 }

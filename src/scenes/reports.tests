@@ -1,8 +1,10 @@
 // Uploading a record, and reading and deciding its report.
 import tasks
-import server/scenarios
+import server/scenarios { wait }
 import ../main { with_server }
-import ./requests { Record, decide, log_in, postmaster, supervisor, try_upload, upload }
+import ./district { District, x, y }
+import ./replies { is_refused }
+import ./requests { Record, decide, log_in, new_staff, postmaster, supervisor, try_upload, upload }
 
 test "an upload gets a report, which its office and the supervisor can read" with scenarios {
   with_server(() => {
@@ -60,6 +62,45 @@ test "a reference names one record" with scenarios {
     ] {
       expect try_upload(rampur, other).text_at("error") == "reference_taken"
     }
+  })
+}
+
+test "a record is a repeat, whoever sends it for its office and in whatever time zone"
+    with scenarios {
+  with_server(() => {
+    wait(11h)
+    admin = log_in("head")
+    expect admin.post("/staff", new_staff("asha", "postmaster", "rampur")).status() == 201
+    (asha, record) =
+      (log_in("asha"), Record { manifest: x, found: y, sent: "06:00", seen: "10:00" })
+    report = try_upload(asha, record)
+    expect report.status() == 201
+    expect admin.delete("/staff/asha").status() == 204
+    expect try_upload(asha, record).status() == 401
+
+    expect admin.post("/staff", new_staff("meena", "postmaster", "rampur")).status() == 201
+    in_india =
+      record.body().replace("06:00:00Z", "11:30:00+05:30").replace("10:00:00Z", "15:30:00+05:30")
+    again = log_in("meena").post("/reports", in_india)
+    expect again.status() == 200 and again.body == report.body
+    expect again.text_at("uploaded.by") == "asha"
+  })
+}
+
+test "a rejected record keeps its reference" with scenarios {
+  with_server(() => {
+    District { rampur, suresh, .. } = District.new()
+    mistake = Record { reference: "m", manifest: x, found: y, sent: "06:00", seen: "10:00" }
+    id = upload(rampur, mistake)
+    expect decide(suresh, id, "rejected").status() == 200
+    again = try_upload(rampur, mistake)
+    expect again.status() == 200 and again.text_at("status") == "rejected"
+    expect suresh.get("/articles/{y}").text_at("error") == "never_seen"
+
+    correction = Record { ..mistake, found: x }
+    expect is_refused(try_upload(rampur, correction), 409, "reference_taken")
+    _ = upload(rampur, Record { ..correction, reference: "M" })
+    expect is_refused(decide(suresh, id, "accepted"), 409, "already_rejected")
   })
 }
 
