@@ -11,7 +11,9 @@ import ./report { Comparison, Decision, Report, Verdict, clock_tolerance }
 import ./returns
 import ./shortage { Shortage, Sought }
 import ./sighting { Confirmation, Sighting, sightings_in }
-import ./state { NoteKey, SightingKey, State, note_key, sighting_key, waiver_key }
+import ./state {
+  NoteKey, SightingKey, State, note_key, office_in, report_id_in, sighting_key, waiver_key,
+}
 
 pub fn add_report(edit state: State, id: Str, report: Report, take comparison: Comparison) {
   require report.decision is none
@@ -131,7 +133,7 @@ fn withdraw_sightings(edit state: State, report_id: Str) {
 
     invariant every key: SightingKey {
       state.sightings.row(key) == (old state).sightings.row(key)
-        or (key.2 == report_id and state.sightings.row(key) is none)
+        or (report_id_in(key) == report_id and state.sightings.row(key) is none)
     }
 
     state.sightings.remove(sighting_key(item, report_id))
@@ -155,16 +157,17 @@ pub fn confirm(edit state: State, shortage: Shortage, near: NearMatch, superviso
   claim if succeeds and (old state).is_valid() { state.is_valid() }
 
   // It confirms the match that it names, and no other.
+  spec listed_key = sighting_key(Item { kind: near.kind, number: near.listed_as }, near.report)
+  spec found_key = sighting_key(Item { kind: near.kind, number: near.found_as }, near.report)
   claim if succeeds and (old state).is_valid() {
-    state.sightings.row((near.kind.name, near.listed_as, near.report))?.basis
-        is some(:confirmed(made))
+    state.sightings.row(listed_key)?.basis is some(:confirmed(made))
       and made.found_as == near.found_as
   }
 
   claim every other: SightingKey {
     state.sightings.row(other) == (old state).sightings.row(other)
-      or other == (near.kind.name, near.listed_as, near.report)
-      or other == (near.kind.name, near.found_as, near.report)
+      or other == listed_key
+      or other == found_key
   }
 
   // Nothing that had turned up goes missing again, unless the supervisor says that it may.
@@ -285,7 +288,7 @@ pub fn note_sent(edit state: State, office: Office, items: Set<Item>, note: Note
   claim if fails { identical(state, old state) }
   claim every key: NoteKey {
     was = (old state).notes.row(key)
-    state.notes.row(key) == was or (was is none and key.2 == office)
+    state.notes.row(key) == was or (was is none and office_in(key) == office)
   }
 
   held = items.map(item => match returns.return_of(state, item) {

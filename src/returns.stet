@@ -3,7 +3,7 @@ import ./item { Item }
 import ./mail_return { Loss, Note, Progress, Return, Waiver }
 import ./report { Heading }
 import ./sighting { Sighting, location }
-import ./state { State, item_key, note_key, sighting_key, waiver_key }
+import ./state { State, item_at_office, item_key, note_key, sighting_key, waiver_key }
 
 pub fn return_of(state: State, item: Item) -> Return? {
   filed = try state.returns.get(item_key(item))
@@ -70,7 +70,7 @@ fn standing_waiver(state: State, loss: Loss) -> Waiver? {
 
 fn first_note_since(state: State, item: Item, seen: Heading) -> Note? {
   state.notes.all()
-    .under((item.kind.name, item.number, seen.office))
+    .under(item_at_office(item, seen.office))
     .from(note_key(item, seen.office, seen.observed_at))
     .limit(1)
     .values()

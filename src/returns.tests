@@ -60,7 +60,9 @@ test "returns that were filed under earlier rules get their office and their hol
   state.last_losses.put(item_key(item), loss)
   stale = FiledReturn { loss, turned_up_at: hour(3), last_office: "sonpur", status: :home }
   state.returns.put(item_key(item), stale)
-  state.last_losses.put(("article", "A1"), loss)  // So the old rows take two changes to remove.
+
+  // With a second row, the old ones take two changes to remove.
+  state.last_losses.put(item_key(Item { ..item, number: "A1" }), loss)
   state.unfollowed_from = none
 
   while not is_caught_up(state) { catch_up(edit state, max_lines: 1) }

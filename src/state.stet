@@ -37,6 +37,45 @@ pub State is store.Tables
 
 pub const database = saved_state.Database<State>.new()
 
+// By kind and number. Every key that has an item in it gets those from `item_key`.
+pub type ItemKey = (Text, Text)
+
+pub fn item_key(item: Item) -> ItemKey { (item.kind.name, item.number) }
+
+// By item and report id, so an item's sightings are next to each other.
+pub type SightingKey = (Text, Text, Text)
+
+pub fn sighting_key(item: Item, report_id: Str) -> SightingKey {
+  (kind, number) = item_key(item)
+  (kind, number, report_id)
+}
+
+pub spec fn report_id_in(key: SightingKey) -> Text { key.2 }
+
+// What a NoteKey begins with, and so does a key of the sightings' `at_office` index.
+pub fn item_at_office(item: Item, office: Office) -> (Text, Text, Text) {
+  (kind, number) = item_key(item)
+  (kind, number, office)
+}
+
+// By item, office and `sent_at`.
+pub type NoteKey = (Text, Text, Text, Moment)
+
+pub fn note_key(item: Item, office: Office, sent_at: Moment) -> NoteKey {
+  (kind, number) = item_key(item)
+  (kind, number, office, sent_at)
+}
+
+pub fn office_in(key: NoteKey) -> Text { key.2 }
+
+// By shortage id and item.
+pub type WaiverKey = (Text, Text, Text)
+
+pub fn waiver_key(loss: Loss) -> WaiverKey {
+  (kind, number) = item_key(loss.item)
+  (loss.shortage_id, kind, number)
+}
+
 pub fn State.comparison(self, report_id: Str) -> Comparison {
   @comparisons.get(report_id) else panic("every report has a comparison")
 }
@@ -71,7 +110,7 @@ pub fn State.shortages_of(self, items: [Item]) -> List<Text> {
       }
     }
 
-    with_item = @shortages.all_with_key(it => it.item, (item.kind.name, item.number)).keys()
+    with_item = @shortages.all_with_key(it => it.item, item_key(item)).keys()
     prove every id: Text {
       if @shortages.row(id) is some(shortage) {
         every line in shortage.lines {
@@ -86,31 +125,6 @@ pub fn State.shortages_of(self, items: [Item]) -> List<Text> {
   ids.keys()
 }
 
-pub type ItemKey = (Text, Text)
-
-pub fn item_key(item: Item) -> ItemKey { (item.kind.name, item.number) }
-
-// By item, office and `sent_at`.
-pub type NoteKey = (Text, Text, Text, Moment)
-
-pub fn note_key(item: Item, office: Office, sent_at: Moment) -> NoteKey {
-  (item.kind.name, item.number, office, sent_at)
-}
-
-// By shortage id and item.
-pub type WaiverKey = (Text, Text, Text)
-
-pub fn waiver_key(loss: Loss) -> WaiverKey {
-  (loss.shortage_id, loss.item.kind.name, loss.item.number)
-}
-
-// An item's sightings are next to each other. Its location isn't stored, so it can't go stale.
-pub type SightingKey = (Text, Text, Text)
-
-pub fn sighting_key(item: Item, report_id: Str) -> SightingKey {
-  (item.kind.name, item.number, report_id)
-}
-
 pub fn State.sightings_of(self, item: Item) -> List<Sighting> {
   claim if @has_true_keys() {
     every sighting in result { sighting.item == item and @holds(sighting) }
@@ -120,7 +134,7 @@ pub fn State.sightings_of(self, item: Item) -> List<Sighting> {
     if @sightings.row(sighting_key(item, report_id)) is some(sighting) { result.has(sighting) }
   }
 
-  @sightings.all().under((item.kind.name, item.number)).values()
+  @sightings.all().under(item_key(item)).values()
 }
 
 // The same sighting as `last_filed_under` gives, found without reading the item's history.
@@ -134,7 +148,7 @@ pub fn State.last_seen_at(self, item: Item, office: Office) -> Sighting? {
 
   @sightings
     .all_by(it => it.at_office)
-    .through((item.kind.name, item.number, office))
+    .through(item_at_office(item, office))
     .reversed()
     .limit(1)
     .values()
@@ -269,10 +283,11 @@ pub SightingIndexes is store.Indexes<SightingKey, Sighting> {
     }
 
     item = sighting.item
+    (kind, number) = item_key(item)
     (observed_at, office, reference) = sighting.rank()
     @report.add(sighting.report_id)
-    @rank.add((item.kind.name, item.number, observed_at, office, reference))
-    @at_office.add((item.kind.name, item.number, office, observed_at))
+    @rank.add((kind, number, observed_at, office, reference))
+    @at_office.add((kind, number, office, observed_at))
 
     if is_slip_on_list(item, sighting.found_as()) {
       @slip.add(item_key(item))
@@ -280,9 +295,7 @@ pub SightingIndexes is store.Indexes<SightingKey, Sighting> {
     }
 
     if sighting.basis is :extra {
-      for key in sighting.item.near_keys() {
-        @extra_near.add((sighting.item.kind.name, key, sighting.heading.observed_at))
-      }
+      for near_key in item.near_keys() { @extra_near.add((kind, near_key, observed_at)) }
     }
   }
 }
@@ -306,13 +319,13 @@ pub ReportIndexes is store.Indexes<Text, Report> {
   }
 }
 
-pub data ShortageIndexes { item: store.Index<(Text, Text)>, filter: Filter }
+pub data ShortageIndexes { item: store.Index<ItemKey>, filter: Filter }
 
 pub ShortageIndexes is store.Indexes<Text, Shortage> {
   fn add_keys(edit self, _id: Text, shortage: Shortage) {
-    claim every line in shortage.lines { @item.has((line.listed.kind.name, line.listed.number)) }
+    claim every line in shortage.lines { @item.has(item_key(line.listed.item())) }
 
-    for line in shortage.lines { @item.add((line.listed.kind.name, line.listed.number)) }
+    for line in shortage.lines { @item.add(item_key(line.listed.item())) }
     add_filters(edit @filter, shortage.heading.office, shortage.status().name)
   }
 }
@@ -464,7 +477,9 @@ pub State is saved_state.Stored {
     )
 
     noted_by_postmaster = notes.all_changes(before.notes, (key, was, _) => {
-      was is none and before.posts.get(tx.user_id) is some(:postmaster(own)) and own == key.2
+      was is none
+        and before.posts.get(tx.user_id) is some(:postmaster(own))
+        and own == office_in(key)
     })
 
     kept_noted_by_postmaster = tx.keeps_rule(
