@@ -5,6 +5,7 @@ import server/http { Request, SignedIn }
 import server/verbs { Verbs }
 import ./access
 import ./item { Item, Kind, Number, read_number }
+import ./locations
 import ./office { Office }
 import ./sighting { Confirmation, Sighting }
 import ./state { database }
@@ -45,7 +46,8 @@ fn locate(caller: SignedIn<Text>, request: Request, kind: Kind, written: Str) ->
   database.read(request, state => {
     _ = access.viewer(state, caller.id)
     number = error.found(read_number(written))
-    last = state.last_seen(Item { kind, number }) else fail error.new(404, code: "never_seen")
+    last =
+      locations.last_seen(state, Item { kind, number }) else fail error.new(404, code: "never_seen")
     Location { kind, number, last_seen: place_of(last) }
   })
 }

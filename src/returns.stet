@@ -1,8 +1,10 @@
 // Works out the returns from the records. Uploads call this, so it never reads an item's history.
 import ./item { Item }
+import ./locations
 import ./mail_return { Loss, Note, Progress, Return, Waiver }
 import ./report { Heading }
-import ./sighting { Sighting, location }
+import ./sighting { Sighting }
+import ./slips
 import ./state { State, item_at_office, item_key, note_key, sighting_key, waiver_key }
 
 pub fn return_of(state: State, item: Item) -> Return? {
@@ -24,8 +26,8 @@ pub fn return_for(state: State, loss: Loss, turned_up_at: Moment) -> Return {
     }
   }
 
-  last_seen = location(state.numbers_of(loss.item), item => state.last_by_index(item))
-    else panic("what has turned up has been seen")
+  last_seen =
+    locations.last_seen_by_index(state, loss.item) else panic("what has turned up has been seen")
   progress: Progress = if is_home(state, loss, turned_up_at) {
     :home
   } else if standing_waiver(state, loss) is some(waiver) {
@@ -40,25 +42,18 @@ pub fn return_for(state: State, loss: Loss, turned_up_at: Moment) -> Return {
 }
 
 spec fn is_confirmed_slip(state: State, listed: Item, found: Item) -> Bool {
-  listed.fails_check() and not found.fails_check() and any slip: Sighting {
-    state.holds(slip) and slip.item == listed and slip.found_as() == found
+  listed.fails_check() and not found.fails_check() and any link: Sighting {
+    state.holds(link) and link.item == listed and link.found_as() == found
   }
 }
 
 fn is_home(state: State, loss: Loss, turned_up_at: Moment) -> Bool {
-  ([loss.item] + true_numbers(state, loss)).any(item => {
-    state.last_seen_at(item, loss.heading.office) is some(seen)
+  // A link from before the dispatch may be of another article that was miscopied the same way.
+  true_numbers = slips.true_numbers_linked_after(state, loss.item, loss.heading.dispatched_at)
+  ([loss.item] + true_numbers).any(item => {
+    locations.last_at_office(state, item, loss.heading.office) is some(seen)
       and seen.heading.observed_at >= turned_up_at
   })
-}
-
-// A sighting from before the dispatch may be of another article that was miscopied the same way.
-fn true_numbers(state: State, loss: Loss) -> List<Item> {
-  state.slips_with(loss.item)
-    .filter(
-      slip => slip.item == loss.item and slip.heading.observed_at > loss.heading.dispatched_at
-    )
-    .map(slip => slip.found_as())
 }
 
 // Once a sighting is confirmed as another number, another of its record's may take its key.
@@ -116,12 +111,7 @@ pub fn catch_up(edit state: State, max_lines: Int) {
 pub fn follow_items(edit state: State, items: [Item]) {
   var changed = Set.of(items)
   for item in items {
-    // An article's numbers share a location, and a slip may just have left one article for another.
-    for true_item in Set.of(state.slips_with(item).map(slip => slip.found_as())) {
-      changed.add(true_item)
-      changed.extend(state.slips_with(true_item).map(slip => slip.item))
-    }
-
+    changed.extend(slips.all_linked_numbers(state, item))
     waivers = state.waivers.all_with_key(it => it.seen_as, item_key(item)).values()
     changed.extend(waivers.map(waiver => waiver.item))
   }

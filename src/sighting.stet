@@ -83,18 +83,6 @@ pub fn last_known(sightings: [Sighting]) -> Sighting? {
   sightings.max_by(sighting => sighting.rank())
 }
 
-// The latest sighting under any of an article's numbers. One record may have several of them.
-pub fn location(numbers: [Item], last_filed_under: fn(Item) -> Sighting?) -> Sighting? {
-  claim every number in numbers {
-    if last_filed_under(number) is some(other) {
-      result is some(last) and other.heading.observed_at <= last.heading.observed_at
-    }
-  }
-
-  numbers.filter_map(last_filed_under)
-    .max_by(last => (last.rank(), not last.found_as().fails_check()))
-}
-
 pub proof fn upload_order_never_moves_an_item(a: [Sighting], b: [Sighting]) {
   require is_permutation(a, b)
   claim last_known(a)?.heading.office == last_known(b)?.heading.office

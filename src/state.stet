@@ -8,7 +8,7 @@ import ./mail_return { FiledReturn, Loss, Note, Waiver }
 import ./office { Office }
 import ./report { Comparison, Report }
 import ./shortage { Shortage, Sought }
-import ./sighting { Sighting, last_known, location }
+import ./sighting { Sighting }
 
 // The library's role for the admin, who manages the staff and has no post.
 pub const admin_role = 1
@@ -137,137 +137,12 @@ pub fn State.sightings_of(self, item: Item) -> List<Sighting> {
   @sightings.all().under(item_key(item)).values()
 }
 
-// The same sighting as `last_filed_under` gives, found without reading the item's history.
-pub fn State.last_by_index(self, item: Item) -> Sighting? {
-  @sightings.all_by(it => it.rank).under(item_key(item)).reversed().limit(1).values().first()
-}
-
-pub fn State.last_seen_at(self, item: Item, office: Office) -> Sighting? {
-  claim if result is some(last) { last.item == item and last.heading.office == office }
-  claim if @has_true_keys() and result is some(last) { @holds(last) }
-
-  @sightings
-    .all_by(it => it.at_office)
-    .through(item_at_office(item, office))
-    .reversed()
-    .limit(1)
-    .values()
-    .first_where(last => last.item == item and last.heading.office == office)
-}
-
-fn State.last_filed_under(self, item: Item) -> Sighting? {
-  claim if @is_valid() and result is some(last) {
-    last.item == item and @holds(last) and @vouches_for(last)
-  }
-
-  // No report has a later sighting of it, whenever that was uploaded.
-  claim every report_id: Text {
-    if @sightings.row(sighting_key(item, report_id)) is some(other) {
-      result is some(last) and other.heading.observed_at <= last.heading.observed_at
-    }
-  }
-
-  last_known(@sightings_of(item))
-}
-
-pub fn State.last_seen(self, item: Item) -> Sighting? {
-  claim if @is_valid() and result is some(last) {
-    @holds(last) and @vouches_for(last) and @true_item(last.item) == @true_item(item)
-  }
-
-  // Nobody is sent to where an article has since left, whichever number it was then seen under.
-  claim every other: Sighting {
-    if @is_valid() and @holds(other) and (other.item == item or @is_slip_for(other.item, item)) {
-      result is some(last) and other.heading.observed_at <= last.heading.observed_at
-    }
-  }
-
-  location(@numbers_of(item), number => @last_filed_under(number))
-}
-
-pub proof fn a_slip_and_its_true_number_have_one_location(state: State, slip: Item, item: Item) {
-  require state.is_valid() and state.is_slip_for(slip, item)
-  claim state.last_seen(slip) == state.last_seen(item)
-}
-
-// It's confirmed as a manifest's slip for the item, more lately than for any other.
-spec fn State.is_slip_for(self, slip: Item, item: Item) -> Bool {
-  is_slip_on_list(slip, item) and any made: Sighting {
-    @holds(made) and made.item == slip and made.found_as() == item and every report_id: Text {
-      if @sightings.row(sighting_key(slip, report_id)) is some(other) {
-        other.found_as().fails_check() or other.found_as() == item or other.rank() < made.rank()
-      }
-    }
-  }
-}
-
-// The numbers that share the item's location: the slips in order, and then their true number.
-pub fn State.numbers_of(self, item: Item) -> List<Item> {
-  true_item = @true_item(item)
-  @slips_for(true_item) + [true_item]
-}
-
-fn State.slips_for(self, true_item: Item) -> List<Item> {
-  claim every slip in result { @true_item(slip) == true_item }
-  claim every slip: Item {
-    if @true_item(slip) returns meant {
-      if @has_true_keys() and meant == true_item and slip != true_item { result.has(slip) }
-    }
-  }
-
-  claim every slip: Item {
-    if @has_true_keys() and @is_slip_for(slip, true_item) { result.has(slip) }
-  }
-
-  slips = Set.of(@slips_with(true_item).map(slip => slip.item)).keys()
-  prove every made: Sighting {
-    if @holds(made) and is_slip_on_list(made.item, true_item) and made.found_as() == true_item {
-      slips.has(made.item)
-    }
-  }
-
-  slips.filter(slip => @true_item(slip) == true_item)
-}
-
-// A manifest's slip goes with the true number of its latest confirmed sighting.
-fn State.true_item(self, item: Item) -> Item {
-  claim result == item or is_slip_on_list(item, result)
-  claim if @has_true_keys() and result != item {
-    any made: Sighting {
-      @holds(made) and made.item == item and made.found_as() == result
-    }
-  }
-
-  claim every other: Item {
-    if @has_true_keys() and @is_slip_for(item, other) { result == other }
-  }
-
-  confirmed = @slips_with(item).filter(slip => slip.item == item)
-  last_known(confirmed)?.found_as() else item
-}
-
-// The confirmations of a manifest's slip in which the item's number is the slip or the true one.
-pub fn State.slips_with(self, item: Item) -> List<Sighting> {
-  claim every slip in result { is_slip_on_list(slip.item, slip.found_as()) }
-  claim if @has_true_keys() {
-    every slip in result { @holds(slip) }
-  }
-
-  claim every slip: Sighting {
-    if @holds(slip) and is_slip_on_list(slip.item, slip.found_as()) {
-      if item == slip.item or item == slip.found_as() { result.has(slip) }
-    }
-  }
-
-  @sightings.all_with_key(it => it.slip, item_key(item)).values()
-}
-
 pub data SightingIndexes {
   report: store.Index<Text>,
   extra_near: store.Index<(Text, Text, Moment)>,  // by kind, near key and observation time
   rank: store.Index<(Text, Text, Moment, Text, Text)>,  // by item, and then `Sighting.rank`
   at_office: store.Index<(Text, Text, Text, Moment)>,  // by item, office and observation time
-  slip: store.Index<ItemKey>,  // by both numbers, if it's confirmed as a manifest's slip
+  link: store.Index<ItemKey>,  // by both its numbers, if it's a link (src/slips.stet)
 }
 
 pub SightingIndexes is store.Indexes<SightingKey, Sighting> {
@@ -277,9 +152,9 @@ pub SightingIndexes is store.Indexes<SightingKey, Sighting> {
     }
 
     claim sighting.basis is :extra or identical(@extra_near, old @extra_near)
-    claim is_slip_on_list(sighting.item, sighting.found_as()) or identical(@slip, old @slip)
+    claim is_slip_on_list(sighting.item, sighting.found_as()) or identical(@link, old @link)
     claim if is_slip_on_list(sighting.item, sighting.found_as()) {
-      @slip.has(item_key(sighting.item)) and @slip.has(item_key(sighting.found_as()))
+      @link.has(item_key(sighting.item)) and @link.has(item_key(sighting.found_as()))
     }
 
     item = sighting.item
@@ -290,8 +165,8 @@ pub SightingIndexes is store.Indexes<SightingKey, Sighting> {
     @at_office.add((kind, number, office, observed_at))
 
     if is_slip_on_list(item, sighting.found_as()) {
-      @slip.add(item_key(item))
-      @slip.add(item_key(sighting.found_as()))
+      @link.add(item_key(item))
+      @link.add(item_key(sighting.found_as()))
     }
 
     if sighting.basis is :extra {
