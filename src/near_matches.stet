@@ -9,12 +9,10 @@ pub fn is_near_match(state: State, shortage: Shortage, line: Sought, extra: Sigh
   line.turned_up is none
     and extra.basis is :extra
     and extra.item.is_near(item)
-    and shortage.could_be_explained_by(extra)
     // A record that has both numbers saw two different things.
     and not state.sightings.has(sighting_key(item, extra.report_id))
-    // Once confirmed, an extra counts as it would have without the slip. So it's no use if the item
-    // was expected there, on its way here.
-    and not (shortage.was_missed_after(extra) and state.is_on_manifest(item, extra.report_id))
+    // Once it's confirmed, it counts as it would have if its finder had written the item's number.
+    and shortage.is_in_time(extra, was_expected: () => state.is_on_manifest(item, extra.report_id))
 }
 
 // A record of 2,000 labels in a row has about 30 that are near any one number.

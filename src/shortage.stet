@@ -46,24 +46,43 @@ pub fn Shortage.new(report_id: Str, heading: Heading, missing: Missing) -> Short
   Shortage { report_id, heading, lines }
 }
 
-// Whether a sighting, if it's of the right item, shows where that went. Another office may open its
-// mail first, so an extra counts from the dispatch on. But an item that was seen where it was
-// expected, before it was missed here, may only have been on its way. That's not so of one that
-// this office found out of its place.
+// Whether a sighting, if it's of the right item, shows where that went.
 pub fn Shortage.could_be_explained_by(self, sighting: Sighting) -> Bool {
   claim if sighting.heading.observed_at <= @heading.dispatched_at { not result }
   claim if sighting.heading.observed_at > @heading.observed_at { result }
 
-  was_misplaced_here = sighting.is_misplaced and sighting.heading.office == @heading.office
-  was_expected =
-    (sighting.basis is :listed and not was_misplaced_here) or sighting.is_listed_after_all
-  sighting.heading.observed_at > @heading.dispatched_at
-    and not (was_expected and @was_missed_after(sighting))
+  @is_in_time(sighting, was_expected: () => @was_expected(sighting))
 }
 
-// A record's own extra was seen at the time that the item was missed, and not on its way there.
-pub fn Shortage.was_missed_after(self, sighting: Sighting) -> Bool {
-  sighting.report_id != @report_id and sighting.heading.observed_at <= @heading.observed_at
+// Another office may open its mail first, so an item counts from the dispatch on. But one that was
+// expected where it was seen, before it was missed here, may only have been on its way.
+// `was_expected` is a function because it may have to search a manifest.
+pub fn Shortage.is_in_time(self, sighting: Sighting, was_expected: fn() -> Bool) -> Bool {
+  match @timing_of(sighting) {
+    :before_dispatch => false
+    :in_transit => not was_expected()
+    :with_own_record | :after_missed => true
+  }
+}
+
+// When a sighting was made, as against the record that missed the item.
+type Timing = before_dispatch | in_transit | with_own_record | after_missed
+
+fn Shortage.timing_of(self, sighting: Sighting) -> Timing {
+  if sighting.heading.observed_at <= @heading.dispatched_at { return :before_dispatch }
+  if sighting.heading.observed_at > @heading.observed_at { return :after_missed }
+  if sighting.report_id == @report_id { :with_own_record } else { :in_transit }
+}
+
+// Whether its finder's list had the item. What this office itself found out of place is an
+// exception, and counts as an extra does.
+fn Shortage.was_expected(self, sighting: Sighting) -> Bool {
+  match sighting.basis {
+    :extra => false
+    :listed if sighting.is_misplaced => sighting.heading.office != @heading.office
+    :listed => true
+    :confirmed(_) | :miscopied_on_list => sighting.is_listed_after_all
+  }
 }
 
 pub fn Shortage.has_turned_up_by(self, sighting: Sighting) -> Bool {
