@@ -120,34 +120,38 @@ pub type ShortageStatus = open | closed
 
 // A bag needn't turn up itself once all that went missing inside it has.
 pub fn Shortage.status(self) -> ShortageStatus {
-  claim if result is :closed {
-    every line in @lines {
-      if line.listed.kind is :article { line.turned_up is not none }
-    }
-  }
-
-  claim if @lines.all(line => line.turned_up is not none) { result is :closed }
-
   claim (result is :closed)
     == every at, line in @lines { line.turned_up is not none or @is_bag_with_contents(at) }
 
   // However the bags are nested, a shortage never closes with nothing seen.
   claim if result is :closed { @lines.any(line => line.turned_up is not none) }
 
+  if @is_closed(@which_have_contents()) { :closed } else { :open }
+}
+
+fn Shortage.is_closed(self, has_contents: [Bool]) -> Bool {
+  require has_contents.size == @lines.size
+
+  every at, line in @lines { line.turned_up is not none or has_contents[at] }
+}
+
+// For each line, whether it's a bag with something missing inside it.
+fn Shortage.which_have_contents(self) -> List<Bool> {
+  claim result.size == @lines.size
+  claim every at in 0..@lines.size { result[at] == @is_bag_with_contents(at) }
+
   // A bag's contents come after it, so they're all known by the time that it's reached.
-  var bags_with_contents = Set<Number>()
+  var has_contents = List.filled(@lines.size, false), outer_bags = Set<Number>()
   for at, line in reverse @lines {
     invariant every bag: Number {
-      bags_with_contents.has(bag)
-        == any later in at..@lines.size { @lines[later].listed.inside == bag }
+      outer_bags.has(bag) == any later in at..@lines.size { @lines[later].listed.inside == bag }
     }
 
-    has_contents = line.listed.kind is :bag and bags_with_contents.has(line.listed.number)
-    if line.turned_up is none and not has_contents { return :open }
-    if line.listed.inside is some(bag) { bags_with_contents.add(bag) }
+    has_contents[at] = line.listed.kind is :bag and outer_bags.has(line.listed.number)
+    if line.listed.inside is some(bag) { outer_bags.add(bag) }
   }
 
-  :closed
+  has_contents
 }
 
 spec fn Shortage.is_bag_with_contents(self, at: Int) -> Bool {
@@ -160,18 +164,15 @@ spec fn Shortage.is_bag_with_contents(self, at: Int) -> Bool {
 // missing contents is only due while the shortage is open. Any line can change that, so such bags
 // are always included.
 pub fn Shortage.due_back(self, id: Str, items: Set<Item>) -> List<(Loss, Moment?)> {
-  is_open = @status() is :open
-  var due = List<(Loss, Moment?)>(), bags_with_contents = Set<Number>()
-  for line in reverse @lines {
+  has_contents = @which_have_contents()
+  is_closed = @is_closed(has_contents)
+  var due = List<(Loss, Moment?)>()
+  for at, line in reverse @lines {
     item = line.listed.item()
-    has_contents = item.kind is :bag and bags_with_contents.has(item.number)
-    if has_contents or items.has(item) {
-      is_own_find = line.turned_up?.heading.office == @heading.office
-      since = if has_contents and not is_open { none } else { line.turned_up?.heading.observed_at }
-      due.push((Loss { item, shortage_id: id, heading: @heading, is_own_find }, since))
-    }
-
-    if line.listed.inside is some(bag) { bags_with_contents.add(bag) }
+    if not (has_contents[at] or items.has(item)) { continue }
+    is_own_find = line.turned_up?.heading.office == @heading.office
+    since = if has_contents[at] and is_closed { none } else { line.turned_up?.heading.observed_at }
+    due.push((Loss { item, shortage_id: id, heading: @heading, is_own_find }, since))
   }
 
   due
