@@ -6,13 +6,14 @@ import server/http { Request, Response, SignedIn }
 import server/verbs { Verbs }
 import ./access
 import ./findings { Findings, compare }
-import ./item { Number, longest_number, read_number }
+import ./item { longest_number, read_number }
 import ./listing { Entry, Listing, ListingError, WrittenItem, max_items, max_nesting }
 import ./office { Office }
 import ./reconcile
 import ./report {
   Comparison, Heading, Reference, Report, ReportStatus, Signature, Verdict, clock_tolerance,
 }
+import ./request_fields { PageSize, invalid, unreadable_number }
 import ./short_record { LabelInDoubt, NotFoundError, label_in_doubt, write_out }
 import ./state { database, State }
 
@@ -141,23 +142,11 @@ fn read_listing(field: Str, entries: [Entry]) -> Listing {
 
 fn refusal(field: Str, problem: ListingError) -> error.Error {
   match problem {
-    :unreadable(written) => invalid(
-      "{field}.{written.first_bytes(longest_number)}",
-      "must be 1 to {longest_number} letters or digits",
-    )
+    :unreadable(written) => unreadable_number("{field}.{written.first_bytes(longest_number)}")
     :repeated(number) => invalid("{field}.{number}", "is there twice")
     :too_many => invalid(field, "has over {max_items} items")
     :too_deep => invalid(field, "is over {max_nesting} bags deep")
   }
-}
-
-// A request's field is a Text that's read by this, since a Number would refuse other spellings.
-pub fn number_in(field: Str, written: Str) -> Number {
-  read_number(written) else fail invalid(field, "must be 1 to {longest_number} letters or digits")
-}
-
-fn invalid(field: Str, reason: error.Sentence) -> error.Error {
-  error.with_field(error.bad_request(reason), field)
 }
 
 data NewDecision is Json { verdict: Verdict }
@@ -176,8 +165,6 @@ fn show(caller: SignedIn<Text>, request: Request, id: Str) -> ReportView {
     state => in_full(state, id, access.viewer(state, caller.id).report(state, id)),
   )
 }
-
-pub type PageSize = Int where 1 <= it <= 200
 
 data Wanted is http.Query {
   office: Office?,

@@ -3,13 +3,13 @@ import json { Json }
 import server/http { Request, Response, SignedIn }
 import server/verbs { Verbs }
 import ./access
-import ./item { Item, Kind, Number }
+import ./item { Kind, Number }
 import ./listing { WrittenItem }
 import ./location_routes { Place, place_of }
 import ./mail_return { Note, Reason, Return, ReturnStatus }
 import ./office { Office }
 import ./reconcile
-import ./report_routes { PageSize, number_in }
+import ./request_fields { PageSize, item_in }
 import ./state { database }
 
 pub fn add_routes(edit router: http.Router<Text>) {
@@ -66,17 +66,13 @@ fn list(caller: SignedIn<Text>, request: Request, wanted: Wanted) -> ReturnPage 
   })
 }
 
-fn read_item(kind: Kind, written: Str) -> Item {
-  Item { kind, number: number_in("number", written) }
-}
-
 type SentItems = List<WrittenItem> where 1 <= it.size <= 200
 data NewNote is Json { sent_at: Moment, items: SentItems }
 
 fn note_sent(caller: SignedIn<Text>, request: Request, new: NewNote) -> Response {
   database.write(request, caller, (state, tx) => {
     office = access.own_office(state, tx)
-    items = Set.of(new.items.map(item => read_item(item.kind, item.number)))
+    items = Set.of(new.items.map(item => item_in("number", item.kind, item.number)))
     note = Note { sent_at: new.sent_at, by: access.signature(tx).by }
     reconcile.note_sent(edit state, office, items, note, tx.now)
     http.empty(204)
@@ -88,7 +84,7 @@ data NewWaiver is Json { kind: Kind, number: Text, reason: Reason }
 fn waive(caller: SignedIn<Text>, request: Request, new: NewWaiver) -> Response {
   database.write(request, caller, (state, tx) => {
     supervisor = access.supervisor(state, tx)
-    reconcile.waive(edit state, read_item(new.kind, new.number), new.reason, supervisor)
+    reconcile.waive(edit state, item_in("number", new.kind, new.number), new.reason, supervisor)
     http.empty(204)
   })
 }

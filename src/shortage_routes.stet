@@ -11,7 +11,7 @@ import ./mail_return { ReturnStatus }
 import ./near_matches { near_matches_for }
 import ./office { Office }
 import ./reconcile { NearMatch }
-import ./report_routes { PageSize, number_in }
+import ./request_fields { PageSize, number_in }
 import ./returns { return_of }
 import ./shortage { Shortage, ShortageStatus, Sought }
 import ./state { database, State }
