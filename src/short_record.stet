@@ -55,23 +55,6 @@ pub fn write_out(manifest: Listing, written: Listing, not_found: [Item]) -> List
   found
 }
 
-// A bag that she wrote as unopened, and a listed one that it may be a miscopy of.
-pub data LabelInDoubt { sealed: Number, listed: Number }
-
-// Looks for a bag that `found` has as opened only because she may have miscopied its label.
-pub fn label_in_doubt(manifest: Listing, written: Listing, found: Listing) -> LabelInDoubt? {
-  (on_manifest, her_own) = (Set.of(manifest.items()), Set.of(written.items()))
-  taken_as_opened = found.lines.filter(line => line.is_opened and not her_own.has(line.item))
-  for line in written.lines {
-    if line.item.kind is :article or line.is_opened or on_manifest.has(line.item) { continue }
-    if taken_as_opened.first_where(bag => bag.item.is_near(line.item)) is some(near) {
-      return LabelInDoubt { sealed: line.item.number, listed: near.item.number }
-    }
-  }
-
-  none
-}
-
 // Each of her entries is loose or inside an earlier one, so none is left out.
 proof fn keeps_all(written: Listing, found: Listing, count: Size) {
   require count <= written.lines.size
@@ -101,4 +84,21 @@ fn check_not_found(manifest: Listing, written: Listing, not_found: [Item]) {
     if earlier.has(item) { fail NotFoundError.repeated(item.number) }
     earlier.add(item)
   }
+}
+
+// A bag that she wrote as unopened, and a listed one that it may be a miscopy of.
+pub data LabelInDoubt { sealed: Number, listed: Number }
+
+// Looks for a bag that `found` has as opened only because she may have miscopied its label.
+pub fn label_in_doubt(manifest: Listing, written: Listing, found: Listing) -> LabelInDoubt? {
+  (on_manifest, her_own) = (Set.of(manifest.items()), Set.of(written.items()))
+  taken_as_opened = found.lines.filter(line => line.is_opened and not her_own.has(line.item))
+  for line in written.lines {
+    if line.item.kind is :article or line.is_opened or on_manifest.has(line.item) { continue }
+    if taken_as_opened.first_where(bag => bag.item.is_near(line.item)) is some(near) {
+      return LabelInDoubt { sealed: line.item.number, listed: near.item.number }
+    }
+  }
+
+  none
 }
