@@ -20,6 +20,12 @@ pub fn Loss.outranks(self, other: Loss) -> Bool {
   @heading.rank() > other.heading.rank()
 }
 
+// A loss that competes for its item's return. If it wins and isn't due back, the item has none.
+pub data Candidate {
+  loss: Loss,
+  due_since: Moment?,  // It's when the item turned up, or none if it isn't due back.
+}
+
 // An office's word that it sent an item on.
 pub data Note is Json { sent_at: Moment, by: Text }
 

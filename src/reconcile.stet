@@ -44,7 +44,7 @@ pub fn add_report(edit state: State, id: Str, report: Report, take comparison: C
 
   state.reports.insert(id, report)
   rematch_shortages(edit state, id, comparison.found.items())
-  returns.follow_items(edit state, comparison.found.items())
+  returns.after_changed_sightings(edit state, comparison.found.items())
   state.comparisons.insert(id, comparison)
 }
 
@@ -93,7 +93,7 @@ fn open_shortages(edit state: State, edit tx: Tx, report_id: Str, report: Report
     shortage = matched(state, Shortage.new(report_id, report.heading, missing))
     id = tx.new_id()
     state.shortages.insert(id, shortage)
-    returns.follow_shortage(edit state, id)
+    returns.after_new_shortage(edit state, id)
   }
 }
 
@@ -140,7 +140,7 @@ fn withdraw_sightings(edit state: State, report_id: Str) {
   }
 
   rematch_shortages(edit state, report_id, items)
-  returns.follow_items(edit state, items)
+  returns.after_changed_sightings(edit state, items)
 }
 
 // Says that an extra in `report` is a missing item.
@@ -211,7 +211,7 @@ pub fn confirm(edit state: State, shortage: Shortage, near: NearMatch, superviso
   }
 
   rematch_shortages(edit state, near.report, [item, extra.item])
-  returns.follow_items(edit state, [item, extra.item])
+  returns.after_changed_sightings(edit state, [item, extra.item])
 }
 
 // The id of a shortage with a line that would go missing again, if the extra were replaced.
@@ -304,7 +304,7 @@ pub fn note_sent(edit state: State, office: Office, items: Set<Item>, note: Note
   for due in held {
     if due.progress is :sent(_) { continue }
     state.notes.insert(note_key(due.loss.item, office, note.sent_at), note)
-    returns.file(edit state, due.loss, due.turned_up_at)
+    returns.after_note_or_waiver(edit state, due)
   }
 }
 
@@ -327,7 +327,7 @@ pub fn waive(edit state: State, item: Item, reason: Reason, supervisor: Supervis
   if due.progress is :waived(_) { return }
   waiver = Waiver { item, reason, signature: supervisor.signature, last_seen: due.last_seen }
   state.waivers.put(waiver_key(due.loss), waiver)
-  returns.file(edit state, due.loss, due.turned_up_at)
+  returns.after_note_or_waiver(edit state, due)
 }
 
 // No location has changed, nor what has turned up, nor whether a shortage is open.

@@ -1,7 +1,10 @@
 // Works out the returns from the records. Uploads call this, so it never reads an item's history.
+//
+// Returns are also stored, so that they can be listed. A change that adds a shortage, changes
+// sightings, or adds a note or a waiver has to call the `after_` function for that.
 import ./item { Item }
 import ./locations
-import ./mail_return { Loss, Note, Progress, Return, Waiver }
+import ./mail_return { Candidate, Loss, Note, Progress, Return, Waiver }
 import ./report { Heading }
 import ./sighting { Sighting }
 import ./slips
@@ -72,43 +75,14 @@ fn first_note_since(state: State, item: Item, seen: Heading) -> Note? {
     .first()
 }
 
-// Call this once for each shortage, in any order. It takes over the items for which it ranks first.
-pub fn follow_shortage(edit state: State, id: Str) {
+// Call this once for each new shortage, in any order. It takes the items for which it ranks first.
+pub fn after_new_shortage(edit state: State, id: Str) {
   items = state.read_shortage(id, shortage => shortage.lines.map(line => line.listed.item()))
-  refile(edit state, [id], Set.of(items))
+  choose_leading_losses(edit state, [id], Set.of(items))
 }
 
-// Raise this when the same records would give other returns, so that stored ones are refiled.
-const version = 1
-
-pub fn is_caught_up(state: State) -> Bool {
-  state.returns_version == version and state.unfollowed_from is none
-}
-
-// Follows the next shortages that were stored under other rules for returns, or before there were
-// any, until it has done about `max_lines` of their lines.
-pub fn catch_up(edit state: State, max_lines: Int) {
-  if state.returns_version != version {
-    _ = state.last_losses.remove_range(:all, limit: max_lines)
-    if state.last_losses.size() > 0 { return }
-    state.returns_version = version
-    state.unfollowed_from = ""
-  }
-
-  var lines = 0
-  while lines < max_lines and state.unfollowed_from is some(from) {
-    next = state.shortages.all().from(from).limit(2).keys()
-    if next.first() is some(id) {
-      follow_shortage(edit state, id)
-      lines += state.read_shortage(id, shortage => shortage.lines.size)
-    }
-
-    state.unfollowed_from = next.get(1)
-  }
-}
-
-// Call this once the shortages are up to date with a change to these items' sightings.
-pub fn follow_items(edit state: State, items: [Item]) {
+// Call this when these items' sightings have changed, once the shortages are up to date with that.
+pub fn after_changed_sightings(edit state: State, items: [Item]) {
   var changed = Set.of(items)
   for item in items {
     changed.extend(slips.all_linked_numbers(state, item))
@@ -117,32 +91,74 @@ pub fn follow_items(edit state: State, items: [Item]) {
   }
 
   // A line's rank depends on where it turned up, so all of an item's lines are compared afresh.
-  for item in changed { state.last_losses.remove(item_key(item)) }
-  refile(edit state, state.shortages_of(changed.keys()), changed)
+  for item in changed { state.leading_losses.remove(item_key(item)) }
+  choose_leading_losses(edit state, state.shortages_of(changed.keys()), changed)
 }
 
-// Gives each item to the first in rank of its lines in these shortages and in `last_losses`.
-fn refile(edit state: State, shortage_ids: [Text], changed: Set<Item>) {
-  var best = Map<Item, (Loss, Moment?)>()
+// Call this once a note or a waiver is stored. Those can only change that return's status.
+pub fn after_note_or_waiver(edit state: State, due: Return) {
+  store_return(edit state, due.loss, due.turned_up_at)
+}
+
+// Compares each item's lines in these shortages with its leading loss, and gives its return to the
+// first in rank.
+fn choose_leading_losses(edit state: State, shortage_ids: [Text], items: Set<Item>) {
+  var best = Map<Item, Candidate>()
   for id in shortage_ids {
-    for (loss, since) in take state.read_shortage(id, shortage => shortage.due_back(id, changed)) {
-      if best.get(loss.item) is some((rival, _)) and rival.outranks(loss) { continue }
-      best[loss.item] = (loss, since)
+    candidates = state.read_shortage(id, shortage => shortage.return_candidates(id, items))
+    for candidate in take candidates {
+      if best.get(candidate.loss.item) is some(rival) and rival.loss.outranks(candidate.loss) {
+        continue
+      }
+
+      best[candidate.loss.item] = candidate
     }
   }
 
-  for item, (loss, since) in best {
-    if state.last_losses.get(item_key(item)) is some(rival) and rival.outranks(loss) { continue }
-    state.last_losses.put(item_key(item), loss)
-    match since {
-      some(turned_up_at) => file(edit state, loss, turned_up_at)
-      none => state.returns.remove(item_key(item))
+  for item, Candidate { loss, due_since } in best {
+    key = item_key(item)
+    if state.leading_losses.get(key) is some(rival) and rival.outranks(loss) { continue }
+    state.leading_losses.put(key, loss)
+    match due_since {
+      some(turned_up_at) => store_return(edit state, loss, turned_up_at)
+      none => state.returns.remove(key)
     }
   }
 }
 
-// Call this when only the status or the location of a return can have changed.
-pub fn file(edit state: State, loss: Loss, turned_up_at: Moment) {
+fn store_return(edit state: State, loss: Loss, turned_up_at: Moment) {
   (key, filed) = (item_key(loss.item), return_for(state, loss, turned_up_at).filed())
   if state.returns.get(key) != filed { state.returns.put(key, filed) }
+}
+
+// Raise this when the same records would give other returns, so that stored ones are worked out
+// afresh.
+const version = 1
+
+pub fn is_caught_up(state: State) -> Bool {
+  state.returns_version == version and state.catch_up_from is none
+}
+
+// Works out the returns of the next shortages that were stored under other rules for returns, or
+// before there were any, until it has done about `max_lines` of their lines.
+pub fn catch_up(edit state: State, max_lines: Int) {
+  if state.returns_version != version {
+    // A loss that led under the old rules could go on outranking the right one, so those all go
+    // first. The returns can stay, since each is replaced or removed as its item gets a new leader.
+    _ = state.leading_losses.remove_range(:all, limit: max_lines)
+    if state.leading_losses.size() > 0 { return }
+    state.returns_version = version
+    state.catch_up_from = ""
+  }
+
+  var lines = 0
+  while lines < max_lines and state.catch_up_from is some(from) {
+    next = state.shortages.all().from(from).limit(2).keys()
+    if next.first() is some(id) {
+      after_new_shortage(edit state, id)
+      lines += state.read_shortage(id, shortage => shortage.lines.size)
+    }
+
+    state.catch_up_from = next.get(1)
+  }
 }

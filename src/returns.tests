@@ -57,13 +57,13 @@ test "returns that were filed under earlier rules get their office and their hol
   item = Item { kind: :article, number: "A11" }
   heading = state.reports.get(on_the_way)?.heading else panic("there's no report")
   loss = Loss { item, shortage_id: "{on_the_way}-0", heading }
-  state.last_losses.put(item_key(item), loss)
+  state.leading_losses.put(item_key(item), loss)
   stale = FiledReturn { loss, turned_up_at: hour(3), last_office: "sonpur", status: :home }
   state.returns.put(item_key(item), stale)
 
   // With a second row, the old ones take two changes to remove.
-  state.last_losses.put(item_key(Item { ..item, number: "A1" }), loss)
-  state.unfollowed_from = none
+  state.leading_losses.put(item_key(Item { ..item, number: "A1" }), loss)
+  state.catch_up_from = none
 
   while not is_caught_up(state) { catch_up(edit state, max_lines: 1) }
   filed = state.returns.get(item_key(item)) else panic("it has no return")

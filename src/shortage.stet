@@ -3,7 +3,7 @@ import server/store
 import ./findings { Missing }
 import ./item { Item, Number }
 import ./listing { Placed }
-import ./mail_return { Loss }
+import ./mail_return { Candidate, Loss }
 import ./report { Heading }
 import ./sighting { Sighting }
 
@@ -160,20 +160,22 @@ spec fn Shortage.is_bag_with_contents(self, at: Int) -> Bool {
     and any later in at + 1..@lines.size { @lines[later].listed.inside == listed.number }
 }
 
-// The lines of these items, each with when it turned up, or none if it isn't due back. A bag with
-// missing contents is only due while the shortage is open. Any line can change that, so such bags
-// are always included.
-pub fn Shortage.due_back(self, id: Str, items: Set<Item>) -> List<(Loss, Moment?)> {
+// The lines of these items. A bag with missing contents is only due back while the shortage is
+// open. Any line can change that, so such bags are always included.
+pub fn Shortage.return_candidates(self, id: Str, items: Set<Item>) -> List<Candidate> {
   has_contents = @which_have_contents()
   is_closed = @is_closed(has_contents)
-  var due = List<(Loss, Moment?)>()
+  var candidates = List<Candidate>()
   for at, line in reverse @lines {
     item = line.listed.item()
     if not (has_contents[at] or items.has(item)) { continue }
     is_own_find = line.turned_up?.heading.office == @heading.office
-    since = if has_contents[at] and is_closed { none } else { line.turned_up?.heading.observed_at }
-    due.push((Loss { item, shortage_id: id, heading: @heading, is_own_find }, since))
+    turned_up_at = line.turned_up?.heading.observed_at
+    candidates.push(Candidate {
+      loss: Loss { item, shortage_id: id, heading: @heading, is_own_find },
+      due_since: if has_contents[at] and is_closed { none } else { turned_up_at },
+    })
   }
 
-  due
+  candidates
 }

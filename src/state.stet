@@ -26,14 +26,19 @@ pub type State {
   pub waivers: store.Table<WaiverKey, Waiver, store.InMemory, WaiverIndexes> = store.Table(),
 
   // src/returns.stet works these out from the other tables.
-  pub last_losses: store.Table<ItemKey, Loss> = store.Table(),
+  // An item's leading loss is the one that `outranks` its others, whether or not it's due back.
+  pub leading_losses: store.Table<ItemKey, Loss> = store.Table(),
   pub returns: store.Table<ItemKey, FiledReturn, store.InMemory, ReturnIndexes> = store.Table(),
   pub returns_version: Int = 0,  // of the rules that they're worked out by
-  // The shortages from this id on were stored before that version, and haven't been followed yet.
-  pub unfollowed_from: Text? = "",
+  // The shortages from this id on were stored before that version, and haven't been caught up yet.
+  pub catch_up_from: Text? = "",
 }
 
-pub State is store.Tables
+// Two fields are stored under their earlier names.
+pub State is store.Tables {
+  leading_losses as "last_losses"
+  catch_up_from as "unfollowed_from"
+}
 
 pub const database = saved_state.Database<State>.new()
 
@@ -263,10 +268,10 @@ pub State is saved_state.Stored {
       shortages,
       notes,
       waivers,
-      last_losses: _,
+      leading_losses: _,
       returns: _,
       returns_version: _,
-      unfollowed_from: _,
+      catch_up_from: _,
     } = after
 
     by_admin = posts.all_changes(before.posts, (_, _, _) => tx.role >= admin_role)
