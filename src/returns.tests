@@ -1,19 +1,6 @@
-import ./findings { compare }
 import ./mail_return { FiledReturn }
-import ./reconcile
-import ./report { Comparison, Heading, Report, Signature }
 import ./shortage { Shortage }
-import ./sketch { sketched }
-
-fn hour(count: Int) -> Moment { Moment.epoch() + 1h * count }
-
-fn upload(edit state: State, id: Str, office: Str, seen: Int, manifest: Str, found: Str) {
-  heading = Heading { office, reference: id, dispatched_at: hour(0), observed_at: hour(seen) }
-  report = Report { heading, uploaded: Signature { by: "someone", at: hour(9) } }
-  findings = compare(sketched(manifest), sketched(found))
-  comparison = Comparison { manifest: sketched(manifest), found: sketched(found), findings }
-  reconcile.add_report(edit state, id, report, comparison)
-}
+import ./stored_records { hour, upload }
 
 // Stores a report's shortages, and gives them no returns.
 fn store_shortages(edit state: State, id: Str) {
@@ -28,9 +15,9 @@ fn store_shortages(edit state: State, id: Str) {
 test "shortages that were stored before there were returns get them, a few at a time" {
   (tikri_missed, owner) = each((1, "r1-1"), (3, "r2-0"))
   var state = State {}
-  upload(edit state, "r1", "rampur", 2, "A11 BB( A22 A33 )", "")
-  upload(edit state, "r2", "tikri", tikri_missed, "A22 A44", "")
-  upload(edit state, "r3", "sonpur", 4, "", "A11 BB( A22 ) A44")
+  upload(edit state, "r1", "rampur", "A11 BB( A22 A33 )", "", seen: hour(2))
+  upload(edit state, "r2", "tikri", "A22 A44", "", seen: hour(tikri_missed))
+  upload(edit state, "r3", "sonpur", "", "A11 BB( A22 ) A44", seen: hour(4))
   for id in ["r1", "r2"] { store_shortages(edit state, id) }
 
   var changes = 0
@@ -48,9 +35,9 @@ test "shortages that were stored before there were returns get them, a few at a 
 test "returns that were filed under earlier rules get their office and their holder afresh" {
   var state = State {}
   (owed, on_the_way) = each(("r1", "r2"), ("r2", "r1"))
-  upload(edit state, owed, "rampur", 1, "A11", "")
-  upload(edit state, on_the_way, "tikri", 2, "A11", "")
-  upload(edit state, "r3", "tikri", 3, "", "A11")
+  upload(edit state, owed, "rampur", "A11", "", seen: hour(1))
+  upload(edit state, on_the_way, "tikri", "A11", "", seen: hour(2))
+  upload(edit state, "r3", "tikri", "", "A11", seen: hour(3))
   for id in ["r1", "r2"] { store_shortages(edit state, id) }
 
   // An earlier build left it as home, at the office that missed it last.

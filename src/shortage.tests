@@ -1,21 +1,15 @@
 import ./findings { compare }
 import ./sighting { sightings_in }
 import ./sketch { sketched }
-
-fn heading_at(office: Str, hour: Int) -> Heading {
-  Heading {
-    office,
-    reference: "1",
-    dispatched_at: Moment.epoch(),
-    observed_at: Moment.epoch() + 1h * hour,
-  }
-}
+import ./stored_records { heading_of, hour }
 
 // The status of a record's first shortage, once another office has found `extras`.
 fn status_after(manifest: Str, found: Str, extras: Str) -> ShortageStatus {
   missing = compare(sketched(manifest), sketched(found)).missing[0]
-  sightings = sightings_in("r2", heading_at("sonpur", 2), sketched(""), sketched(extras), [])
-  Shortage.new("r1", heading_at("rampur", 1), missing).matched_with(_ => sightings).status()
+  sightings =
+    sightings_in("r2", heading_of("1", "sonpur", hour(2)), sketched(""), sketched(extras), [])
+  shortage = Shortage.new("r1", heading_of("1", "rampur", hour(1)), missing)
+  shortage.matched_with(_ => sightings).status()
 }
 
 test "a bag with nothing missing inside it has to be seen itself" {

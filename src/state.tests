@@ -1,11 +1,11 @@
 // These tests break each rule in `State.rules` on purpose. The routes never do, so nothing else
 // would notice if a rule were weakened or removed.
 import ./findings { compare }
-import ./reconcile
 import ./report { Decision, Heading, Signature, Verdict }
 import ./shortage { Shortage }
 import ./sighting { Confirmation }
 import ./sketch { sketched }
+import ./stored_records { heading_of, hour, upload }
 
 fn staffed() -> State {
   var state = State {}
@@ -27,16 +27,6 @@ test "only the admin gives or takes away a post" {
   rule = "only the admin gives or takes away a post"
   expect broken_rule(staffed(), "asha", state => state.posts.put("asha", :supervisor)) == rule
   expect broken_rule(staffed(), "suresh", state => state.posts.remove("asha")) == rule
-}
-
-fn hour(count: Int) -> Moment { Moment.epoch() + 1h * count }
-
-fn upload(edit state: State, id: Str, office: Str, manifest: Str, found: Str) {
-  heading = Heading { office, reference: id, dispatched_at: hour(1), observed_at: hour(2) }
-  report = Report { heading, uploaded: Signature { by: "someone", at: hour(3) } }
-  findings = compare(sketched(manifest), sketched(found))
-  comparison = Comparison { manifest: sketched(manifest), found: sketched(found), findings }
-  reconcile.add_report(edit state, id, report, comparison)
 }
 
 // Rampur's report "r1" says that A11 is missing, and that A12 is an extra.
@@ -98,9 +88,8 @@ test "a shortage comes from an accepted report, and is never removed" {
 }
 
 fn put_shortage(edit state: State, office: Str, manifest: Str) {
-  heading = Heading { office, reference: "r1", dispatched_at: hour(1), observed_at: hour(2) }
   missing = compare(sketched(manifest), sketched("")).missing[0]
-  state.shortages.put("s1", Shortage.new("r1", heading, missing))
+  state.shortages.put("s1", Shortage.new("r1", heading_of("r1", office), missing))
 }
 
 test "a shortage keeps its office and all its lines" {
