@@ -193,31 +193,32 @@ pub fn location(uploads: [Upload], number: Text) -> Seen? {
 }
 
 // Whether this upload is late enough to explain a loss, by something that's taken to be `number`.
-fn Upload.is_in_time(self, number: Str, short: Upload) -> Bool {
-  is_own_stray = @mail.branch == short.mail.branch and @misplaced().has(number)
-  may_be_on_its_way = @lists(number) and @id != short.id and not is_own_stray
-  @mail.seen > if may_be_on_its_way { short.mail.seen } else { short.mail.sent }
+fn Upload.is_in_time(self, number: Str, missed_by: Upload) -> Bool {
+  is_own_stray = @mail.branch == missed_by.mail.branch and @misplaced().has(number)
+  may_be_on_its_way = @lists(number) and @id != missed_by.id and not is_own_stray
+  @mail.seen > if may_be_on_its_way { missed_by.mail.seen } else { missed_by.mail.sent }
 }
 
-pub fn turned_up(uploads: [Upload], short: Upload, number: Str) -> Seen? {
+pub fn turned_up(uploads: [Upload], missed_by: Upload, number: Str) -> Seen? {
   sightings(uploads, number).first_where(seen => {
-    seen.by.is_in_time(seen.by.confirmed_as.get(seen.spot.number) else seen.spot.number, short)
+    seen.by.is_in_time(seen.by.confirmed_as.get(seen.spot.number) else seen.spot.number, missed_by)
   })
 }
 
-pub data Loss { short: Upload, numbers: List<Text> }
+// `missed_by` is the upload that missed these numbers.
+pub data Loss { missed_by: Upload, numbers: List<Text> }
 
 // The oldest upload's come first.
 pub fn losses(uploads: [Upload]) -> List<Loss> {
   uploads
-    .filter(short => short.verdict == "accepted")
-    .flat_map(short => short.missing().map(numbers => Loss { short, numbers }))
+    .filter(missed_by => missed_by.verdict == "accepted")
+    .flat_map(missed_by => missed_by.missing().map(numbers => Loss { missed_by, numbers }))
 }
 
 pub fn Loss.is_closed(self, uploads: [Upload]) -> Bool {
   @numbers
-    .filter(number => @short.still_inside(number).is_empty())
-    .all(number => turned_up(uploads, @short, number) is not none)
+    .filter(number => @missed_by.still_inside(number).is_empty())
+    .all(number => turned_up(uploads, @missed_by, number) is not none)
 }
 
 // A missing number, and one that the upload at `finder` wrote, a slip away from it.
@@ -244,9 +245,9 @@ pub fn Pairing.is_near_match(self, uploads: [Upload]) -> Bool {
   is_extra = not finder.lists(@found_as) and not finder.confirmed_as.has(@found_as)
   is_extra
     and finder.verdict != "rejected"
-    and finder.is_in_time(@listed_as, @loss.short)
+    and finder.is_in_time(@listed_as, @loss.missed_by)
     and not sightings(uploads, @listed_as).any(seen => seen.by.id == finder.id)
-    and turned_up(uploads, @loss.short, @listed_as) is none
+    and turned_up(uploads, @loss.missed_by, @listed_as) is none
 }
 
 pub fn Pairing.confirmed_in(self, take uploads: List<Upload>) -> List<Upload> {
@@ -257,8 +258,8 @@ pub fn Pairing.confirmed_in(self, take uploads: List<Upload>) -> List<Upload> {
 // The losses in which something had turned up before, and hasn't after.
 pub fn reopened(before: [Upload], after: [Upload]) -> List<Loss> {
   losses(before).filter(loss => loss.numbers.any(number => {
-    turned_up(before, loss.short, number) is not none
-      and turned_up(after, loss.short, number) is none
+    turned_up(before, loss.missed_by, number) is not none
+      and turned_up(after, loss.missed_by, number) is none
   }))
 }
 
@@ -277,7 +278,7 @@ fn Waiver.stands(self, uploads: [Upload]) -> Bool {
 
 pub data Return {
   number: Text,
-  short: Upload,
+  missed_by: Upload,
   turned_up: Seen,
   last_seen: Seen,
   status: Text,
@@ -288,31 +289,32 @@ pub data Return {
 pub fn return_of(uploads: [Upload], paperwork: Paperwork, number: Text) -> Return? {
   all = losses(uploads).filter(each => each.numbers.has(number))
   owed = all.filter(
-    each => turned_up(uploads, each.short, number)?.by.mail.branch != each.short.mail.branch
+    each => turned_up(uploads, each.missed_by, number)?.by.mail.branch != each.missed_by.mail.branch
   )
   choices = if owed.is_empty() { all } else { owed }
   loss = try choices.max_by(
-    each => (each.short.mail.seen, "{each.short.mail.branch}", each.short.reference)
+    each => (each.missed_by.mail.seen, "{each.missed_by.mail.branch}", each.missed_by.reference)
   )
-  short = loss.short
-  first = try turned_up(uploads, short, number)
-  if not short.still_inside(number).is_empty() and loss.is_closed(uploads) { return none }
+  missed_by = loss.missed_by
+  first = try turned_up(uploads, missed_by, number)
+  if not missed_by.still_inside(number).is_empty() and loss.is_closed(uploads) { return none }
 
   last_seen = location(uploads, number) else panic("it has turned up")
-  held = Return { number, short, turned_up: first, last_seen, status: "held" }
+  held = Return { number, missed_by, turned_up: first, last_seen, status: "held" }
   true_numbers = sightings(uploads, number)
     .filter(seen => fails_check(number) and not fails_check(seen.spot.number))
-    .filter(seen => seen.by.mail.seen > short.mail.sent)
+    .filter(seen => seen.by.mail.seen > missed_by.mail.sent)
     .map(seen => seen.spot.number)
   is_home = (true_numbers + [number])
     .flat_map(each => sightings(uploads, each))
     .any(
-      seen => seen.by.mail.branch == short.mail.branch and seen.by.mail.seen >= first.by.mail.seen
+      seen => seen.by.mail.branch == missed_by.mail.branch
+        and seen.by.mail.seen >= first.by.mail.seen
     )
   if is_home { return Return { ..held, status: "home" } }
 
   for waiver in paperwork.waivers {
-    if waiver.report == short.id and waiver.number == number and waiver.stands(uploads) {
+    if waiver.report == missed_by.id and waiver.number == number and waiver.stands(uploads) {
       return Return { ..held, status: "waived", reason: waiver.reason }
     }
   }
@@ -330,5 +332,5 @@ pub fn returns(uploads: [Upload], paperwork: Paperwork) -> List<Return> {
 }
 
 pub fn Return.is_shown_to(self, branch: Branch) -> Bool {
-  @short.mail.branch == branch or (@last_seen.by.mail.branch == branch and @status != "home")
+  @missed_by.mail.branch == branch or (@last_seen.by.mail.branch == branch and @status != "home")
 }

@@ -62,8 +62,8 @@ fn main() {
   suresh = add_staff("suresh", "supervisor")
 
   // Every article is missing, and has a near match.
-  short = upload(asha, "1", articles("A"), articles("B"))
-  decide(suresh, short, "accepted")
+  missed = upload(asha, "1", articles("A"), articles("B"))
+  decide(suresh, missed, "accepted")
   expect_open(suresh, most_items)
   extras = upload(bina, "1", [], articles("A"))
 

@@ -26,7 +26,7 @@ fn shown_place(seen: Seen) -> ShownPlace {
 fn on_the_hour(hour: Int) -> Text { "{hour.zero_pad(2)}:00" }
 
 fn row_for(rows: [ShownShortage], loss: Loss) -> ShownShortage {
-  rows.first_where(row => row.report == loss.short.id and row.item.number == loss.numbers[0])
+  rows.first_where(row => row.report == loss.missed_by.id and row.item.number == loss.numbers[0])
     else panic("a shortage isn't listed")
 }
 
@@ -59,8 +59,11 @@ fn expect_shortages(suresh: TestClient, uploads: [Upload], returns: [model.Retur
     expect lines.map(line => line.number) == loss.numbers
     expect (row.status == "closed") == loss.is_closed(uploads)
     for line in lines {
-      expect line.turned_up == model.turned_up(uploads, loss.short, line.number).map(shown_place)
-      due = returns.first_where(each => each.short == loss.short and each.number == line.number)
+      expect line.turned_up
+        == model.turned_up(uploads, loss.missed_by, line.number).map(shown_place)
+      due = returns.first_where(
+        each => each.missed_by == loss.missed_by and each.number == line.number
+      )
       expect line.return_status == due?.status
       expect not line.may_have_more_near_matches
       expected = near_matches.filter(near => near.loss == loss and near.listed_as == line.number)
@@ -77,7 +80,7 @@ fn expect_returns(client: TestClient, expected: [model.Return]) {
   var turned_up_at = List<Int>()
   for row in rows {
     due = expected.first_where(each => each.number == row.number) else panic("it was expected")
-    expect row.to == due.short.mail.branch.name and row.last_seen == shown_place(due.last_seen)
+    expect row.to == due.missed_by.mail.branch.name and row.last_seen == shown_place(due.last_seen)
     expect row.status == due.status and row.waived?.reason == due.reason
     expect row.sent?.sent_at == due.sent_at.map(hour => moment(on_the_hour(hour)))
     turned_up_at.push(due.turned_up.by.mail.seen)
@@ -205,7 +208,7 @@ fn Trial.waive(edit self, pick: Pick) {
   reply = waive(@suresh, number, reason, model.kind_of(number))
   expect reply.status() == if due.status == "home" { 409 } else { 204 }
   if due.status is "held" | "sent" {
-    waiver = model.Waiver { report: due.short.id, number, reason, seen: due.last_seen }
+    waiver = model.Waiver { report: due.missed_by.id, number, reason, seen: due.last_seen }
     @paperwork.waivers.push(waiver)
   }
 }
