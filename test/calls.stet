@@ -32,7 +32,7 @@ pub fn start() -> exec.Child {
   options = exec.Start {
     settings: [
       exec.EnvVar { name: "ADMIN_NAME", value: "head" },
-      exec.EnvVar { name: "ADMIN_PASSWORD", value: "a long password" },
+      exec.EnvVar { name: "ADMIN_PASSWORD", value: password },
     ],
     output: :pipe,
     error: :inherit,
@@ -85,6 +85,16 @@ pub fn decide(client: web.Client, id: Str, verdict: Str) {
     "/reports/{id}/decision",
     json.object().put("verdict", verdict).finish(),
   )
+}
+
+// All the rows of a list, such as "returns", that have this status.
+pub fn all_rows<T: Json + Owned>(client: web.Client, list: Str, status: Str) -> List<T> {
+  var rows = List<T>(), from = ""
+  loop {
+    page = client.get_json<json.Tree>("/{list}?status={status}&limit=200&from={from}")
+    rows.append(page.at(list).decode<List<T>>())
+    from = page.at("next").opt_text() else return rows
+  }
 }
 
 // Returns the reply's status.

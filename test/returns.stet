@@ -2,21 +2,14 @@
 import exec
 import json { Json }
 import web
-import ./calls { Entry, add_staff, articles, decide, most_items, post, start, upload }
+import ./calls { Entry, add_staff, all_rows, articles, decide, most_items, post, start, upload }
 
 data NewNote is Json { sent_at: Text = "2020-01-07T10:00:00+05:30", items: List<Entry> }
 data NewWaiver is Json { kind: Text = "article", number: Text, reason: Text }
-data Return { number: Text }
-data Page is Json { returns: List<Return>, next: Text? }
+data Return is Json { number: Text }
 
 fn expect_returns(client: web.Client, status: Str, expected: Int) {
-  var count = 0, from = ""
-  loop {
-    page = client.get_json<Page>("/returns?status={status}&limit=200&from={from}")
-    count += page.returns.size
-    from = page.next else break
-  }
-
+  count = all_rows<Return>(client, "returns", status).size
   if count != expected { panic("{count} returns are {status}, and not {expected}") }
 }
 

@@ -3,9 +3,11 @@ import exec
 import json { Json }
 import unix
 import web
-import ./calls { Row, add_staff, articles, bagged, decide, loose, most_items, post, start, upload }
+import ./calls {
+  Row, add_staff, all_rows, articles, bagged, decide, loose, most_items, post, start, upload,
+}
 
-data Page is Json { shortages: List<Row>, next: Text? }
+data Page is Json { shortages: List<Row> }
 
 data NearMatch is Json {
   kind: Text = "article",
@@ -20,17 +22,8 @@ fn confirm(client: web.Client, shortage: Str, near: NearMatch) -> Int {
   post(client, "/shortages/{shortage}/confirmations", json.encode(near))
 }
 
-fn shortages(client: web.Client, status: Str) -> List<Row> {
-  var rows = List<Row>(), from = ""
-  loop {
-    page = client.get_json<Page>("/shortages?status={status}&limit=200&from={from}")
-    rows.extend(page.shortages)
-    from = page.next else return rows
-  }
-}
-
 fn expect_open(client: web.Client, expected: Int) {
-  open = shortages(client, "open").size
+  open = all_rows<Row>(client, "shortages", "open").size
   if open != expected { panic("{open} shortages are open, and not {expected}") }
 }
 
@@ -70,7 +63,10 @@ fn main() {
   // The upload, and what it closed, are really on the disk.
   _ = exec.stop(server, :kill, 0s)
   server = start()
-  if shortages(suresh, "closed").size != most_items { panic("the closed shortages are lost") }
+  if all_rows<Row>(suresh, "shortages", "closed").size != most_items {
+    panic("the closed shortages are lost")
+  }
+
   expect_open(suresh, 0)
   decide(suresh, extras, "rejected")
   expect_open(suresh, most_items)
