@@ -25,7 +25,14 @@ pub fn last_seen(state: State, item: Item) -> Sighting? {
     }
   }
 
-  latest_of(numbers_sharing_location(state, item), number => last_in_history(state, number))
+  numbers = numbers_sharing_location(state, item)
+  prove every number: Item {
+    if state.has_true_keys() and (number == item or is_slip_for(state, number, item)) {
+      numbers.has(number)
+    }
+  }
+
+  latest_of(numbers, number => last_in_history(state, number))
 }
 
 pub proof fn a_slip_and_its_true_number_have_one_location(state: State, slip: Item, item: Item) {
