@@ -1,6 +1,6 @@
-// A plain model of the whole service, written from NOTES.md. It keeps only the uploads, the notes
-// and what the supervisor said, and works out everything else afresh. It calls none of the rules'
-// code.
+// A plain model of the whole service, written from README.md and NOTES.md. It keeps only the
+// uploads, the notes and what the supervisor said, and works out everything else afresh. It calls
+// none of the rules' code.
 import ./listing { Entry }
 import ./sketch
 
